@@ -1,0 +1,3 @@
+# Meetings in Four Languages
+
+An HTTP service that books interpreters for meetings in German, French, Italian and Romansh.

@@ -1,0 +1,34 @@
+// The routes by which an organizer lists a meeting's participants.
+import json { Json }
+import server/http { Created, Reply, Request, Response, SignedIn }
+import server/private_rows { Private }
+import server/verbs { Verbs }
+import ./languages { Name }
+import ./state { database, Meeting, MeetingMinutes, Participants }
+
+pub fn add_routes(edit router: http.Router<Text>) { router.write("POST /meetings", create) }
+
+data MeetingForm is Json { title: Name, minutes: MeetingMinutes, participants: Participants }
+
+fn MeetingForm.meeting(self) -> Meeting {
+  Meeting { title: @title, minutes: @minutes, participants: @participants }
+}
+
+data MeetingView is Json { id: Text, title: Text, minutes: Int, participants: Participants }
+
+fn view(id: Str, meeting: Meeting) -> MeetingView {
+  MeetingView {
+    id,
+    title: meeting.title,
+    minutes: meeting.minutes,
+    participants: meeting.participants,
+  }
+}
+
+fn create(caller: SignedIn<Text>, request: Request, form: MeetingForm) -> Response {
+  database.write(request, caller, (state, tx) => {
+    (id, meeting) = (tx.new_id(), form.meeting())
+    state.meetings.insert((tx.user_id, id), Private(tx.user_id, meeting))
+    Created(view(id, meeting)).respond()
+  })
+}
