@@ -7,10 +7,15 @@ import server/auth
 import server/config
 import server/http
 import server/members
+import server/private_rows
 import server/saved_state
+import ./access
 import ./accounts
 import ./meetings
-import ./state { database }
+import ./state { admin_role, database }
+
+// A saved meeting can only be opened by these functions, each of which claims whom it's for.
+claim never uses private_rows.read_as except [access.organizer_reading, access.organizer_writing]
 
 fn add_routes(edit router: http.Router<Text>) {
   accounts.add_routes(edit router)
@@ -29,6 +34,7 @@ fn main() {
   port = settings.port("PORT") else 8080
 
   http_config = http.Config {
+    staff_role: admin_role,
     max_body: 256 << 10,
     logged_params: ["id"],  // The log shows each write's :id, so it mustn't be a secret.
   }
@@ -36,6 +42,7 @@ fn main() {
   // Check the settings first, since opening the data may upgrade it, and that can't be undone.
   http_config.validate(host)
   with saved_state.Store = database.open() {
+    members.add_admin_from_env("ADMIN_NAME", "ADMIN_PASSWORD", database, admin_role)
     cores.each(config.core_count(port), _ => {
       http.serve(
         host,

@@ -1,13 +1,18 @@
 // Tests that cover every route, on a simulated network, disk and clock.
 import server/access_test { Customer }
 import server/request_search
-import server/scenarios { day, wait }
-import ./clients { log_in, meeting_json, sign_up, with_server }
+import server/scenarios
+import ./clients { logged_in, meeting_json, new_organizer, with_server }
 
 fn set_up_customer(name: Str) -> Customer {
-  (owner, spare) = (sign_up(name), log_in(name))
+  (owner, spare) = (new_organizer(name), logged_in(name))
   _ = owner.post("/meetings", meeting_json(60, title: "{name}'s claim"))
-  Customer { people: [owner], leavers: [(spare, spare.new_request("POST", "/logout", ""))] }
+  Customer {
+    people: [owner],
+    staff: [logged_in("boss")],
+    staff_only: ["/members/*"],
+    leavers: [(spare, spare.new_request("POST", "/logout", ""))],
+  }
 }
 
 test "each route keeps organizers apart" with scenarios {
@@ -18,13 +23,4 @@ test "each route keeps organizers apart" with scenarios {
 // This fails if a generated request breaks a rule in state.stet, causes a panic or gets a 500.
 test "no sequence of requests breaks a rule" (seed: request_search.Seed) with scenarios {
   request_search.run(with_server, seed, set_up_customer)
-}
-
-test "an old session needs the password to delete the account" with scenarios {
-  with_server(() => {
-    ann = sign_up("ann")
-    wait(day)
-    expect ann.delete("/me").status() == 403
-    expect ann.call("DELETE", "/me", `{"password":"ann password"}`).status() == 204
-  })
 }

@@ -3,10 +3,14 @@ import json { Json }
 import server/http { Created, Reply, Request, Response, SignedIn }
 import server/private_rows { Private }
 import server/verbs { Verbs }
+import ./access
 import ./languages { Name }
 import ./state { database, Meeting, MeetingMinutes, Participants }
 
-pub fn add_routes(edit router: http.Router<Text>) { router.write("POST /meetings", create) }
+pub fn add_routes(edit router: http.Router<Text>) {
+  router.write("POST /meetings", create)
+  router.read("GET /meetings/:id", show)
+}
 
 data MeetingForm is Json { title: Name, minutes: MeetingMinutes, participants: Participants }
 
@@ -27,8 +31,15 @@ fn view(id: Str, meeting: Meeting) -> MeetingView {
 
 fn create(caller: SignedIn<Text>, request: Request, form: MeetingForm) -> Response {
   database.write(request, caller, (state, tx) => {
+    organizer = access.organizer_writing(state, tx)
     (id, meeting) = (tx.new_id(), form.meeting())
-    state.meetings.insert((tx.user_id, id), Private(tx.user_id, meeting))
+    state.meetings.insert(organizer.key(id), Private(organizer.id(), meeting))
     Created(view(id, meeting)).respond()
+  })
+}
+
+fn show(caller: SignedIn<Text>, request: Request, id: Str) -> MeetingView {
+  database.read(request, state => {
+    view(id, access.organizer_reading(state, caller).meeting(state, id))
   })
 }

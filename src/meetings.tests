@@ -1,11 +1,11 @@
 import server/scenarios { anonymous }
-import ./clients { meeting_json, sign_up, with_server }
+import ./clients { meeting_json, new_organizer, with_server }
 
 with scenarios
 
 test "a meeting is saved with its participants" {
   with_server(() => {
-    made = sign_up("ann").post("/meetings", meeting_json(60))
+    made = new_organizer("ann").post("/meetings", meeting_json(60))
     expect made.status() == 201 and made.text_at("participants.1.name") == "Zoé"
     expect anonymous().post("/meetings", meeting_json(60)).status() == 401
   })
@@ -13,7 +13,7 @@ test "a meeting is saved with its participants" {
 
 test "a meeting that makes no sense is refused" {
   with_server(() => {
-    ann = sign_up("ann")
+    ann = new_organizer("ann")
     for body in [
       meeting_json(0),
       meeting_json(1441),
@@ -25,5 +25,14 @@ test "a meeting that makes no sense is refused" {
     ] {
       expect ann.post("/meetings", body).status() == 400
     }
+  })
+}
+
+test "only its organizer sees a meeting" {
+  with_server(() => {
+    ann = new_organizer("ann")
+    id = ann.post("/meetings", meeting_json(60)).text_at("id")
+    expect ann.get("/meetings/{id}").int_at("minutes") == 60
+    expect new_organizer("bo").get("/meetings/{id}").status() == 404
   })
 }

@@ -12,16 +12,30 @@ pub data Meeting { title: Name, minutes: MeetingMinutes, participants: Participa
 // The organizer's id, and then the meeting's.
 pub type MeetingKey = (Text, Text)
 
-pub type State { pub meetings: store.Table<MeetingKey, Private<Meeting>> = store.Table() }
+pub data Roles { organizer: Bool, interpreter: Bool }
+
+pub type State {
+  pub roles: store.Table<Text, Roles> = store.Table(),  // by member
+  pub meetings: store.Table<MeetingKey, Private<Meeting>> = store.Table(),
+}
+
 pub State is store.Tables
 
 pub const database = saved_state.Database<State>.new()
 
+// The role that server/members gives the administrator.
+pub const admin_role = 1
+
 const max_meetings = 5_000
+
+pub fn State.roles_of(self, member: Str) -> Roles {
+  @roles.get(member) else Roles { organizer: false, interpreter: false }
+}
 
 // Deletes a removed member's data. The library calls it as that member.
 pub fn State.remove_member(edit self, edit tx: Tx, _member_id: Str) {
-  State { meetings: _ } = self  // A new table won't compile until it's listed here.
+  State { roles: _, meetings: _ } = self  // A new table won't compile until it's listed here.
+  @roles.remove(tx.user_id)
   _ = @meetings.remove_range(:under(tx.user_id))
 }
 
@@ -29,7 +43,13 @@ pub State is saved_state.Stored {
   keeps_members = true
 
   fn rules(before: State, after: State, edit tx: Tx) {
-    State { meetings } = after  // A new table won't compile until it's listed here.
+    State { roles, meetings } = after  // A new table won't compile until it's listed here.
+
+    by_admin = roles.all_changes(before.roles, (member, _, given) => {
+      tx.role >= admin_role or (member == tx.user_id and given is none)
+    })
+
+    tx.guard_rule("only an administrator gives or takes a role", by_admin)
 
     only_own = meetings.all_changes(before.meetings, ((owner, _), _, _) => owner == tx.user_id)
     tx.guard_rule("only its organizer can change a meeting", only_own)

@@ -16,6 +16,7 @@ fn add_meeting(edit state: State, owner: Str, id: Str) {
 
 fn example() -> State {
   var state = State {}
+  state.roles.put("ann", Roles { organizer: true, interpreter: false })
   add_meeting(edit state, "ann", "0")
   state
 }
@@ -49,4 +50,11 @@ test "a removed member's meetings are deleted, and nobody else's are" {
   add_meeting(edit state, "bo", "0")
   state.remove_member(edit tx, "ann")
   expect state.meetings.size() == 1 and state.meetings.has(("bo", "0"))
+}
+
+test "a member can give up their own roles, and do nothing else with roles" {
+  both = Roles { organizer: true, interpreter: true }
+  expect is_allowed("ann", state => state.roles.remove("ann"))
+  expect not is_allowed("ann", state => state.roles.put("ann", both))
+  expect not is_allowed("bo", state => state.roles.remove("ann"))
 }

@@ -13,7 +13,16 @@ data Saved is Json { id: Text }
 // Starts the server, and waits until it says that it's ready.
 fn start() -> exec.Child {
   program = settings.program("PROGRAM") else panic("PROGRAM isn't set")
-  options = exec.Start { output: :pipe, error: :inherit, overrides: exec.any_environment() }
+  options = exec.Start {
+    env: [
+      exec.Variable { name: "ADMIN_NAME", value: "boss" },
+      exec.Variable { name: "ADMIN_PASSWORD", value: "a long password" },
+    ],
+    output: :pipe,
+    error: :inherit,
+    overrides: exec.any_environment(),
+  }
+
   :started(server) = exec.start(program, options) else panic("the server didn't start")
   if Exec.stream(server, :output)?.next() is none { panic("the server didn't start") }
   server
@@ -22,11 +31,18 @@ fn start() -> exec.Child {
 fn main() {
   url = settings.url("URL") else panic("URL isn't set")
   var api = web.Client { site: web.site(url) }, server = start()
-  login = Login { name: "ann", password: "a long password" }
-  token = api.post_json<Joined>("/join", json.encode(login)).token
+  login = Login { name: "boss", password: "a long password" }
+  token = api.post_json<Joined>("/login", json.encode(login)).token
   api.auth = web.bearer_from_secret(copy token, url)
+  roles = `{"organizer":true,"interpreter":false}`
+  _ = api.request("/members/boss/roles", web.Request { method: "PUT", body: :json(roles) })
   meeting = `{"title":"Claim","minutes":60,"participants":[{"name":"Urs","speaks":["de"]}]}`
-  _ = api.post_json<Saved>("/meetings", meeting)
+  saved = api.post_json<Saved>("/meetings", meeting)
+
+  // The meeting is really on the disk.
+  _ = exec.stop(server, :kill, 0s)
+  server = start()
+  _ = api.get("/meetings/{saved.id}")
 
   // On Windows, :term is a kill.
   stopped = exec.stop(server, :term, 10s)

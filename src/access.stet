@@ -1,0 +1,52 @@
+// Who may do what. Handlers look inside a meeting only through these functions, and don't test the
+// caller themselves.
+import error
+import server/http
+import server/private_rows { Private, Reader }
+import server/saved_state { Tx }
+import ./state { Meeting, MeetingKey, State }
+
+// A member who has the organizer's role. The field is private, so that handlers can't read a row
+// themselves.
+pub check Organizer { reader: Reader }
+
+pub fn organizer_reading(state: State, caller: http.SignedIn<Text>) -> Organizer {
+  claim if succeeds {
+    result.reader.owner == caller.id and state.roles_of(caller.id).organizer
+  }
+
+  require_organizer(state, caller.id)
+  Organizer { reader: private_rows.read_as(caller.id) }
+}
+
+// Use this inside a change, since a handler can't set who that's for.
+pub fn organizer_writing(state: State, tx: Tx) -> Organizer {
+  claim if succeeds {
+    result.reader.owner == tx.user_id and state.roles_of(tx.user_id).organizer
+  }
+
+  require_organizer(state, tx.user_id)
+  Organizer { reader: private_rows.read_as(tx.user_id) }
+}
+
+fn require_organizer(state: State, id: Str) {
+  if not state.roles_of(id).organizer {
+    fail error.forbidden("Ask an administrator to make you an organizer.", code: "not_organizer")
+  }
+}
+
+pub fn Organizer.id(self) -> Str { @reader.owner }
+
+pub fn Organizer.key(self, meeting_id: Str) -> MeetingKey { (@id(), meeting_id) }
+
+// Returns none if the meeting is someone else's.
+pub fn Organizer.read(self, stored: Private<Meeting>) -> Meeting? {
+  claim if result is not none { stored.owner == @reader.owner }
+
+  stored.read(@reader)
+}
+
+// Someone else's meeting gets 404, as if it didn't exist.
+pub fn Organizer.meeting(self, state: State, id: Str) -> Meeting {
+  error.found(@read(error.found(state.meetings.get(@key(id)))))
+}
