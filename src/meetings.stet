@@ -4,7 +4,7 @@ import server/http { Created, Reply, Request, Response, SignedIn }
 import server/private_rows { Private }
 import server/verbs { Verbs }
 import ./access
-import ./languages { Name }
+import ./languages { MissingLink, Name }
 import ./state { database, Meeting, MeetingMinutes, Participants }
 
 pub fn add_routes(edit router: http.Router<Text>) {
@@ -18,7 +18,13 @@ fn MeetingForm.meeting(self) -> Meeting {
   Meeting { title: @title, minutes: @minutes, participants: @participants }
 }
 
-data MeetingView is Json { id: Text, title: Text, minutes: Int, participants: Participants }
+data MeetingView is Json {
+  id: Text,
+  title: Text,
+  minutes: Int,
+  participants: Participants,
+  missing_links: List<MissingLink>,
+}
 
 fn view(id: Str, meeting: Meeting) -> MeetingView {
   MeetingView {
@@ -26,6 +32,7 @@ fn view(id: Str, meeting: Meeting) -> MeetingView {
     title: meeting.title,
     minutes: meeting.minutes,
     participants: meeting.participants,
+    missing_links: languages.missing_links(meeting.participants),
   }
 }
 

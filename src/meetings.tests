@@ -36,3 +36,11 @@ test "only its organizer sees a meeting" {
     expect new_organizer("bo").get("/meetings/{id}").status() == 404
   })
 }
+
+test "a meeting shows its missing links" {
+  with_server(() => {
+    made = new_organizer("ann").post("/meetings", meeting_json(60))
+    expect made.int_at("missing_links.size") == 2
+    expect made.json_at("missing_links.0") == `{"from":"de","into":["fr"],"listeners":["Zoé"]}`
+  })
+}
