@@ -5,11 +5,15 @@ import server/private_rows { Private }
 import server/verbs { Verbs }
 import ./access
 import ./languages { MissingLink, Name }
+import ./paging { PageQuery }
 import ./state { database, Meeting, MeetingMinutes, Participants }
 
 pub fn add_routes(edit router: http.Router<Text>) {
   router.write("POST /meetings", create)
+  router.read("GET /meetings", list)
   router.read("GET /meetings/:id", show)
+  router.write("PUT /meetings/:id", update)
+  router.write("DELETE /meetings/:id", delete)
 }
 
 data MeetingForm is Json { title: Name, minutes: MeetingMinutes, participants: Participants }
@@ -48,5 +52,41 @@ fn create(caller: SignedIn<Text>, request: Request, form: MeetingForm) -> Respon
 fn show(caller: SignedIn<Text>, request: Request, id: Str) -> MeetingView {
   database.read(request, state => {
     view(id, access.organizer_reading(state, caller).meeting(state, id))
+  })
+}
+
+data Summary { id: Text, title: Text, minutes: Int }
+data MeetingPage { meetings: List<Summary>, next: Text? }
+MeetingPage is Json { writes_null = true }
+
+fn list(caller: SignedIn<Text>, request: Request, query: PageQuery) -> MeetingPage {
+  database.read(request, state => {
+    organizer = access.organizer_reading(state, caller)
+    rows = state.meetings.all().under(organizer.id())
+    page = rows.page(query.from, query.limit, ((_, id), stored) => {
+      meeting = try organizer.read(stored)
+      Summary { id, title: meeting.title, minutes: meeting.minutes }
+    })
+
+    MeetingPage { meetings: page.items, next: page.next }
+  })
+}
+
+fn update(caller: SignedIn<Text>, request: Request, id: Str, form: MeetingForm) -> Response {
+  database.write(request, caller, (state, tx) => {
+    organizer = access.organizer_writing(state, tx)
+    _ = organizer.meeting(state, id)
+    meeting = form.meeting()
+    state.meetings.put(organizer.key(id), Private(organizer.id(), meeting))
+    http.json_of(200, view(id, meeting))
+  })
+}
+
+fn delete(caller: SignedIn<Text>, request: Request, id: Str) -> Response {
+  database.write(request, caller, (state, tx) => {
+    organizer = access.organizer_writing(state, tx)
+    _ = organizer.meeting(state, id)
+    state.meetings.remove(organizer.key(id))
+    http.empty(204)
   })
 }

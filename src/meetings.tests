@@ -44,3 +44,26 @@ test "a meeting shows its missing links" {
     expect made.json_at("missing_links.0") == `{"from":"de","into":["fr"],"listeners":["Zoé"]}`
   })
 }
+
+test "meetings are listed in pages, oldest first" {
+  with_server(() => {
+    ann = new_organizer("ann")
+    for minutes in [10, 20, 30] { _ = ann.post("/meetings", meeting_json(minutes)) }
+
+    first = ann.get("/meetings?limit=2")
+    expect first.int_at("meetings.size") == 2 and first.int_at("meetings.0.minutes") == 10
+    second = ann.get("/meetings?limit=2&from={first.text_at("next")}")
+    expect second.int_at("meetings.0.minutes") == 30 and second.json_at("next") == "null"
+  })
+}
+
+test "a meeting can be edited and deleted" {
+  with_server(() => {
+    ann = new_organizer("ann")
+    path = "/meetings/{ann.post("/meetings", meeting_json(60)).text_at("id")}"
+    expect ann.put(path, meeting_json(90)).status() == 200
+    expect ann.get(path).int_at("minutes") == 90
+    expect ann.delete(path).status() == 204
+    expect ann.get(path).status() == 404 and ann.put(path, meeting_json(90)).status() == 404
+  })
+}

@@ -1,0 +1,8 @@
+// The query string of a route that returns a list in pages.
+import server/http
+
+pub type PageSize = Int where 1 <= it <= 200
+
+// `from` is the `next` of the page before.
+pub data PageQuery { from: Text = "", limit: PageSize = 50 }
+pub PageQuery is http.Query
