@@ -1,0 +1,70 @@
+// Times in whole minutes, and when an interpreter is free.
+import time
+
+// Minutes since 1970, in UTC.
+pub type Minute = Int where 0 <= it <= 5_000_000_000
+
+// A time that a client sends. The last year is left out, so that a meeting's end can be written.
+pub type Time = time.Timestamp
+  where is_whole_minute(it), "must be a whole minute in the years 1970 to 9998"
+
+const start_of_9999 = 253_370_764_800
+
+fn is_whole_minute(at: time.Timestamp) -> Bool {
+  (seconds, nanos) = at.to_parts()
+  0 <= seconds < start_of_9999 and seconds % 60 == 0 and nanos == 0
+}
+
+pub fn minute_of(at: Time) -> Minute { at.to_parts().0 / 60 }
+
+pub fn timestamp(minute: Minute) -> time.Timestamp {
+  time.Timestamp.of(Moment.from_seconds(minute * 60))
+}
+
+// It includes its start, but not its end.
+pub data Span { start: Minute, end: Minute } where start < end
+
+pub spec fn covers(spans: [Span], minute: Int) -> Bool {
+  any span in spans { span.start <= minute < span.end }
+}
+
+// Sorts the spans, and joins those that touch or overlap, so that a meeting can run across two.
+pub fn merge(spans: [Span]) -> List<Span> {
+  claim every span in result {
+    every minute in span.start..span.end { covers(spans, minute) }
+  }
+
+  var merged = List<Span>()
+  for span in spans.sorted_by(span => span.start) {
+    invariant every done in merged {
+      every minute in done.start..done.end { covers(spans, minute) }
+    }
+
+    if merged.last() is some(last) and span.start <= last.end {
+      merged[merged.size - 1] = Span { start: last.start, end: max(last.end, span.end) }
+    } else {
+      merged.push(span)
+    }
+  }
+
+  merged
+}
+
+// Without a break between meetings, turns that are each within a limit could add up to hours.
+pub const break_minutes = 15
+
+// Whether someone can take the span, given their merged availability and their other meetings.
+pub fn is_free(available: [Span], booked: [Span], wanted: Span) -> Bool {
+  claim if result {
+    every minute in wanted.start..wanted.end { covers(available, minute) }
+  }
+
+  claim if result {
+    every minute in wanted.start - 15..wanted.end + 15 { not covers(booked, minute) }
+  }
+
+  available.any(span => span.start <= wanted.start and wanted.end <= span.end)
+    and booked.all(other => {
+      other.end + break_minutes <= wanted.start or wanted.end + break_minutes <= other.start
+    })
+}
