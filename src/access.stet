@@ -35,6 +35,15 @@ fn require_organizer(state: State, id: Str) {
   }
 }
 
+pub fn require_interpreter(state: State, id: Str) {
+  if not state.roles_of(id).interpreter {
+    fail error.forbidden(
+      "Ask an administrator to make you an interpreter.",
+      code: "not_interpreter",
+    )
+  }
+}
+
 pub fn Organizer.id(self) -> Str { @reader.owner }
 
 pub fn Organizer.key(self, meeting_id: Str) -> MeetingKey { (@id(), meeting_id) }

@@ -1,4 +1,5 @@
 // Times in whole minutes, and when an interpreter is free.
+import json { Json }
 import time
 
 // Minutes since 1970, in UTC.
@@ -23,6 +24,10 @@ pub fn timestamp(minute: Minute) -> time.Timestamp {
 
 // It includes its start, but not its end.
 pub data Span { start: Minute, end: Minute } where start < end
+
+pub data SpanView is Json { start: time.Timestamp, end: time.Timestamp }
+
+pub fn Span.view(self) -> SpanView { SpanView { start: timestamp(@start), end: timestamp(@end) } }
 
 pub spec fn covers(spans: [Span], minute: Int) -> Bool {
   any span in spans { span.start <= minute < span.end }

@@ -27,6 +27,44 @@ pub fn new_organizer(name: Str) -> TestClient {
   client
 }
 
+// A time on the day after the one on which a scene starts.
+pub fn at(time_of_day: Str) -> Text { "2027-03-02T{time_of_day}:00Z" }
+
+// `directions` is written as in "de>fr fr>de". With no windows, they're there from 08:00 to 18:00.
+pub fn profile_json(
+  name: Str,
+  directions: Str,
+  limit: Int = 60,
+  windows: [(Text, Text)] = [],
+) -> Text {
+  offered = directions.words().map(word => {
+    json.object().put("from", word[..2]).put("to", word[3..]).finish()
+  })
+
+  times: List<(Text, Text)> = if windows.is_empty() {
+    [(at("08:00"), at("18:00"))]
+  } else {
+    copy windows
+  }
+
+  available =
+    times.map(((start, end)) => json.object().put("start", start).put("end", end).finish())
+  "\{\"name\":\"{name}\",\"directions\":[{offered.join(",")}],"
+    + "\"max_turn_minutes\":{limit},\"availability\":[{available.join(",")}]}"
+}
+
+pub fn new_interpreter(
+  name: Str,
+  directions: Str,
+  limit: Int = 60,
+  windows: [(Text, Text)] = [],
+) -> TestClient {
+  client = sign_up(name)
+  give_roles(name, interpreter: true)
+  expect client.put("/interpreter", profile_json(name, directions, limit, windows)).status() == 200
+  client
+}
+
 // Urs only knows German, and Zoé only French.
 pub const urs_and_zoe = `[{"name":"Urs","speaks":["de"]},{"name":"Zoé","speaks":["fr"]}]`
 

@@ -6,6 +6,12 @@ pub type Language = de | fr | it | rm
 pub Language is Json
 
 pub type Languages = List<Language> where it.size <= 4
+
+// An interpreter who offers a direction says nothing about its reverse.
+pub data Direction { from: Language, to: Language } where from != to, "must have two languages"
+pub Direction is Json
+pub type Directions = List<Direction> where it.size <= 12
+
 pub type Name = Text where not it.is_blank() and it.size <= 200, "must have 1 to 200 bytes"
 
 // `speaks` starts with the language that they like best, and is empty for someone who only listens.

@@ -11,6 +11,7 @@ import server/private_rows
 import server/saved_state
 import ./access
 import ./accounts
+import ./interpreters
 import ./meetings
 import ./state { admin_role, database }
 
@@ -19,6 +20,7 @@ claim never uses private_rows.read_as except [access.organizer_reading, access.o
 
 fn add_routes(edit router: http.Router<Text>) {
   accounts.add_routes(edit router)
+  interpreters.add_routes(edit router)
   meetings.add_routes(edit router)
   router.health("/healthz", () => true)
 }

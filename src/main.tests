@@ -3,13 +3,14 @@ import server/access_test { Customer }
 import server/request_search
 import server/scenarios { anonymous }
 import server/two_worlds
-import ./clients { logged_in, meeting_json, new_organizer, with_server }
+import ./clients { logged_in, meeting_json, new_interpreter, new_organizer, with_server }
 
 fn set_up_customer(name: Str) -> Customer {
   (owner, spare) = (new_organizer(name), logged_in(name))
   _ = owner.post("/meetings", meeting_json(60, title: "{name}'s claim"))
+  interpreter = new_interpreter("{name}-ida", "de>fr fr>de")
   Customer {
-    people: [owner],
+    people: [owner, interpreter],
     staff: [logged_in("boss")],
     staff_only: ["/members/*"],
     leavers: [(spare, spare.new_request("POST", "/logout", ""))],

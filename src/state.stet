@@ -2,7 +2,8 @@
 import server/private_rows { Private }
 import server/saved_state { Tx }
 import server/store
-import ./languages { Name, Participant }
+import ./calendar { Span }
+import ./languages { Directions, Name, Participant }
 
 pub type MeetingMinutes = Int where 1 <= it <= 24 * 60
 pub type Participants = List<Participant> where 1 <= it.size <= 500
@@ -12,10 +13,22 @@ pub data Meeting { title: Name, minutes: MeetingMinutes, participants: Participa
 // The organizer's id, and then the meeting's.
 pub type MeetingKey = (Text, Text)
 
+pub type TurnLimit = Int where it >= 1
+
+// What an interpreter has entered. `availability` is merged, and includes the times that are
+// booked.
+pub data Profile {
+  name: Name,
+  directions: Directions,
+  max_turn_minutes: TurnLimit,
+  availability: List<Span>,
+}
+
 pub data Roles { organizer: Bool, interpreter: Bool }
 
 pub type State {
-  pub roles: store.Table<Text, Roles> = store.Table(),  // by member
+  pub roles: store.Table<Text, Roles> = store.Table(),       // by member
+  pub profiles: store.Table<Text, Profile> = store.Table(),  // by member
   pub meetings: store.Table<MeetingKey, Private<Meeting>> = store.Table(),
 }
 
@@ -32,10 +45,17 @@ pub fn State.roles_of(self, member: Str) -> Roles {
   @roles.get(member) else Roles { organizer: false, interpreter: false }
 }
 
+pub fn State.set_roles(edit self, member: Str, roles: Roles) {
+  @roles.put(member, roles)
+  if not roles.interpreter { @profiles.remove(member) }
+}
+
 // Deletes a removed member's data. The library calls it as that member.
 pub fn State.remove_member(edit self, edit tx: Tx, _member_id: Str) {
-  State { roles: _, meetings: _ } = self  // A new table won't compile until it's listed here.
+  // A new table won't compile until it's listed here.
+  State { roles: _, profiles: _, meetings: _ } = self
   @roles.remove(tx.user_id)
+  @profiles.remove(tx.user_id)
   _ = @meetings.remove_range(:under(tx.user_id))
 }
 
@@ -43,13 +63,20 @@ pub State is saved_state.Stored {
   keeps_members = true
 
   fn rules(before: State, after: State, edit tx: Tx) {
-    State { roles, meetings } = after  // A new table won't compile until it's listed here.
+    // A new table won't compile until it's listed here.
+    State { roles, profiles, meetings } = after
 
     by_admin = roles.all_changes(before.roles, (member, _, given) => {
       tx.role >= admin_role or (member == tx.user_id and given is none)
     })
 
     tx.guard_rule("only an administrator gives or takes a role", by_admin)
+
+    own_profile = profiles.all_changes(before.profiles, (member, _, saved) => {
+      member == tx.user_id or (tx.role >= admin_role and saved is none)
+    })
+
+    tx.guard_rule("only an interpreter can write their profile", own_profile)
 
     only_own = meetings.all_changes(before.meetings, ((owner, _), _, _) => owner == tx.user_id)
     tx.guard_rule("only its organizer can change a meeting", only_own)

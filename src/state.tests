@@ -10,6 +10,13 @@ const review = Meeting {
   ],
 }
 
+const ida = Profile {
+  name: "Ida",
+  directions: [languages.Direction { from: :de, to: :fr }],
+  max_turn_minutes: 60,
+  availability: [Span { start: 0, end: 1000 }],
+}
+
 fn add_meeting(edit state: State, owner: Str, id: Str) {
   state.meetings.put((owner, id), Private(owner, review))
 }
@@ -17,6 +24,7 @@ fn add_meeting(edit state: State, owner: Str, id: Str) {
 fn example() -> State {
   var state = State {}
   state.roles.put("ann", Roles { organizer: true, interpreter: false })
+  state.profiles.put("ida", ida)
   add_meeting(edit state, "ann", "0")
   state
 }
@@ -57,4 +65,14 @@ test "a member can give up their own roles, and do nothing else with roles" {
   expect is_allowed("ann", state => state.roles.remove("ann"))
   expect not is_allowed("ann", state => state.roles.put("ann", both))
   expect not is_allowed("bo", state => state.roles.remove("ann"))
+}
+
+test "only an interpreter can write their profile" {
+  expect is_allowed("ida", state => state.profiles.put("ida", Profile { ..ida, name: "Ida B." }))
+  expect not is_allowed("ann", state => state.profiles.put("ida", Profile {
+    ..ida,
+    name: "Ida B.",
+  }))
+
+  expect not is_allowed("ann", state => state.profiles.put("eva", ida))
 }
