@@ -6,7 +6,8 @@ import server/verbs { Verbs }
 import ./access
 import ./calendar { Span, Time }
 import ./languages { Directions, Name }
-import ./state { database, Profile, TurnLimit }
+import ./plans { TurnLimit }
+import ./state { database, Profile }
 
 pub fn add_routes(edit router: http.Router<Text>) {
   router.write("PUT /interpreter", save_profile)

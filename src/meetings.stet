@@ -6,7 +6,8 @@ import server/verbs { Verbs }
 import ./access
 import ./languages { MissingLink, Name }
 import ./paging { PageQuery }
-import ./state { database, Meeting, MeetingMinutes, Participants }
+import ./plans { MeetingMinutes }
+import ./state { database, Meeting, Participants }
 
 pub fn add_routes(edit router: http.Router<Text>) {
   router.write("POST /meetings", create)

@@ -4,16 +4,14 @@ import server/saved_state { Tx }
 import server/store
 import ./calendar { Span }
 import ./languages { Directions, Name, Participant }
+import ./plans { MeetingMinutes, TurnLimit }
 
-pub type MeetingMinutes = Int where 1 <= it <= 24 * 60
 pub type Participants = List<Participant> where 1 <= it.size <= 500
 
 pub data Meeting { title: Name, minutes: MeetingMinutes, participants: Participants }
 
 // The organizer's id, and then the meeting's.
 pub type MeetingKey = (Text, Text)
-
-pub type TurnLimit = Int where it >= 1
 
 // What an interpreter has entered. `availability` is merged, and includes the times that are
 // booked.

@@ -1,0 +1,123 @@
+// A meeting's language plan and turns, and the check that every plan has to pass. The search in
+// teams.stet only proposes, so it can change without putting these rules at risk.
+import ./languages { Direction, Directions, Language, Participant }
+
+pub type MeetingMinutes = Int where 1 <= it <= 24 * 60
+pub type TurnLimit = Int where it >= 1
+
+pub data Interpreter { id: Text, directions: Directions, max_turn_minutes: TurnLimit }
+
+// What one interpreter does while a participant is speaking `floor`. If the direction starts from
+// another language, they're the second of a relay, and listen to a colleague.
+pub data Channel { floor: Language, direction: Direction, interpreter: Text }
+
+pub type Crew = List<Channel>
+pub type Crews = List<Crew> where 1 <= it.size <= 2
+
+// `spoken` has each participant's language, in their order, or none if they only listen. The crews
+// alternate, and whoever is in both works without a break. If nobody is needed, the crew is empty.
+pub data Plan {
+  minutes: MeetingMinutes,
+  spoken: List<Language?>,
+  crews: Crews,
+  turn_minutes: MeetingMinutes,
+}
+
+// The ids of the interpreters who are booked.
+pub fn Plan.team(self) -> List<Text> {
+  claim every crew in @crews {
+    every channel in crew { result.has(channel.interpreter) }
+  }
+
+  var team = List<Text>()
+  for crew in @crews {
+    for channel in crew { team.push_unique(channel.interpreter) }
+  }
+
+  team
+}
+
+// The listener understands the floor, or someone who interprets it, or someone else who interprets
+// that interpreter.
+pub spec fn can_follow(listener: Participant, floor: Language, crew: [Channel]) -> Bool {
+  listener.follows(floor) or any first in crew {
+    first.floor == floor
+      and first.direction.from == floor
+      and (listener.follows(first.direction.to) or any second in crew {
+        second.floor == floor
+          and second.interpreter != first.interpreter
+          and second.direction.from == first.direction.to
+          and listener.follows(second.direction.to)
+      })
+  }
+}
+
+pub spec fn everyone_understands(people: [Participant], plan: Plan) -> Bool {
+  plan.spoken.size == people.size and every i, speaker in people {
+    speaker.speaks.is_empty()
+      or (plan.spoken[i] is some(floor) and speaker.speaks.has(floor) and every crew in plan.crews {
+        every listener in people { can_follow(listener, floor, crew) }
+      })
+  }
+}
+
+pub spec fn one_direction_at_a_time(plan: Plan) -> Bool {
+  every crew in plan.crews {
+    every a in crew {
+      every b in crew {
+        if a.floor == b.floor and a.interpreter == b.interpreter { a.direction == b.direction }
+      }
+    }
+  }
+}
+
+// The channel that the listener should tune to, with a direct one ahead of a relay.
+pub fn channel_for(listener: Participant, floor: Language, crew: [Channel]) -> Channel? {
+  claim if result is not none { can_follow(listener, floor, crew) }
+  claim if result is some(heard) { crew.has(heard) and listener.follows(heard.direction.to) }
+
+  useful = crew.filter(channel => channel.floor == floor and listener.follows(channel.direction.to))
+  if useful.first_where(channel => channel.direction.from == floor) is some(direct) {
+    return direct
+  }
+
+  useful.first_where(second => crew.any(first => {
+    first.floor == floor
+      and first.direction.from == floor
+      and first.direction.to == second.direction.from
+      and first.interpreter != second.interpreter
+  }))
+}
+
+// Whether the plan works for the participants, whoever its interpreters are.
+pub fn Plan.serves(self, people: [Participant]) -> Bool {
+  claim if result {
+    everyone_understands(people, self) and one_direction_at_a_time(self)
+  }
+
+  claim if result and languages.understand_each_other(people) {
+    every crew in @crews { crew.is_empty() }
+  }
+
+  is_wanted = not languages.speakers_in_need(people).is_empty()
+  @names_each_language(people)
+    and @crews.all(crew => is_wanted or crew.is_empty())
+    and @crews.all(crew => has_no_clash(crew))
+    and Language.all.all(floor => not @spoken.has(floor) or @carries(floor, people))
+}
+
+fn Plan.names_each_language(self, people: [Participant]) -> Bool {
+  @spoken.size == people.size and every i, person in people {
+    if @spoken[i] is some(floor) { person.speaks.has(floor) } else { person.speaks.is_empty() }
+  }
+}
+
+fn Plan.carries(self, floor: Language, people: [Participant]) -> Bool {
+  @crews.all(crew => people.all(listener => {
+    listener.follows(floor) or channel_for(listener, floor, crew) is not none
+  }))
+}
+
+fn has_no_clash(crew: [Channel]) -> Bool {
+  crew.all(a => crew.all(b => a.floor != b.floor or a.interpreter != b.interpreter or a == b))
+}

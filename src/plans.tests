@@ -1,0 +1,57 @@
+fn channel(floor: Language, from: Language, to: Language, interpreter: Str) -> Channel {
+  Channel { floor, direction: Direction { from, to }, interpreter }
+}
+
+// Gian gives a talk in Romansh.
+fn talk_to(language: Language) -> List<Participant> {
+  [
+    Participant { name: "Gian", speaks: [:rm] },
+    Participant { name: "Ada", speaks: [], understands: [language] },
+  ]
+}
+
+fn plan_of(take crews: Crews) -> Plan {
+  Plan { minutes: 70, spoken: [:rm, none], crews, turn_minutes: 30 }
+}
+
+const rm_de = channel(:rm, :rm, :de, "a")
+const de_fr = channel(:rm, :de, :fr, "b")
+const fr_it = channel(:rm, :fr, :it, "c")
+
+test "a listener can be served through one interpreter or two, but not three" {
+  plan = plan_of([[rm_de, de_fr, fr_it]])
+  expect plan.serves(talk_to(:de)) and plan.serves(talk_to(:fr))
+  expect not plan.serves(talk_to(:it))
+}
+
+test "a direction doesn't serve in reverse, or for another floor" {
+  expect not plan_of([[channel(:rm, :de, :rm, "a")]]).serves(talk_to(:de))
+  expect not plan_of([[Channel { ..rm_de, floor: :fr }]]).serves(talk_to(:de))
+  expect not plan_of([[de_fr]]).serves(talk_to(:fr))
+}
+
+test "nobody relays to themselves, or speaks two languages at once" {
+  expect not plan_of([[rm_de, Channel { ..de_fr, interpreter: "a" }]]).serves(talk_to(:fr))
+  expect not plan_of([[rm_de, channel(:rm, :rm, :it, "a")]]).serves(talk_to(:de))
+}
+
+test "both crews have to serve" {
+  expect plan_of([[rm_de, de_fr], [channel(:rm, :rm, :fr, "d")]]).serves(talk_to(:fr))
+  expect not plan_of([[rm_de, de_fr], [rm_de]]).serves(talk_to(:fr))
+}
+
+test "a speaker isn't silenced, or given a language that they don't speak" {
+  plan = plan_of([[rm_de]])
+  expect not Plan { ..plan, spoken: [none, none] }.serves(talk_to(:de))
+  expect not Plan { ..plan, spoken: [:rm, :rm] }.serves(talk_to(:de))
+  expect not Plan { ..plan, spoken: [:rm] }.serves(talk_to(:de))
+}
+
+test "a plan that books someone for people who understand each other is refused" {
+  expect plan_of([[]]).serves(talk_to(:rm)) and not plan_of([[rm_de]]).serves(talk_to(:rm))
+}
+
+test "a listener is sent to a direct channel ahead of a relay" {
+  ada = Participant { name: "Ada", speaks: [:fr, :de] }
+  expect channel_for(ada, :rm, [de_fr, rm_de]) == rm_de
+}
