@@ -121,3 +121,66 @@ fn Plan.carries(self, floor: Language, people: [Participant]) -> Bool {
 fn has_no_clash(crew: [Channel]) -> Bool {
   crew.all(a => crew.all(b => a.floor != b.floor or a.interpreter != b.interpreter or a == b))
 }
+
+// The crew that's working, this many minutes after the start.
+pub spec fn Plan.crew_at(self, minute: Int) -> Int { minute / @turn_minutes % @crews.size }
+
+// Its times are minutes after the meeting's start.
+pub data Turn { start: Size, end: Size, crew: Size }
+
+pub fn Plan.turns(self) -> List<Turn> {
+  // The turns fill the meeting, with no gap or overlap.
+  claim result.size > 0 and result[0].start == 0 and result[result.size - 1].end == @minutes
+  claim every i in 1..result.size { result[i].start == result[i - 1].end }
+  claim every turn in result { turn.start < turn.end and turn.crew < @crews.size }
+  claim every turn in result {
+    every minute in turn.start..turn.end { @crew_at(minute) == turn.crew }
+  }
+
+  List.filled_by(@minutes.ceil_div(@turn_minutes), i => Turn {
+    start: i * @turn_minutes,
+    end: min((i + 1) * @turn_minutes, @minutes),
+    crew: i % @crews.size,
+  })
+}
+
+pub fn is_in(crew: [Channel], id: Str) -> Bool { crew.any(channel => channel.interpreter == id) }
+
+pub spec fn Plan.works(self, id: Str, minute: Int) -> Bool {
+  0 <= minute < @minutes and any channel in @crews[@crew_at(minute)] { channel.interpreter == id }
+}
+
+// Wherever you start counting, they get a break before their limit has been passed.
+pub spec fn is_within_limit(plan: Plan, who: Interpreter) -> Bool {
+  every start in 0..plan.minutes {
+    any minute in start..start + who.max_turn_minutes + 1 { not plan.works(who.id, minute) }
+  }
+}
+
+pub spec fn asks_only_what_is_offered(plan: Plan, who: Interpreter) -> Bool {
+  every crew in plan.crews {
+    every channel in crew {
+      if channel.interpreter == who.id { who.directions.has(channel.direction) }
+    }
+  }
+}
+
+// Whether the interpreter can do their part of the plan.
+pub fn Plan.suits(self, who: Interpreter) -> Bool {
+  claim if result {
+    asks_only_what_is_offered(self, who) and is_within_limit(self, who)
+  }
+
+  @longest_stretch(who.id) <= who.max_turn_minutes and @crews.all(crew => {
+    crew.all(channel => channel.interpreter != who.id or who.directions.has(channel.direction))
+  })
+}
+
+fn Plan.longest_stretch(self, id: Str) -> Int {
+  claim every start in 0..@minutes {
+    any minute in start..start + result + 1 { not @works(id, minute) }
+  }
+
+  if @crews.all(crew => is_in(crew, id)) { return @minutes }
+  if @crews.any(crew => is_in(crew, id)) { min(@turn_minutes, @minutes) } else { 0 }
+}

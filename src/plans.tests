@@ -55,3 +55,30 @@ test "a listener is sent to a direct channel ahead of a relay" {
   ada = Participant { name: "Ada", speaks: [:fr, :de] }
   expect channel_for(ada, :rm, [de_fr, rm_de]) == rm_de
 }
+
+const two_crews = plan_of([[rm_de, de_fr], [rm_de, Channel { ..de_fr, interpreter: "d" }]])
+
+test "the crews alternate until the meeting ends" {
+  expect two_crews.turns() == [
+    Turn { start: 0, end: 30, crew: 0 },
+    Turn { start: 30, end: 60, crew: 1 },
+    Turn { start: 60, end: 70, crew: 0 },
+  ]
+}
+
+fn worker(job: Channel, limit: TurnLimit) -> Interpreter {
+  Interpreter { id: job.interpreter, directions: [job.direction], max_turn_minutes: limit }
+}
+
+test "a turn may reach the limit, and not pass it" {
+  expect two_crews.suits(worker(de_fr, 30)) and not two_crews.suits(worker(de_fr, 29))
+}
+
+test "turns that follow each other count as one" {
+  expect two_crews.suits(worker(rm_de, 70)) and not two_crews.suits(worker(rm_de, 69))
+  expect not plan_of([[rm_de]]).suits(worker(rm_de, 30))
+}
+
+test "offering the reverse direction isn't enough" {
+  expect not two_crews.suits(worker(channel(:de, :de, :rm, "a"), 70))
+}
