@@ -47,7 +47,7 @@ fn shrink(demand: Demand, ranked: [Candidate]) -> List<Candidate> {
   loop {
     size = team.size
     for outsider in strongest(ranked.filter(candidate => not team.has(candidate))) {
-      tried = drop_spares(demand, [outsider] + team)
+      tried = drop_spares(demand, [outsider] + copy team)
       if tried.size < team.size { team = tried }
     }
 

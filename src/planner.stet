@@ -1,0 +1,99 @@
+// Makes a meeting's plan, from its participants and the interpreters who are free.
+import ./crews { Candidate, Demand, Seat }
+import ./languages { Language, Participant }
+import ./plans { Channel, Crews, Interpreter, MeetingMinutes, Plan }
+import ./routings
+import ./teams { Team }
+
+// Returns none if the pool can't staff the meeting.
+pub fn plan(people: [Participant], minutes: MeetingMinutes, pool: [Interpreter]) -> Plan? {
+  claim if result is some(made) { made.minutes == minutes and is_sound(made, people, pool) }
+  claim if languages.understand_each_other(people) {
+    result is some(made) and every crew in made.crews { crew.is_empty() }
+  }
+
+  made = if languages.speakers_in_need(people).is_empty() {
+    Plan { minutes, spoken: choose_spoken(people, []), crews: [[]], turn_minutes: minutes }
+  } else {
+    write_plan(try best_team(people, minutes, pool), people, minutes, pool)
+  }
+
+  is_staffed = made.team().all(id => pool.any(who => who.id == id and made.suits(who)))
+  if not (made.serves(people) and is_staffed) { panic("the search made a plan that breaks a rule") }
+  made
+}
+
+spec fn is_sound(made: Plan, people: [Participant], pool: [Interpreter]) -> Bool {
+  plans.everyone_understands(people, made)
+    and plans.one_direction_at_a_time(made)
+    and every crew in made.crews {
+      every channel in crew {
+        any who in pool {
+          who.id == channel.interpreter
+            and plans.asks_only_what_is_offered(made, who)
+            and plans.is_within_limit(made, who)
+        }
+      }
+    }
+}
+
+// Meeting any one of these is enough. There's one for each set of floor languages that gives every
+// speaker in need a language, and has none to spare.
+pub fn demands(people: [Participant]) -> List<Demand> {
+  speakers = languages.speakers_in_need(people)
+  var sets: List<List<Language>> = [[]]
+  for language in Language.all { sets += sets.map(set => set + [language]) }
+
+  // Each set comes after all of its subsets.
+  var least = List<List<Language>>()
+  for set in sets {
+    is_enough = speakers.all(speaker => speaker.speaks.any(language => set.has(language)))
+    has_spare = least.any(smaller => smaller.all(language => set.has(language)))
+    if is_enough and not has_spare { least.push(set) }
+  }
+
+  least.map(set => set.map(floor => routings.routings(floor, people)))
+}
+
+fn best_team(people: [Participant], minutes: MeetingMinutes, pool: [Interpreter]) -> Team? {
+  candidates = List.filled_by(pool.size, i => Candidate(i, pool[i], minutes))
+  found = demands(people).filter_map(demand => teams.choose(demand, candidates))
+  found.min_by(team => (team.relayed, team.members.size))
+}
+
+fn write_plan(
+  team: Team,
+  people: [Participant],
+  minutes: MeetingMinutes,
+  pool: [Interpreter],
+) -> Plan {
+  spoken = choose_spoken(people, team.crews.first.map(seat => seat.floor))
+  first = channels(team.crews.first, pool)
+  limit = team.members.map(member => pool[member.index].max_turn_minutes).min() else minutes
+  if limit >= minutes {
+    return Plan { minutes, spoken, crews: [first], turn_minutes: minutes }
+  }
+
+  // Take as few turns as the limit allows, and even them out, so that 40 minutes with a limit of 30
+  // are 20 and 20.
+  turn_minutes = minutes.ceil_div(minutes.ceil_div(limit))
+  Plan { minutes, spoken, crews: [first, channels(team.crews.second, pool)], turn_minutes }
+}
+
+fn channels(seats: [Seat], pool: [Interpreter]) -> List<Channel> {
+  seats.map(seat => Channel {
+    floor: seat.floor,
+    direction: seat.direction,
+    interpreter: pool[seat.holder.index].id,
+  })
+}
+
+// Each speaker uses their favorite among the languages that everyone understands, or else among
+// those that are interpreted.
+fn choose_spoken(people: [Participant], interpreted: [Language]) -> List<Language?> {
+  common = languages.common_languages(people)
+  people.map(person => {
+    person.speaks.first_where(language => common.has(language))
+      else person.speaks.first_where(language => interpreted.has(language))
+  })
+}

@@ -1,0 +1,56 @@
+import ./examples { pool_of, room }
+
+fn planned(people: [Str], minutes: MeetingMinutes, offers: [(Str, Int)]) -> Plan {
+  plan(room(people), minutes, pool_of(offers)) else panic("no plan")
+}
+
+test "nobody is booked for people who understand each other, however long they meet" {
+  made = planned(["de/fr", "rm fr/de", "/de fr"], 600, [("de>fr fr>de rm>de", 30)])
+  expect made.team().is_empty() and made.spoken == [:de, :fr, none]
+}
+
+test "a speaker keeps their favorite language if everyone understands it" {
+  expect planned(["fr de", "de/fr"], 60, []).spoken == [:fr, :de]
+}
+
+test "a speaker changes to a language that someone can interpret" {
+  made = planned(["rm de", "/it"], 60, [("de>it", 60), ("it>rm", 60)])
+  expect made.spoken == [:de, none] and made.team() == ["0"]
+}
+
+test "a speaker changes language to avoid a relay" {
+  made = planned(["de fr", "/it"], 60, [("de>rm", 60), ("rm>it", 60), ("fr>it", 60)])
+  expect made.spoken == [:fr, none] and made.team() == ["2"]
+}
+
+test "a chain of three interpreters is never used" {
+  chain = pool_of([("rm>de", 60), ("de>fr", 60), ("fr>it", 60)])
+  expect plan(room(["rm", "/fr"]), 60, chain) is not none
+  expect plan(room(["rm", "/it"]), 60, chain) is none
+}
+
+fn turn_lengths(minutes: MeetingMinutes, one_limit: Int, other_limit: Int) -> List<Int> {
+  made = planned(["de", "/fr"], minutes, [("de>fr", one_limit), ("de>fr", other_limit)])
+  made.turns().map(turn => turn.end - turn.start)
+}
+
+test turn_lengths {
+  30, 30, 30                => [30]
+  31, 30, 30                => [16, 15]
+  90, 30, 30                => [30, 30, 30]
+  70, 45, 20                => [18, 18, 18, 16]
+  3, 1, 2                   => [1, 1, 1]
+  1440, 20, Int.max_value() => [1440]
+}
+
+test "four languages with one-way interpreters take every one of them" {
+  var offers = List<(Text, Int)>()
+  for from in Language.all {
+    for to in Language.all.filter(other => other != from) {
+      offers += List.filled(2, ("{from.name}>{to.name}", 30))
+    }
+  }
+
+  made = planned(["de", "fr", "it", "rm"], 120, offers.map(offer => (offer.0[..], offer.1)))
+  expect made.team().size == 24 and made.turns().size == 4
+}
