@@ -18,6 +18,9 @@ fn is_whole_minute(at: time.Timestamp) -> Bool {
 
 pub fn minute_of(at: Time) -> Minute { at.to_parts().0 / 60 }
 
+// The minute that's under way.
+pub fn minute_at(now: Moment) -> Minute { now.seconds() / 60 }
+
 pub fn timestamp(minute: Minute) -> time.Timestamp {
   time.Timestamp.of(Moment.from_seconds(minute * 60))
 }

@@ -71,3 +71,8 @@ pub const urs_and_zoe = `[{"name":"Urs","speaks":["de"]},{"name":"Zoé","speaks"
 pub fn meeting_json(minutes: Int, participants: Str = urs_and_zoe, title: Str = "Claim") -> Text {
   "\{\"title\":\"{title}\",\"minutes\":{minutes},\"participants\":{participants}}"
 }
+
+// Returns the meeting's path.
+pub fn new_meeting(organizer: TestClient, minutes: Int, participants: Str = urs_and_zoe) -> Text {
+  "/meetings/{organizer.post("/meetings", meeting_json(minutes, participants)).text_at("id")}"
+}

@@ -3,15 +3,24 @@ import server/access_test { Customer }
 import server/request_search
 import server/scenarios { anonymous }
 import server/two_worlds
-import ./clients { logged_in, meeting_json, new_interpreter, new_organizer, with_server }
+import ./clients { at, logged_in, meeting_json, new_interpreter, new_organizer, with_server }
+
+// Eva interprets for every organizer, so she belongs to none of them.
+fn with_eva(scene: fn()) {
+  with_server(() => {
+    _ = new_interpreter("eva", "de>fr fr>de")
+    scene()
+  })
+}
 
 fn set_up_customer(name: Str) -> Customer {
   (owner, spare) = (new_organizer(name), logged_in(name))
-  _ = owner.post("/meetings", meeting_json(60, title: "{name}'s claim"))
-  interpreter = new_interpreter("{name}-ida", "de>fr fr>de")
+  id = owner.post("/meetings", meeting_json(60, title: "{name}'s claim")).text_at("id")
+  interpreter = new_interpreter("{name}-ida", "it>rm rm>it")
+  expect owner.get("/meetings/{id}/plan?start={at("09:00")}").status() == 200
   Customer {
     people: [owner, interpreter],
-    staff: [logged_in("boss")],
+    staff: [logged_in("boss"), logged_in("eva")],
     staff_only: ["/members/*"],
     leavers: [(spare, spare.new_request("POST", "/logout", ""))],
   }
@@ -19,17 +28,17 @@ fn set_up_customer(name: Str) -> Customer {
 
 test "each route keeps organizers apart" with scenarios {
   set_time_limit(5m)
-  access_test.run(with_server, set_up_customer)
+  access_test.run(with_eva, set_up_customer)
 }
 
 // This fails if a generated request breaks a rule in state.stet, causes a panic or gets a 500.
 test "no sequence of requests breaks a rule" (seed: request_search.Seed) with scenarios {
-  request_search.run(with_server, seed, set_up_customer)
+  request_search.run(with_eva, seed, set_up_customer)
 }
 
 // Ann makes her meeting in only one of two worlds, and the others have to see the same in both.
 test "nobody else can tell that Ann has a meeting" with scenarios {
-  two_worlds.run(with_server, worlds => {
+  two_worlds.run(with_eva, worlds => {
     (ann, bo) = (set_up_customer("ann").people[0], set_up_customer("bo").people[0])
     _ = worlds.secretly(
       owner: ann,

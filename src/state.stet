@@ -4,7 +4,7 @@ import server/saved_state { Tx }
 import server/store
 import ./calendar { Span }
 import ./languages { Directions, Name, Participant }
-import ./plans { MeetingMinutes, TurnLimit }
+import ./plans { Interpreter, MeetingMinutes, TurnLimit }
 
 pub type Participants = List<Participant> where 1 <= it.size <= 500
 
@@ -20,6 +20,10 @@ pub data Profile {
   directions: Directions,
   max_turn_minutes: TurnLimit,
   availability: List<Span>,
+}
+
+pub fn Profile.interpreter(self, id: Str) -> Interpreter {
+  Interpreter { id, directions: @directions, max_turn_minutes: @max_turn_minutes }
 }
 
 pub data Roles { organizer: Bool, interpreter: Bool }
