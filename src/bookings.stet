@@ -1,5 +1,6 @@
-// The routes by which an organizer plans a meeting.
-import server/http { Request, SignedIn }
+// The routes by which an organizer plans and books a meeting.
+import json { Json }
+import server/http { Request, Response, SignedIn }
 import server/verbs { Verbs }
 import ./access
 import ./calendar { Time }
@@ -7,14 +8,48 @@ import ./plan_view { PlanView }
 import ./scheduling
 import ./state { database }
 
-pub fn add_routes(edit router: http.Router<Text>) { router.read("GET /meetings/:id/plan", preview) }
+pub fn add_routes(edit router: http.Router<Text>) {
+  router.read("GET /meetings/:id/plan", preview)
+  router.write("PUT /meetings/:id/booking", book)
+  router.write("DELETE /meetings/:id/booking", cancel)
+}
 
 data PlanQuery is http.Query { start: Time }
 
 fn preview(caller: SignedIn<Text>, request: Request, id: Str, query: PlanQuery) -> PlanView {
   (start, now) = (calendar.minute_of(query.start), Clock.now())
   database.read(request, state => {
-    meeting = access.organizer_reading(state, caller).meeting(state, id)
-    plan_view.of(state, meeting.participants, scheduling.plan_at(state, meeting, start, now), start)
+    organizer = access.organizer_reading(state, caller)
+    meeting = organizer.meeting(state, id)
+    booking = scheduling.propose(state, organizer.key(id), meeting, start, now)
+    plan_view.of(state, meeting.participants, booking)
+  })
+}
+
+data BookingForm is Json { start: Time }
+
+fn book(caller: SignedIn<Text>, request: Request, id: Str, form: BookingForm) -> Response {
+  start = calendar.minute_of(form.start)
+  database.write(request, caller, (state, tx) => {
+    organizer = access.organizer_writing(state, tx)
+    (key, meeting) = (organizer.key(id), organizer.meeting(state, id))
+
+    // Asking again for the same start mustn't change the team.
+    booking = if state.bookings.get(key) is some(held) and held.span.start == start {
+      held
+    } else {
+      scheduling.book(edit state, key, meeting, start, tx.now)
+    }
+
+    http.json_of(200, plan_view.of(state, meeting.participants, booking))
+  })
+}
+
+fn cancel(caller: SignedIn<Text>, request: Request, id: Str) -> Response {
+  database.write(request, caller, (state, tx) => {
+    organizer = access.organizer_writing(state, tx)
+    _ = organizer.meeting(state, id)
+    state.bookings.remove(organizer.key(id))
+    http.empty(204)
   })
 }

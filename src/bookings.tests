@@ -1,5 +1,7 @@
 import server/scenarios
-import ./clients { at, new_interpreter, new_meeting, new_organizer, with_server }
+import ./clients {
+  at, book_at, meeting_json, new_interpreter, new_meeting, new_organizer, profile_json, with_server,
+}
 
 with scenarios
 
@@ -41,5 +43,74 @@ test "there's no plan for the past, or when the interpreter isn't available" {
     expect ann.get("{meeting}/plan?start={at("17:01")}").text_at("error") == "no_team"
     expect ann.get("{meeting}/plan?start=2027-03-01T08:59:00Z").text_at("error") == "in_the_past"
     expect ann.get("{meeting}/plan?start=soon").status() == 400
+  })
+}
+
+test "a booking holds its interpreter until it's moved, canceled or deleted" {
+  with_server(() => {
+    _ = new_interpreter("ida", "de>fr fr>de")
+    (ann, bo) = (new_organizer("ann"), new_organizer("bo"))
+    (hers, his) = (new_meeting(ann, 60), new_meeting(bo, 60))
+    booked = book_at(ann, hers, at("10:00"))
+    expect ann.get(hers).json_at("booking") == booked.body
+    for start in ["08:46", "10:00", "11:14"] {
+      expect book_at(bo, his, at(start)).text_at("error") == "no_team"
+    }
+
+    for start in ["08:45", "11:15"] { expect book_at(bo, his, at(start)).status() == 200 }
+
+    // A move that's refused leaves the booking, and one that overlaps its old time works.
+    expect book_at(ann, hers, at("10:01")).status() == 409
+    expect ann.get(hers).json_at("booking") == booked.body
+    expect book_at(ann, hers, at("09:30")).status() == 200
+
+    expect ann.delete("{hers}/booking").status() == 204
+    expect book_at(bo, his, at("09:30")).status() == 200
+    expect bo.delete(his).status() == 204
+    expect book_at(ann, hers, at("09:30")).status() == 200
+  })
+}
+
+test "people who understand each other get a booking with nobody in it" {
+  with_server(() => {
+    _ = new_interpreter("ida", "de>fr fr>de")
+    ann = new_organizer("ann")
+    people = `[{"name":"Urs","speaks":["de"]},{"name":"Zoé","speaks":["fr","de"]}]`
+    booked = book_at(ann, new_meeting(ann, 120, people), at("10:00"))
+    for list in ["team", "crews", "turns"] { expect booked.json_at(list) == "[]" }
+    expect booked.text_at("speakers.1.language") == "de"
+  })
+}
+
+test "the team stays the same until an edit needs another, and an edit that has none is refused" {
+  with_server(() => {
+    _ = new_interpreter("ida", "de>fr fr>de")
+    ann = new_organizer("ann")
+    meeting = new_meeting(ann, 60)
+    booked = book_at(ann, meeting, at("10:00"))
+    expect ann.put(meeting, meeting_json(90)).text_at("error") == "no_team"
+    expect ann.get(meeting).int_at("minutes") == 60
+
+    _ = new_interpreter("eva", "de>fr fr>de de>it", 90)
+    expect book_at(ann, meeting, at("10:00")).body == booked.body
+    expect ann.put(meeting, meeting_json(60, title: "Appeal")).json_at("booking") == booked.body
+    expect ann.put(meeting, meeting_json(90)).text_at("booking.team.0.name") == "eva"
+  })
+}
+
+test "a profile can't be changed so that a booking no longer fits" {
+  with_server(() => {
+    (ida, ann) = (new_interpreter("ida", "de>fr fr>de"), new_organizer("ann"))
+    expect book_at(ann, new_meeting(ann, 60), at("10:00")).status() == 200
+    for body in [
+      profile_json("ida", "de>fr"),
+      profile_json("ida", "de>fr fr>de", 59),
+      profile_json("ida", "de>fr fr>de", 60, [(at("10:01"), at("12:00"))]),
+    ] {
+      expect ida.put("/interpreter", body).text_at("error") == "booked"
+    }
+
+    just_enough = profile_json("ida", "de>fr fr>de", 60, [(at("10:00"), at("11:00"))])
+    expect ida.put("/interpreter", just_enough).status() == 200
   })
 }

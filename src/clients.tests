@@ -1,6 +1,6 @@
 // Helpers for the tests that run the whole server.
 import json
-import server/scenarios { TestClient, anonymous, as_user }
+import server/scenarios { Reply, TestClient, anonymous, as_user }
 import ./main
 
 pub fn with_server(scene: fn()) {
@@ -75,4 +75,8 @@ pub fn meeting_json(minutes: Int, participants: Str = urs_and_zoe, title: Str = 
 // Returns the meeting's path.
 pub fn new_meeting(organizer: TestClient, minutes: Int, participants: Str = urs_and_zoe) -> Text {
   "/meetings/{organizer.post("/meetings", meeting_json(minutes, participants)).text_at("id")}"
+}
+
+pub fn book_at(organizer: TestClient, meeting: Str, start: Str) -> Reply {
+  organizer.put("{meeting}/booking", json.object().put("start", start).finish())
 }

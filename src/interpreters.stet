@@ -60,6 +60,10 @@ fn save_profile(caller: SignedIn<Text>, request: Request, form: ProfileForm) -> 
   database.write(request, caller, (state, tx) => {
     access.require_interpreter(state, tx.user_id)
     state.profiles.put(tx.user_id, profile)
+    if not state.conflicts(tx.user_id, tx.now).is_empty() {
+      fail error.conflict("That doesn't fit a meeting that you're booked for.", code: "booked")
+    }
+
     http.json_of(200, view(profile))
   })
 }

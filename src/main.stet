@@ -16,8 +16,13 @@ import ./interpreters
 import ./meetings
 import ./state { admin_role, database }
 
-// A saved meeting can only be opened by these functions, each of which claims whom it's for.
-claim never uses private_rows.read_as except [access.organizer_reading, access.organizer_writing]
+// A saved meeting can only be opened by the store's rules, and by functions that claim whom it's
+// for.
+claim never uses private_rows.read_as except [
+  access.organizer_reading,
+  access.organizer_writing,
+  state.State.rules,
+]
 
 fn add_routes(edit router: http.Router<Text>) {
   accounts.add_routes(edit router)

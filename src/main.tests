@@ -3,7 +3,9 @@ import server/access_test { Customer }
 import server/request_search
 import server/scenarios { anonymous }
 import server/two_worlds
-import ./clients { at, logged_in, meeting_json, new_interpreter, new_organizer, with_server }
+import ./clients {
+  at, book_at, logged_in, meeting_json, new_interpreter, new_organizer, with_server,
+}
 
 // Eva interprets for every organizer, so she belongs to none of them.
 fn with_eva(scene: fn()) {
@@ -17,7 +19,9 @@ fn set_up_customer(name: Str) -> Customer {
   (owner, spare) = (new_organizer(name), logged_in(name))
   id = owner.post("/meetings", meeting_json(60, title: "{name}'s claim")).text_at("id")
   interpreter = new_interpreter("{name}-ida", "it>rm rm>it")
-  expect owner.get("/meetings/{id}/plan?start={at("09:00")}").status() == 200
+  start = at(if name == access_test.names[0] { "09:00" } else { "12:00" })
+  expect owner.get("/meetings/{id}/plan?start={start}").status() == 200
+  expect book_at(owner, "/meetings/{id}", start).status() == 200
   Customer {
     people: [owner, interpreter],
     staff: [logged_in("boss"), logged_in("eva")],
@@ -39,7 +43,10 @@ test "no sequence of requests breaks a rule" (seed: request_search.Seed) with sc
 // Ann makes her meeting in only one of two worlds, and the others have to see the same in both.
 test "nobody else can tell that Ann has a meeting" with scenarios {
   two_worlds.run(with_eva, worlds => {
-    (ann, bo) = (set_up_customer("ann").people[0], set_up_customer("bo").people[0])
+    (ann, bo) = (
+      set_up_customer(access_test.names[0]).people[0],
+      set_up_customer(access_test.names[1]).people[0],
+    )
     _ = worlds.secretly(
       owner: ann,
       outsiders: [bo, anonymous()],

@@ -6,8 +6,10 @@ import server/verbs { Verbs }
 import ./access
 import ./languages { MissingLink, Name }
 import ./paging { PageQuery }
+import ./plan_view { PlanView }
 import ./plans { MeetingMinutes }
-import ./state { database, Meeting, Participants }
+import ./scheduling
+import ./state { database, Meeting, MeetingKey, Participants, State }
 
 pub fn add_routes(edit router: http.Router<Text>) {
   router.write("POST /meetings", create)
@@ -29,15 +31,17 @@ data MeetingView is Json {
   minutes: Int,
   participants: Participants,
   missing_links: List<MissingLink>,
+  booking: PlanView?,
 }
 
-fn view(id: Str, meeting: Meeting) -> MeetingView {
+fn view(state: State, key: MeetingKey, meeting: Meeting) -> MeetingView {
   MeetingView {
-    id,
+    id: key.1,
     title: meeting.title,
     minutes: meeting.minutes,
     participants: meeting.participants,
     missing_links: languages.missing_links(meeting.participants),
+    booking: state.bookings.get(key).map(held => plan_view.of(state, meeting.participants, held)),
   }
 }
 
@@ -46,13 +50,14 @@ fn create(caller: SignedIn<Text>, request: Request, form: MeetingForm) -> Respon
     organizer = access.organizer_writing(state, tx)
     (id, meeting) = (tx.new_id(), form.meeting())
     state.meetings.insert(organizer.key(id), Private(organizer.id(), meeting))
-    Created(view(id, meeting)).respond()
+    Created(view(state, organizer.key(id), meeting)).respond()
   })
 }
 
 fn show(caller: SignedIn<Text>, request: Request, id: Str) -> MeetingView {
   database.read(request, state => {
-    view(id, access.organizer_reading(state, caller).meeting(state, id))
+    organizer = access.organizer_reading(state, caller)
+    view(state, organizer.key(id), organizer.meeting(state, id))
   })
 }
 
@@ -76,10 +81,17 @@ fn list(caller: SignedIn<Text>, request: Request, query: PageQuery) -> MeetingPa
 fn update(caller: SignedIn<Text>, request: Request, id: Str, form: MeetingForm) -> Response {
   database.write(request, caller, (state, tx) => {
     organizer = access.organizer_writing(state, tx)
-    _ = organizer.meeting(state, id)
-    meeting = form.meeting()
-    state.meetings.put(organizer.key(id), Private(organizer.id(), meeting))
-    http.json_of(200, view(id, meeting))
+    (key, earlier, meeting) = (organizer.key(id), organizer.meeting(state, id), form.meeting())
+    state.meetings.put(key, Private(organizer.id(), meeting))
+
+    // A booked meeting keeps its start. If no team fits it any more, the whole edit is refused.
+    needs_new_plan =
+      meeting.minutes != earlier.minutes or meeting.participants != earlier.participants
+    if needs_new_plan and state.bookings.get(key) is some(held) {
+      _ = scheduling.book(edit state, key, meeting, held.span.start, tx.now)
+    }
+
+    http.json_of(200, view(state, key, meeting))
   })
 }
 
@@ -88,6 +100,7 @@ fn delete(caller: SignedIn<Text>, request: Request, id: Str) -> Response {
     organizer = access.organizer_writing(state, tx)
     _ = organizer.meeting(state, id)
     state.meetings.remove(organizer.key(id))
+    state.bookings.remove(organizer.key(id))
     http.empty(204)
   })
 }

@@ -1,10 +1,10 @@
 // A plan as its organizer sees it, with names and times of day.
 import json { Json }
 import time { Timestamp }
-import ./calendar { Minute }
+import ./calendar
 import ./languages { Language, Participant }
-import ./plans { Channel, Plan }
-import ./state { State }
+import ./plans { Channel }
+import ./state { Booking, State }
 
 // `name` is left out once an interpreter of a past meeting has left.
 data Member { id: Text, name: Text? }
@@ -30,10 +30,11 @@ pub data PlanView is Json {
   turns: List<TurnView>,
 }
 
-pub fn of(state: State, people: [Participant], plan: Plan, start: Minute) -> PlanView {
+pub fn of(state: State, people: [Participant], booking: Booking) -> PlanView {
+  (plan, start) = (booking.plan, booking.span.start)
   var view = PlanView {
     start: calendar.timestamp(start),
-    end: calendar.timestamp(start + plan.minutes),
+    end: calendar.timestamp(booking.span.end),
     team: plan.team().map(id => Member { id, name: state.profiles.get(id)?.name }),
     speakers: [],
     crews: [],

@@ -1,29 +1,52 @@
-// Plans a meeting with the interpreters who are stored.
+// Plans and books a meeting with the interpreters who are stored.
 import error
 import ./calendar { Minute, Span }
 import ./planner
-import ./plans { Interpreter, Plan }
-import ./state { Meeting, State }
+import ./plans { Interpreter }
+import ./state { Booking, Meeting, MeetingKey, State }
 
-// Fails with 409 if the start has passed, or no team is free then.
-pub fn plan_at(state: State, meeting: Meeting, start: Minute, now: Moment) -> Plan {
+// Fails with 409 if the start has passed, or no team is free then. A booking that the meeting
+// already has isn't in the way, so it can be moved by a few minutes.
+pub fn propose(
+  state: State,
+  key: MeetingKey,
+  meeting: Meeting,
+  start: Minute,
+  now: Moment,
+) -> Booking {
   if start < calendar.minute_at(now) {
     fail error.conflict("That start has passed.", code: "in_the_past")
   }
 
-  pool = free_interpreters(state, Span { start, end: start + meeting.minutes })
-  planner.plan(meeting.participants, meeting.minutes, pool) else fail error.conflict(
+  span = Span { start, end: start + meeting.minutes }
+  pool = free_interpreters(state, key, span)
+  plan = planner.plan(meeting.participants, meeting.minutes, pool) else fail error.conflict(
     "The interpreters who are free then can't cover this meeting.",
     code: "no_team",
   )
+
+  Booking { span, plan }
 }
 
-fn free_interpreters(state: State, span: Span) -> List<Interpreter> {
+// Call this in the change that saves it, so that nobody else can take the team in between.
+pub fn book(
+  edit state: State,
+  key: MeetingKey,
+  meeting: Meeting,
+  start: Minute,
+  now: Moment,
+) -> Booking {
+  booking = propose(state, key, meeting, start, now)
+  state.bookings.put(key, booking)
+  booking
+}
+
+fn free_interpreters(state: State, key: MeetingKey, span: Span) -> List<Interpreter> {
   var pool = List<Interpreter>()
   for row in state.profiles.all() {
-    profile = row.value()
-    if calendar.is_free(profile.availability, [], span) {
-      pool.push(profile.interpreter(row.key()))
+    (id, profile) = (row.key(), row.value())
+    if calendar.is_free(profile.availability, state.booked_near(id, span, except: key), span) {
+      pool.push(profile.interpreter(id))
     }
   }
 

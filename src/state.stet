@@ -2,9 +2,9 @@
 import server/private_rows { Private }
 import server/saved_state { Tx }
 import server/store
-import ./calendar { Span }
+import ./calendar { Minute, Span }
 import ./languages { Directions, Name, Participant }
-import ./plans { Interpreter, MeetingMinutes, TurnLimit }
+import ./plans { Interpreter, MeetingMinutes, Plan, TurnLimit }
 
 pub type Participants = List<Participant> where 1 <= it.size <= 500
 
@@ -26,12 +26,25 @@ pub fn Profile.interpreter(self, id: Str) -> Interpreter {
   Interpreter { id, directions: @directions, max_turn_minutes: @max_turn_minutes }
 }
 
+pub data Booking { span: Span, plan: Plan } where span.end - span.start == plan.minutes
+
+// An interpreter's bookings, in the order of their ends.
+pub data BookingIndexes { interpreter: store.Index<(Text, Int)> }
+
+pub BookingIndexes is store.Indexes<MeetingKey, Booking> {
+  fn add_keys(edit self, _key: MeetingKey, booking: Booking) {
+    for id in booking.plan.team() { @interpreter.add((id, booking.span.end)) }
+  }
+}
+
 pub data Roles { organizer: Bool, interpreter: Bool }
 
 pub type State {
   pub roles: store.Table<Text, Roles> = store.Table(),       // by member
   pub profiles: store.Table<Text, Profile> = store.Table(),  // by member
   pub meetings: store.Table<MeetingKey, Private<Meeting>> = store.Table(),
+  // Everyone's plans depend on these, so they aren't private, and have no title or names.
+  pub bookings: store.Table<MeetingKey, Booking, store.InMemory, BookingIndexes> = store.Table(),
 }
 
 pub State is store.Tables
@@ -47,6 +60,49 @@ pub fn State.roles_of(self, member: Str) -> Roles {
   @roles.get(member) else Roles { organizer: false, interpreter: false }
 }
 
+// The keys of the interpreter's bookings that haven't ended.
+pub fn State.upcoming(self, interpreter: Str, now: Moment) -> List<MeetingKey> {
+  rows = @bookings.all_by(it => it.interpreter).under(interpreter)
+  rows.after((interpreter, calendar.minute_at(now))).keys()
+}
+
+// The interpreter's bookings that are within a break of `span`, in order, apart from one meeting's.
+pub fn State.booked_near(self, interpreter: Str, span: Span, except: MeetingKey) -> List<Span> {
+  var booked = List<Span>()
+  rows = @bookings.all_by(it => it.interpreter).under(interpreter)
+  for row in rows.after((interpreter, span.start - calendar.break_minutes)) {
+    if row.key() == except { continue }
+    other = row.read(booking => booking.span)
+    if other.start >= span.end + calendar.break_minutes { break }
+    booked.push(other)
+  }
+
+  booked
+}
+
+// Whether the interpreter is free for the meeting, and can do their part of it.
+pub fn State.can_keep(self, interpreter: Str, key: MeetingKey, booking: Booking) -> Bool {
+  booked = @booked_near(interpreter, booking.span, except: key)
+  true == @profiles.read(interpreter, profile => {
+    calendar.is_free(profile.availability, booked, booking.span)
+      and booking.plan.suits(profile.interpreter(interpreter))
+  })
+}
+
+// The interpreter's upcoming bookings that don't fit their profile, or all if they have none.
+pub fn State.conflicts(self, interpreter: Str, now: Moment) -> List<MeetingKey> {
+  @upcoming(interpreter, now).filter(key => {
+    not @can_keep(interpreter, key, @bookings.get(key) else panic("it's in the index"))
+  })
+}
+
+fn State.booking_serves_meeting(self, key: MeetingKey, reader: private_rows.Reader) -> Bool {
+  booking = @bookings.get(key) else return true
+  stored = @meetings.get(key) else return false
+  meeting = stored.read(reader) else return false
+  booking.plan.minutes == meeting.minutes and booking.plan.serves(meeting.participants)
+}
+
 pub fn State.set_roles(edit self, member: Str, roles: Roles) {
   @roles.put(member, roles)
   if not roles.interpreter { @profiles.remove(member) }
@@ -55,10 +111,11 @@ pub fn State.set_roles(edit self, member: Str, roles: Roles) {
 // Deletes a removed member's data. The library calls it as that member.
 pub fn State.remove_member(edit self, edit tx: Tx, _member_id: Str) {
   // A new table won't compile until it's listed here.
-  State { roles: _, profiles: _, meetings: _ } = self
+  State { roles: _, profiles: _, meetings: _, bookings: _ } = self
   @roles.remove(tx.user_id)
   @profiles.remove(tx.user_id)
   _ = @meetings.remove_range(:under(tx.user_id))
+  _ = @bookings.remove_range(:under(tx.user_id))
 }
 
 pub State is saved_state.Stored {
@@ -66,7 +123,7 @@ pub State is saved_state.Stored {
 
   fn rules(before: State, after: State, edit tx: Tx) {
     // A new table won't compile until it's listed here.
-    State { roles, profiles, meetings } = after
+    State { roles, profiles, meetings, bookings } = after
 
     by_admin = roles.all_changes(before.roles, (member, _, given) => {
       tx.role >= admin_role or (member == tx.user_id and given is none)
@@ -85,6 +142,29 @@ pub State is saved_state.Stored {
 
     true_owner = meetings.all_new_values(before.meetings, row => row.owner, id => id == tx.user_id)
     tx.guard_rule("a meeting belongs to the member who made it", true_owner)
+
+    by_organizer = bookings.all_changes(before.bookings, ((owner, _), _, _) => owner == tx.user_id)
+    tx.guard_rule("only its organizer can book a meeting", by_organizer)
+
+    // Either row's change could break this.
+    is_served = bookings.all_changes(before.bookings, (key, _, _) => {
+      after.booking_serves_meeting(key, private_rows.read_as(key.0))
+    })
+      and meetings.all_changes(before.meetings, (key, _, _) => {
+        after.booking_serves_meeting(key, private_rows.read_as(key.0))
+      })
+
+    tx.guard_rule("everyone in a booked meeting understands every speaker", is_served)
+
+    can_work = bookings.all_changes(before.bookings, (key, _, saved) => {
+      booking = saved else return true
+      booking.plan.team().all(id => after.can_keep(id, key, booking))
+    })
+      and profiles.all_changes(before.profiles, (id, _, saved) => {
+        saved is none or after.conflicts(id, tx.now).is_empty()
+      })
+
+    tx.guard_rule("interpreters are booked only for what they can do", can_work)
 
     count = meetings.count_under(tx.user_id)
     tx.guard_rule(

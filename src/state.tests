@@ -21,11 +21,19 @@ fn add_meeting(edit state: State, owner: Str, id: Str) {
   state.meetings.put((owner, id), Private(owner, review))
 }
 
+// Ida interprets the review alone.
+fn booking_at(start: Minute) -> Booking {
+  channel = plans.Channel { floor: :de, direction: ida.directions[0], interpreter: "ida" }
+  plan = Plan { minutes: 60, spoken: [:de, none], crews: [[channel]], turn_minutes: 60 }
+  Booking { span: Span { start, end: start + 60 }, plan }
+}
+
 fn example() -> State {
   var state = State {}
   state.roles.put("ann", Roles { organizer: true, interpreter: false })
   state.profiles.put("ida", ida)
   add_meeting(edit state, "ann", "0")
+  state.bookings.put(("ann", "0"), booking_at(100))
   state
 }
 
@@ -39,8 +47,9 @@ fn is_allowed(user_id: Str, make_edit: fn(edit State)) -> Bool {
 }
 
 test "only its organizer can change a meeting" {
-  expect is_allowed("ann", state => state.meetings.remove(("ann", "0")))
-  expect not is_allowed("bo", state => state.meetings.remove(("ann", "0")))
+  renamed = Private("ann", Meeting { ..review, title: "Appeal" })
+  expect is_allowed("ann", state => state.meetings.put(("ann", "0"), renamed))
+  expect not is_allowed("bo", state => state.meetings.put(("ann", "0"), renamed))
   expect not is_allowed("bo", state => add_meeting(edit state, "ann", "1"))
 }
 
@@ -58,6 +67,7 @@ test "a removed member's meetings are deleted, and nobody else's are" {
   add_meeting(edit state, "bo", "0")
   state.remove_member(edit tx, "ann")
   expect state.meetings.size() == 1 and state.meetings.has(("bo", "0"))
+  expect state.bookings.size() == 0
 }
 
 test "a member can give up their own roles, and do nothing else with roles" {
@@ -75,4 +85,41 @@ test "only an interpreter can write their profile" {
   }))
 
   expect not is_allowed("ann", state => state.profiles.put("eva", ida))
+}
+
+test "only its organizer can book a meeting" {
+  expect is_allowed("ann", state => state.bookings.put(("ann", "0"), booking_at(110)))
+  expect not is_allowed("bo", state => state.bookings.put(("ann", "0"), booking_at(110)))
+  expect not is_allowed("bo", state => state.bookings.remove(("ann", "0")))
+}
+
+test "everyone in a booked meeting understands every speaker" {
+  ada = Participant { name: "Ada", speaks: [], understands: [:it] }
+  with_ada = Meeting { ..review, participants: [review.participants[0], ada] }
+  for edited in [with_ada, Meeting { ..review, minutes: 61 }] {
+    expect not is_allowed("ann", state => state.meetings.put(("ann", "0"), Private("ann", edited)))
+  }
+
+  unstaffed = Booking { ..booking_at(100), plan: Plan { ..booking_at(100).plan, crews: [[]] } }
+  expect not is_allowed("ann", state => state.bookings.put(("ann", "0"), unstaffed))
+  expect not is_allowed("ann", state => state.meetings.remove(("ann", "0")))
+}
+
+fn can_bo_book(start: Minute) -> Bool {
+  is_allowed("bo", state => {
+    add_meeting(edit state, "bo", "0")
+    state.bookings.put(("bo", "0"), booking_at(start))
+  })
+}
+
+test "interpreters are booked only for what they can do" {
+  for start in [25, 175, 940] { expect can_bo_book(start) }
+  for start in [26, 100, 174, 941] { expect not can_bo_book(start) }
+  for edited in [
+    Profile { ..ida, directions: [] },
+    Profile { ..ida, max_turn_minutes: 59 },
+    Profile { ..ida, availability: [] },
+  ] {
+    expect not is_allowed("ida", state => state.profiles.put("ida", edited))
+  }
 }
