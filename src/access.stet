@@ -59,3 +59,16 @@ pub fn Organizer.read(self, stored: Private<Meeting>) -> Meeting? {
 pub fn Organizer.meeting(self, state: State, id: Str) -> Meeting {
   error.found(@read(error.found(state.meetings.get(@key(id)))))
 }
+
+// The title is all that an interpreter sees of a meeting, and only while they're booked for it.
+pub fn title_for_team(state: State, caller: http.SignedIn<Text>, key: MeetingKey) -> Text? {
+  claim if result is not none {
+    state.bookings.row(key) is some(held)
+      and not held.is_called_off
+      and held.plan.team().has(caller.id)
+  }
+
+  if not (try state.live_booking(key)).plan.team().has(caller.id) { return none }
+  stored = try state.meetings.get(key)
+  stored.read(private_rows.read_as(stored.owner))?.title
+}

@@ -45,7 +45,8 @@ data RolesForm is Json { organizer: Bool, interpreter: Bool }
 fn set_roles(admin: Staff<Text>, request: Request, name: Str, form: RolesForm) -> Response {
   database.write(request, admin, (state, tx) => {
     member = error.found(tx.members.by_name(name))
-    state.set_roles(member.id, Roles { organizer: form.organizer, interpreter: form.interpreter })
+    roles = Roles { organizer: form.organizer, interpreter: form.interpreter }
+    state.set_roles(member.id, roles, tx.now)
     tx.withhold_stored_responses(member.id)
     http.json_of(200, form)
   })

@@ -35,7 +35,7 @@ fn book(caller: SignedIn<Text>, request: Request, id: Str, form: BookingForm) ->
     (key, meeting) = (organizer.key(id), organizer.meeting(state, id))
 
     // Asking again for the same start mustn't change the team.
-    booking = if state.bookings.get(key) is some(held) and held.span.start == start {
+    booking = if state.live_booking(key) is some(held) and held.span.start == start {
       held
     } else {
       scheduling.book(edit state, key, meeting, start, tx.now)

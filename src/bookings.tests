@@ -1,6 +1,7 @@
-import server/scenarios
+import server/scenarios { becomes_true, day, move_clock }
 import ./clients {
-  at, book_at, meeting_json, new_interpreter, new_meeting, new_organizer, profile_json, with_server,
+  at, book_at, give_roles, meeting_json, new_interpreter, new_meeting, new_organizer, profile_json,
+  with_server,
 }
 
 with scenarios
@@ -112,5 +113,64 @@ test "a profile can't be changed so that a booking no longer fits" {
 
     just_enough = profile_json("ida", "de>fr fr>de", 60, [(at("10:00"), at("11:00"))])
     expect ida.put("/interpreter", just_enough).status() == 200
+  })
+}
+
+test "an interpreter who withdraws calls off just the meetings that no longer fit" {
+  with_server(() => {
+    (ida, ann) = (new_interpreter("ida", "de>fr fr>de"), new_organizer("ann"))
+    (early, late) = (new_meeting(ann, 60), new_meeting(ann, 60))
+    _ = (book_at(ann, early, at("09:00")), book_at(ann, late, at("14:00")))
+    mornings = profile_json("ida", "de>fr fr>de", 60, [(at("08:00"), at("12:00"))])
+    expect ida.put("/interpreter?withdraw=true", mornings).status() == 200
+
+    listed = ann.get("/meetings")
+    expect listed.text_at("meetings.0.status") == "booked"
+    expect listed.text_at("meetings.1.status") == "called_off"
+    expect listed.text_at("meetings.1.start") == at("14:00")
+    expect not ann.get(late).contains("ida")
+
+    expect book_at(ann, late, at("14:00")).text_at("error") == "no_team"
+    _ = new_interpreter("eva", "de>fr fr>de")
+    expect book_at(ann, late, at("14:00")).text_at("team.0.name") == "eva"
+    expect ann.get(late).text_at("status") == "booked"
+  })
+}
+
+test "when an interpreter goes, their meeting is called off and their partner is freed" {
+  with_server(() => {
+    (ida, _) = (new_interpreter("ida", "de>fr fr>de"), new_interpreter("eva", "de>fr fr>de"))
+    ann = new_organizer("ann")
+    long = new_meeting(ann, 120)
+    expect book_at(ann, long, at("10:00")).int_at("team.size") == 2
+    if each(true, false) { give_roles("ida") } else { expect ida.delete("/me").status() == 204 }
+
+    expect becomes_true(10s, () => ann.get(long).text_at("status") == "called_off")
+    expect book_at(ann, new_meeting(ann, 60), at("10:00")).text_at("team.0.name") == "eva"
+  })
+}
+
+test "when an organizer goes, their interpreters are freed" {
+  with_server(() => {
+    _ = new_interpreter("ida", "de>fr fr>de")
+    (ann, bo) = (new_organizer("ann"), new_organizer("bo"))
+    expect book_at(ann, new_meeting(ann, 60), at("10:00")).status() == 200
+    if each(true, false) { give_roles("ann") } else { expect ann.delete("/me").status() == 204 }
+
+    his = new_meeting(bo, 60)
+    expect becomes_true(10s, () => book_at(bo, his, at("10:00")).status() == 200)
+  })
+}
+
+test "a meeting that's over stays booked, whatever its interpreter does" {
+  with_server(() => {
+    (ida, ann) = (new_interpreter("ida", "de>fr fr>de"), new_organizer("ann"))
+    meeting = new_meeting(ann, 60)
+    expect book_at(ann, meeting, at("10:00")).status() == 200
+    move_clock(day * 2)
+    expect ida.put("/interpreter", profile_json("ida", "it>rm")).status() == 200
+    give_roles("ida")
+    shown = ann.get(meeting)
+    expect shown.text_at("status") == "booked" and not shown.contains("ida")
   })
 }

@@ -49,6 +49,8 @@ fn Shortlists.fill(self, directions: [Direction], next: Size, edit chosen: [Size
   for position in @positions[bit][..@sizes[bit]] {
     if chosen[..next].has(position) { continue }
     chosen[next] = position
+
+    // allow(may-not-terminate): `next` rises to the number of directions, which is three at most.
     if @fill(directions, next + 1, edit chosen) { return true }
   }
 
@@ -100,6 +102,8 @@ fn divide(demand: [List<Routing>], for_first: [Candidate], for_second: [Candidat
   for contested in taken {
     left.push(contested)
     if one_crew(demand, left) is none { continue }
+
+    // allow(may-not-terminate): each call has one candidate fewer in one of the two lists.
     return divide(demand, without(for_first, contested), for_second)
       else divide(demand, for_first, without(for_second, contested))
   }

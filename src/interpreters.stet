@@ -55,15 +55,28 @@ fn view(profile: Profile) -> ProfileView {
   }
 }
 
-fn save_profile(caller: SignedIn<Text>, request: Request, form: ProfileForm) -> Response {
+// `withdraw` calls off the bookings that don't fit the new profile, as when someone falls ill.
+data SaveQuery is http.Query { withdraw: Bool = false }
+
+fn save_profile(
+  caller: SignedIn<Text>,
+  request: Request,
+  query: SaveQuery,
+  form: ProfileForm,
+) -> Response {
   profile = form.profile()
   database.write(request, caller, (state, tx) => {
     access.require_interpreter(state, tx.user_id)
     state.profiles.put(tx.user_id, profile)
-    if not state.conflicts(tx.user_id, tx.now).is_empty() {
-      fail error.conflict("That doesn't fit a meeting that you're booked for.", code: "booked")
+    conflicts = state.conflicts(tx.user_id, tx.now)
+    if not (conflicts.is_empty() or query.withdraw) {
+      fail error.conflict(
+        "That doesn't fit a meeting that you're booked for. Add ?withdraw=true to call it off.",
+        code: "booked",
+      )
     }
 
+    state.call_off(conflicts)
     http.json_of(200, view(profile))
   })
 }

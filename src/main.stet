@@ -11,6 +11,7 @@ import server/private_rows
 import server/saved_state
 import ./access
 import ./accounts
+import ./agenda
 import ./bookings
 import ./interpreters
 import ./meetings
@@ -21,12 +22,14 @@ import ./state { admin_role, database }
 claim never uses private_rows.read_as except [
   access.organizer_reading,
   access.organizer_writing,
+  access.title_for_team,
   state.State.rules,
 ]
 
 fn add_routes(edit router: http.Router<Text>) {
   accounts.add_routes(edit router)
   interpreters.add_routes(edit router)
+  agenda.add_routes(edit router)
   meetings.add_routes(edit router)
   bookings.add_routes(edit router)
   router.health("/healthz", () => true)

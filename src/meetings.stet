@@ -1,15 +1,17 @@
 // The routes by which an organizer lists a meeting's participants.
 import json { Json }
+import time { Timestamp }
 import server/http { Created, Reply, Request, Response, SignedIn }
 import server/private_rows { Private }
 import server/verbs { Verbs }
 import ./access
+import ./calendar
 import ./languages { MissingLink, Name }
 import ./paging { PageQuery }
 import ./plan_view { PlanView }
 import ./plans { MeetingMinutes }
 import ./scheduling
-import ./state { database, Meeting, MeetingKey, Participants, State }
+import ./state { Booking, database, Meeting, MeetingKey, Participants, State }
 
 pub fn add_routes(edit router: http.Router<Text>) {
   router.write("POST /meetings", create)
@@ -25,23 +27,38 @@ fn MeetingForm.meeting(self) -> Meeting {
   Meeting { title: @title, minutes: @minutes, participants: @participants }
 }
 
+type Status = open | booked | called_off
+
+fn status_of(booking: Booking?) -> Status {
+  held = booking else return :open
+  if held.is_called_off { :called_off } else { :booked }
+}
+
+// The start that's booked, or that was until it was called off.
+fn start_of(booking: Booking?) -> Timestamp? { calendar.timestamp((try booking).span.start) }
+
 data MeetingView is Json {
   id: Text,
   title: Text,
   minutes: Int,
   participants: Participants,
   missing_links: List<MissingLink>,
+  status: Status,
+  start: Timestamp?,
   booking: PlanView?,
 }
 
 fn view(state: State, key: MeetingKey, meeting: Meeting) -> MeetingView {
+  booking = state.bookings.get(key)
   MeetingView {
     id: key.1,
     title: meeting.title,
     minutes: meeting.minutes,
     participants: meeting.participants,
     missing_links: languages.missing_links(meeting.participants),
-    booking: state.bookings.get(key).map(held => plan_view.of(state, meeting.participants, held)),
+    status: status_of(booking),
+    start: start_of(booking),
+    booking: state.live_booking(key).map(held => plan_view.of(state, meeting.participants, held)),
   }
 }
 
@@ -61,7 +78,7 @@ fn show(caller: SignedIn<Text>, request: Request, id: Str) -> MeetingView {
   })
 }
 
-data Summary { id: Text, title: Text, minutes: Int }
+data Summary { id: Text, title: Text, minutes: Int, status: Status, start: Timestamp? }
 data MeetingPage { meetings: List<Summary>, next: Text? }
 MeetingPage is Json { writes_null = true }
 
@@ -71,7 +88,14 @@ fn list(caller: SignedIn<Text>, request: Request, query: PageQuery) -> MeetingPa
     rows = state.meetings.all().under(organizer.id())
     page = rows.page(query.from, query.limit, ((_, id), stored) => {
       meeting = try organizer.read(stored)
-      Summary { id, title: meeting.title, minutes: meeting.minutes }
+      booking = state.bookings.get(organizer.key(id))
+      Summary {
+        id,
+        title: meeting.title,
+        minutes: meeting.minutes,
+        status: status_of(booking),
+        start: start_of(booking),
+      }
     })
 
     MeetingPage { meetings: page.items, next: page.next }
@@ -87,7 +111,7 @@ fn update(caller: SignedIn<Text>, request: Request, id: Str, form: MeetingForm) 
     // A booked meeting keeps its start. If no team fits it any more, the whole edit is refused.
     needs_new_plan =
       meeting.minutes != earlier.minutes or meeting.participants != earlier.participants
-    if needs_new_plan and state.bookings.get(key) is some(held) {
+    if needs_new_plan and state.live_booking(key) is some(held) {
       _ = scheduling.book(edit state, key, meeting, held.span.start, tx.now)
     }
 

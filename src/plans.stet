@@ -29,6 +29,10 @@ pub fn Plan.team(self) -> List<Text> {
     every channel in crew { result.has(channel.interpreter) }
   }
 
+  claim every id: Text {
+    result.has(id) == any crew in @crews { is_in(crew, id) }
+  }
+
   var team = List<Text>()
   for crew in @crews {
     for channel in crew { team.push_unique(channel.interpreter) }

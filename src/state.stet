@@ -26,13 +26,16 @@ pub fn Profile.interpreter(self, id: Str) -> Interpreter {
   Interpreter { id, directions: @directions, max_turn_minutes: @max_turn_minutes }
 }
 
-pub data Booking { span: Span, plan: Plan } where span.end - span.start == plan.minutes
+// One that's called off holds nobody, and is only kept so that its organizer can see that.
+pub data Booking { span: Span, plan: Plan, is_called_off: Bool = false }
+  where span.end - span.start == plan.minutes
 
 // An interpreter's bookings, in the order of their ends.
 pub data BookingIndexes { interpreter: store.Index<(Text, Int)> }
 
 pub BookingIndexes is store.Indexes<MeetingKey, Booking> {
   fn add_keys(edit self, _key: MeetingKey, booking: Booking) {
+    if booking.is_called_off { return }
     for id in booking.plan.team() { @interpreter.add((id, booking.span.end)) }
   }
 }
@@ -60,6 +63,11 @@ pub fn State.roles_of(self, member: Str) -> Roles {
   @roles.get(member) else Roles { organizer: false, interpreter: false }
 }
 
+pub fn State.live_booking(self, key: MeetingKey) -> Booking? {
+  booking = try @bookings.get(key)
+  if booking.is_called_off { none } else { booking }
+}
+
 // The keys of the interpreter's bookings that haven't ended.
 pub fn State.upcoming(self, interpreter: Str, now: Moment) -> List<MeetingKey> {
   rows = @bookings.all_by(it => it.interpreter).under(interpreter)
@@ -73,6 +81,8 @@ pub fn State.booked_near(self, interpreter: Str, span: Span, except: MeetingKey)
   for row in rows.after((interpreter, span.start - calendar.break_minutes)) {
     if row.key() == except { continue }
     other = row.read(booking => booking.span)
+
+    // An interpreter's bookings don't overlap, so they're in the order of their starts too.
     if other.start >= span.end + calendar.break_minutes { break }
     booked.push(other)
   }
@@ -100,12 +110,32 @@ fn State.booking_serves_meeting(self, key: MeetingKey, reader: private_rows.Read
   booking = @bookings.get(key) else return true
   stored = @meetings.get(key) else return false
   meeting = stored.read(reader) else return false
-  booking.plan.minutes == meeting.minutes and booking.plan.serves(meeting.participants)
+  booking.is_called_off
+    or (booking.plan.minutes == meeting.minutes and booking.plan.serves(meeting.participants))
 }
 
-pub fn State.set_roles(edit self, member: Str, roles: Roles) {
+// Frees each whole team, since the rest of it couldn't serve the meeting alone.
+pub fn State.call_off(edit self, keys: [MeetingKey]) {
+  for key in keys {
+    _ = @bookings.update(key, booking => { booking.is_called_off = true })
+  }
+}
+
+fn State.remove_interpreter(edit self, member: Str, now: Moment) {
+  @profiles.remove(member)
+  @call_off(@upcoming(member, now))
+}
+
+pub fn State.set_roles(edit self, member: Str, roles: Roles, now: Moment) {
   @roles.put(member, roles)
-  if not roles.interpreter { @profiles.remove(member) }
+  if not roles.interpreter { @remove_interpreter(member, now) }
+
+  // Nobody could cancel these any more.
+  if not roles.organizer {
+    held = @bookings.all().under(member).to_list()
+    upcoming = held.filter(((_, booking)) => booking.span.end > calendar.minute_at(now))
+    @call_off(upcoming.map(((key, _)) => key))
+  }
 }
 
 // Deletes a removed member's data. The library calls it as that member.
@@ -113,7 +143,7 @@ pub fn State.remove_member(edit self, edit tx: Tx, _member_id: Str) {
   // A new table won't compile until it's listed here.
   State { roles: _, profiles: _, meetings: _, bookings: _ } = self
   @roles.remove(tx.user_id)
-  @profiles.remove(tx.user_id)
+  @remove_interpreter(tx.user_id, tx.now)
   _ = @meetings.remove_range(:under(tx.user_id))
   _ = @bookings.remove_range(:under(tx.user_id))
 }
@@ -143,8 +173,17 @@ pub State is saved_state.Stored {
     true_owner = meetings.all_new_values(before.meetings, row => row.owner, id => id == tx.user_id)
     tx.guard_rule("a meeting belongs to the member who made it", true_owner)
 
-    by_organizer = bookings.all_changes(before.bookings, ((owner, _), _, _) => owner == tx.user_id)
-    tx.guard_rule("only its organizer can book a meeting", by_organizer)
+    by_organizer = bookings.all_changes(before.bookings, ((owner, _), held, saved) => {
+      if owner == tx.user_id { return true }
+      earlier = held else return false
+      saved == Booking { ..earlier, is_called_off: true }
+        and (tx.role >= admin_role or earlier.plan.team().has(tx.user_id))
+    })
+
+    tx.guard_rule(
+      "only its organizer books a meeting, and its team or an admin may call it off",
+      by_organizer,
+    )
 
     // Either row's change could break this.
     is_served = bookings.all_changes(before.bookings, (key, _, _) => {
@@ -158,11 +197,12 @@ pub State is saved_state.Stored {
 
     can_work = bookings.all_changes(before.bookings, (key, _, saved) => {
       booking = saved else return true
-      booking.plan.team().all(id => after.can_keep(id, key, booking))
+      booking.is_called_off or booking.plan.team().all(id => after.can_keep(id, key, booking))
     })
-      and profiles.all_changes(before.profiles, (id, _, saved) => {
-        saved is none or after.conflicts(id, tx.now).is_empty()
-      })
+      and profiles.all_changes(
+        before.profiles,
+        (id, _, _) => after.conflicts(id, tx.now).is_empty(),
+      )
 
     tx.guard_rule("interpreters are booked only for what they can do", can_work)
 

@@ -123,3 +123,15 @@ test "interpreters are booked only for what they can do" {
     expect not is_allowed("ida", state => state.profiles.put("ida", edited))
   }
 }
+
+test "a member of the team can call a booking off, and do nothing else with it" {
+  expect is_allowed("ida", state => state.call_off([("ann", "0")]))
+  expect not is_allowed("bo", state => state.call_off([("ann", "0")]))
+  expect not is_allowed("ida", state => state.bookings.put(("ann", "0"), booking_at(110)))
+  expect not is_allowed("ida", state => state.bookings.remove(("ann", "0")))
+}
+
+test "an interpreter can't leave a booking behind" {
+  expect not is_allowed("ida", state => state.profiles.remove("ida"))
+  expect is_allowed("ida", state => state.remove_interpreter("ida", Moment.epoch()))
+}

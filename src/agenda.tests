@@ -1,0 +1,42 @@
+import server/scenarios { move_clock }
+import ./clients { at, book_at, new_interpreter, new_meeting, new_organizer, with_server }
+
+with scenarios
+
+test "an interpreter sees their own turns, and no participant" {
+  with_server(() => {
+    team = [new_interpreter("ida", "de>fr fr>de", 30), new_interpreter("eva", "de>fr fr>de", 30)]
+    (other, ann) = (new_interpreter("leo", "it>rm"), new_organizer("ann"))
+    expect book_at(ann, new_meeting(ann, 90), at("10:00")).status() == 200
+
+    var starts = List<List<Text>>()
+    for member in team {
+      shown = member.get("/interpreter/bookings")
+      expect shown.text_at("bookings.0.title") == "Claim" and not shown.contains("Urs")
+      expect shown.json_at("bookings.0.turns.0.channels")
+        == `[{"floor":"de","from":"de","to":"fr"},{"floor":"fr","from":"fr","to":"de"}]`
+
+      count = shown.int_at("bookings.0.turns.size")
+      starts.push(List.filled_by(count, i => shown.text_at("bookings.0.turns.{i}.start")))
+    }
+
+    expect starts.sorted() == [[at("10:00"), at("11:00")], [at("10:30")]]
+    expect other.get("/interpreter/bookings").int_at("bookings.size") == 0
+    expect ann.get("/interpreter/bookings").status() == 403
+  })
+}
+
+test "bookings are listed soonest first, in pages, until they end" {
+  with_server(() => {
+    (ida, ann) = (new_interpreter("ida", "de>fr fr>de"), new_organizer("ann"))
+    for start in ["14:00", "08:00", "11:00"] { _ = book_at(ann, new_meeting(ann, 60), at(start)) }
+
+    first = ida.get("/interpreter/bookings?limit=2")
+    expect first.text_at("bookings.0.start") == at("08:00")
+    second = ida.get("/interpreter/bookings?limit=2&from={first.text_at("next")}")
+    expect second.text_at("bookings.0.start") == at("14:00")
+
+    move_clock(26h + 30m)  // It's now 11:30.
+    expect ida.get("/interpreter/bookings").text_at("bookings.0.start") == at("11:00")
+  })
+}
