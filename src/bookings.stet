@@ -1,17 +1,53 @@
 // The routes by which an organizer plans and books a meeting.
+import error
 import json { Json }
+import time { Timestamp }
 import server/http { Request, Response, SignedIn }
 import server/verbs { Verbs }
 import ./access
-import ./calendar { Time }
+import ./calendar { Span, Time }
 import ./plan_view { PlanView }
 import ./scheduling
 import ./state { database }
 
 pub fn add_routes(edit router: http.Router<Text>) {
+  router.read("GET /meetings/:id/times", list_times)
   router.read("GET /meetings/:id/plan", preview)
   router.write("PUT /meetings/:id/booking", book)
   router.write("DELETE /meetings/:id/booking", cancel)
+}
+
+const longest_search_minutes = 31 * 24 * 60
+
+data TimesQuery is http.Query { from: Time, until: Time }
+
+// The meeting can start at any minute from the one to the other.
+data StartRange { earliest_start: Timestamp, latest_start: Timestamp }
+data PossibleTimes is Json { times: List<StartRange> }
+
+fn list_times(
+  caller: SignedIn<Text>,
+  request: Request,
+  id: Str,
+  query: TimesQuery,
+) -> PossibleTimes {
+  (start, end, now) = (calendar.minute_of(query.from), calendar.minute_of(query.until), Clock.now())
+  if not 0 < end - start <= longest_search_minutes {
+    fail error.with_field(error.bad_request("must be after from, by 31 days at most"), "until")
+  }
+
+  starts = database.read(request, state => {
+    organizer = access.organizer_reading(state, caller)
+    meeting = organizer.meeting(state, id)
+    scheduling.possible_starts(state, organizer.key(id), meeting, Span { start, end }, now)
+  })
+
+  ranges = starts.map(span => StartRange {
+    earliest_start: calendar.timestamp(span.start),
+    latest_start: calendar.timestamp(span.end - 1),
+  })
+
+  PossibleTimes { times: ranges }
 }
 
 data PlanQuery is http.Query { start: Time }

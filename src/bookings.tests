@@ -1,4 +1,4 @@
-import server/scenarios { becomes_true, day, move_clock }
+import server/scenarios { TestClient, becomes_true, day, move_clock }
 import ./clients {
   at, book_at, give_roles, meeting_json, new_interpreter, new_meeting, new_organizer, profile_json,
   with_server,
@@ -172,5 +172,45 @@ test "a meeting that's over stays booked, whatever its interpreter does" {
     give_roles("ida")
     shown = ann.get(meeting)
     expect shown.text_at("status") == "booked" and not shown.contains("ida")
+  })
+}
+
+// Each range of starts, as in "09:00-10:30".
+fn times_between(organizer: TestClient, meeting: Str, from: Str, until: Str) -> List<Text> {
+  reply = organizer.get("{meeting}/times?from={from}&until={until}")
+  List.filled_by(reply.int_at("times.size"), i => {
+    ends = ["earliest_start", "latest_start"].map(name => reply.text_at("times.{i}.{name}"))
+    "{ends[0][11..16]}-{ends[1][11..16]}"
+  })
+}
+
+test "the possible times are those when a whole team is free" {
+  with_server(() => {
+    _ = new_interpreter("ida", "de>fr")
+    _ = new_interpreter("eva", "fr>de", 60, [
+      (at("07:00"), at("10:10")),
+      (at("12:00"), at("17:00")),
+    ])
+    ann = new_organizer("ann")
+    (first, second) = (new_meeting(ann, 60), new_meeting(ann, 30))
+    expect times_between(ann, first, at("00:00"), at("16:30")) == ["08:00-09:10", "12:00-15:30"]
+
+    // A booking is in the way of other meetings, but not of its own.
+    expect book_at(ann, first, at("13:00")).status() == 200
+    expect times_between(ann, second, at("11:00"), at("23:00")) == ["12:00-12:15", "14:15-16:30"]
+    expect times_between(ann, first, at("11:00"), at("23:00")) == ["12:00-16:00"]
+    expect times_between(ann, first, at("12:00"), at("12:59")).is_empty()
+  })
+}
+
+test "no time is offered in the past, and a search has to have a sensible window" {
+  with_server(() => {
+    ann = new_organizer("ann")
+    alone = new_meeting(ann, 60, `[{"name":"Urs","speaks":["de"]}]`)
+    expect times_between(ann, alone, "2027-02-01T00:00:00Z", "2027-03-01T12:00:00Z")
+      == ["09:00-11:00"]
+    for until in [at("09:00"), at("08:00"), "2027-04-02T09:01:00Z"] {
+      expect ann.get("{alone}/times?from={at("09:00")}&until={until}").text_at("field") == "until"
+    }
   })
 }

@@ -76,3 +76,22 @@ pub fn is_free(available: [Span], booked: [Span], wanted: Span) -> Bool {
       other.end + break_minutes <= wanted.start or wanted.end + break_minutes <= other.start
     })
 }
+
+// The starts at which `is_free` holds for a meeting of this length inside the window. Both lists
+// have to be in order, and so is the result.
+pub fn free_starts(available: [Span], booked: [Span], window: Span, minutes: Int) -> List<Span> {
+  var starts = List<Span>(), next = 0
+  for span in available {
+    var from: Int = max(span.start, window.start)
+    until = min(span.end, window.end)
+    while from + minutes <= until {
+      while next < booked.size and booked[next].end + break_minutes <= from { next += 1 }
+
+      stop = if next < booked.size { min(until, booked[next].start - break_minutes) } else { until }
+      if from + minutes <= stop { starts.push(Span { start: from, end: stop - minutes + 1 }) }
+      from = (booked.get(next) else break).end + break_minutes
+    }
+  }
+
+  starts
+}

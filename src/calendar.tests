@@ -47,3 +47,21 @@ test read_time {
   "2027-03-02T10:15:30Z"           => none
   "2027-03-02T10:15:00.000000001Z" => none
 }
+
+test "the free starts are just those that could be booked" (
+  open: List<(u8, Small)>,
+  taken: List<(u8, Small)>,
+  from: Small,
+  extra: Small,
+) {
+  (available, booked) = (merge(spans_of(open)), merge(spans_of(taken.first_items(3))))
+  (window, minutes) = (span(from, 250), 1 + extra / 2)
+  starts = free_starts(available, booked, window, minutes)
+  for start in 0..300 {
+    fits = window.start <= start <= window.end - minutes
+    expect has_minute(starts, start)
+      == (fits and is_free(available, booked, span(start, start + minutes)))
+  }
+
+  for i in 1..starts.size { expect starts[i - 1].end <= starts[i].start }
+}

@@ -4,7 +4,8 @@ import server/request_search
 import server/scenarios { anonymous }
 import server/two_worlds
 import ./clients {
-  at, book_at, logged_in, meeting_json, new_interpreter, new_organizer, with_server,
+  at, book_at, give_roles, sign_up, logged_in, meeting_json, new_interpreter, new_organizer,
+  with_server,
 }
 
 // Eva interprets for every organizer, so she belongs to none of them.
@@ -21,6 +22,7 @@ fn set_up_customer(name: Str) -> Customer {
   interpreter = new_interpreter("{name}-ida", "it>rm rm>it")
   start = at(if name == access_test.names[0] { "09:00" } else { "12:00" })
   expect owner.get("/meetings/{id}/plan?start={start}").status() == 200
+  expect owner.get("/meetings/{id}/times?from={at("08:00")}&until={at("18:00")}").status() == 200
   expect book_at(owner, "/meetings/{id}", start).status() == 200
   Customer {
     people: [owner, interpreter],
@@ -42,12 +44,12 @@ test "no sequence of requests breaks a rule" (seed: request_search.Seed) with sc
 }
 
 // Ann makes her meeting in only one of two worlds, and the others have to see the same in both.
+// Every word of the scene is tried in every input of each read, so the scene has to be short.
 test "nobody else can tell that Ann has a meeting" with scenarios {
-  two_worlds.run(with_eva, worlds => {
-    (ann, bo) = (
-      set_up_customer(access_test.names[0]).people[0],
-      set_up_customer(access_test.names[1]).people[0],
-    )
+  set_time_limit(5m)
+  two_worlds.run(with_server, worlds => {
+    (ann, bo) = (new_organizer("ann"), sign_up("bo"))
+    give_roles("bo", organizer: true, interpreter: true)
     _ = worlds.secretly(
       owner: ann,
       outsiders: [bo, anonymous()],

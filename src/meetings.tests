@@ -1,5 +1,5 @@
 import server/scenarios { anonymous }
-import ./clients { meeting_json, new_organizer, with_server }
+import ./clients { at, meeting_json, new_organizer, with_server }
 
 with scenarios
 
@@ -33,7 +33,22 @@ test "only its organizer sees a meeting" {
     ann = new_organizer("ann")
     id = ann.post("/meetings", meeting_json(60)).text_at("id")
     expect ann.get("/meetings/{id}").int_at("minutes") == 60
-    expect new_organizer("bo").get("/meetings/{id}").status() == 404
+
+    // To anyone else, it looks just like one that doesn't exist.
+    bo = new_organizer("bo")
+    for (method, rest, body) in [
+      ("GET", "", ""),
+      ("PUT", "", meeting_json(30)),
+      ("DELETE", "", ""),
+      ("GET", "/times?from={at("08:00")}&until={at("18:00")}", ""),
+      ("GET", "/plan?start={at("08:00")}", ""),
+      ("PUT", "/booking", `{"start":"2027-03-02T08:00:00Z"}`),
+      ("DELETE", "/booking", ""),
+    ] {
+      refused = bo.call(method, "/meetings/{id}{rest}", body)
+      expect refused.status() == 404
+      expect refused.body == bo.call(method, "/meetings/unknown{rest}", body).body
+    }
   })
 }
 

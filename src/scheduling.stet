@@ -4,6 +4,7 @@ import ./calendar { Minute, Span }
 import ./planner
 import ./plans { Interpreter }
 import ./state { Booking, Meeting, MeetingKey, State }
+import ./times { Offer }
 
 // Fails with 409 if the start has passed, or no team is free then. A booking that the meeting
 // already has isn't in the way, so it can be moved by a few minutes.
@@ -51,4 +52,29 @@ fn free_interpreters(state: State, key: MeetingKey, span: Span) -> List<Interpre
   }
 
   pool
+}
+
+// The starts that `propose` would accept, for which the whole meeting is inside the window.
+pub fn possible_starts(
+  state: State,
+  key: MeetingKey,
+  meeting: Meeting,
+  window: Span,
+  now: Moment,
+) -> List<Span> {
+  (first, last) = (max(window.start, calendar.minute_at(now)), window.end - meeting.minutes)
+  if first > last { return [] }
+  offers = state.profiles.all().map(row => {
+    (id, profile) = (row.key(), row.value())
+    booked = state.booked_near(id, window, except: key)
+    Offer {
+      who: profile.interpreter(id),
+      starts: calendar.free_starts(profile.availability, booked, window, meeting.minutes),
+    }
+  })
+
+  times.possible_starts(meeting.participants, meeting.minutes, offers, Span {
+    start: first,
+    end: last + 1,
+  })
 }
