@@ -11,7 +11,8 @@ import ./scheduling
 import ./state { database }
 
 pub fn add_routes(edit router: http.Router<Text>) {
-  router.read("GET /meetings/:id/times", list_times)
+  // A month of 500 interpreters who come and go every few minutes takes half a second.
+  router.with(http.Options { cpu: 10s }, group => group.read("GET /meetings/:id/times", list_times))
   router.read("GET /meetings/:id/plan", preview)
   router.write("PUT /meetings/:id/booking", book)
   router.write("DELETE /meetings/:id/booking", cancel)

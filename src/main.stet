@@ -28,9 +28,14 @@ claim never uses private_rows.read_as except [
 
 fn add_routes(edit router: http.Router<Text>) {
   accounts.add_routes(edit router)
-  interpreters.add_routes(edit router)
   agenda.add_routes(edit router)
-  meetings.add_routes(edit router)
+
+  // The longest lists of participants and of availability need this much.
+  router.with(http.Options { max_body: 1 << 20 }, group => {
+    interpreters.add_routes(edit group)
+    meetings.add_routes(edit group)
+  })
+
   bookings.add_routes(edit router)
   router.health("/healthz", () => true)
 }
@@ -47,7 +52,7 @@ fn main() {
 
   http_config = http.Config {
     staff_role: admin_role,
-    max_body: 256 << 10,
+    max_body: 65_536,
     logged_params: ["id"],  // The log shows each write's :id, so it mustn't be a secret.
   }
 
