@@ -21,3 +21,28 @@
 5. I'm never booked for two meetings at once, or for a time when I'm not available.
 6. Only I can see who takes part in my meetings, and only I can edit or book them.
 7. A booking that was confirmed to me isn't lost in a crash.
+
+## Other rules
+- Whoever speaks a language also understands it. Someone with an empty `speaks` only listens.
+- A speaker keeps to one language for the whole meeting. It's the first in their `speaks` that
+  everyone understands, or else the first that's interpreted, and the planner chooses which are.
+- One participant speaks at a time, so one interpreter can serve both sides of a conversation.
+- A missing link is listed for every language that a speaker in need could choose, and any one of
+  its `into` languages would close it.
+- The two crews take turns of the same length, apart from a shorter last one. They're as few as the
+  team's shortest limit allows.
+- Participants have no calendars. The organizer chooses the window to search.
+- Work isn't spread evenly. Of two equal interpreters, the same one is chosen whenever they're free.
+- A meeting can't be booked to start before the current minute.
+- Booking the same start again keeps the team. A move that's refused keeps the old booking.
+- Changing a booked meeting's participants or length plans it again at the same start. If that
+  can't be done, the edit is refused.
+- A profile that no longer fits an upcoming booking is refused, unless the interpreter withdraws.
+- A booking that hasn't ended is called off if one of its team withdraws, leaves or loses their
+  role, or its organizer loses theirs. Its whole team is freed. No message is sent and no stand-in
+  is booked: the organizer sees `called_off`, and books again.
+- An interpreter's profile is deleted with their role, and an organizer's meetings with their
+  account.
+- An interpreter sees a meeting's title, its time and their own turns, but not who takes part.
+- The limits are 24 hours and 500 participants for a meeting, 5,000 meetings for an organizer, 2,000
+  windows of availability, 200 bytes for a name or a title, and 31 days for one search.
