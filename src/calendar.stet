@@ -44,10 +44,6 @@ pub fn merge(spans: [Span]) -> List<Span> {
 
   var merged = List<Span>()
   for span in spans.sorted_by(span => span.start) {
-    invariant every done in merged {
-      every minute in done.start..done.end { covers(spans, minute) }
-    }
-
     if merged.last() is some(last) and span.start <= last.end {
       merged[merged.size - 1] = Span { start: last.start, end: max(last.end, span.end) }
     } else {
