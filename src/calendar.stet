@@ -57,6 +57,9 @@ pub fn merge(spans: [Span]) -> List<Span> {
 // Without a break between meetings, turns that are each within a limit could add up to hours.
 pub const break_minutes = 15
 
+// There's a quarter of an hour or more between them.
+pub spec fn are_apart(a: Span, b: Span) -> Bool { a.end + 15 <= b.start or b.end + 15 <= a.start }
+
 // Whether someone can take the span, given their merged availability and their other meetings.
 pub fn is_free(available: [Span], booked: [Span], wanted: Span) -> Bool {
   claim if result {

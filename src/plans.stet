@@ -23,15 +23,19 @@ pub data Plan {
   turn_minutes: MeetingMinutes,
 }
 
+pub spec fn Plan.books(self, id: Str) -> Bool {
+  any crew in @crews {
+    any channel in crew { channel.interpreter == id }
+  }
+}
+
 // The ids of the interpreters who are booked.
 pub fn Plan.team(self) -> List<Text> {
   claim every crew in @crews {
     every channel in crew { result.has(channel.interpreter) }
   }
 
-  claim every id: Text {
-    result.has(id) == any crew in @crews { is_in(crew, id) }
-  }
+  claim every id: Text { result.has(id) == @books(id) }
 
   var team = List<Text>()
   for crew in @crews {

@@ -66,7 +66,7 @@ pub fn possible_starts(
   if first > last { return [] }
   offers = state.profiles.all().map(row => {
     (id, profile) = (row.key(), row.value())
-    booked = state.booked_near(id, window, except: key)
+    booked = calendar.merge(state.booked_near(id, window, except: key))
     Offer {
       who: profile.interpreter(id),
       starts: calendar.free_starts(profile.availability, booked, window, meeting.minutes),

@@ -30,13 +30,59 @@ pub fn Profile.interpreter(self, id: Str) -> Interpreter {
 pub data Booking { span: Span, plan: Plan, is_called_off: Bool = false }
   where span.end - span.start == plan.minutes
 
-// An interpreter's bookings, in the order of their ends.
-pub data BookingIndexes { interpreter: store.Index<(Text, Int)> }
+pub spec fn Booking.holds(self, interpreter: Str) -> Bool {
+  not @is_called_off and @plan.books(interpreter)
+}
+
+// Each key starts with an interpreter whom the booking holds. A proof can't follow a range of these
+// keys, so the rules rest on the two that are looked up one key at a time.
+pub data BookingIndexes {
+  interpreter: store.Index<(Text, Int)>,  // by its end, for the agenda
+  day: store.Index<(Text, Int)>,          // by the days of its first and last minutes
+  year: store.Index<(Text, Int)>,         // by the year of its end
+}
+
+fn day_of(minute: Int) -> Int { minute / (24 * 60) }
+
+// A rough count from 1970. The years from 2100 on count as one, so that there are few to look up.
+fn year_of(minute: Minute) -> Int { min(day_of(minute) / 365, last_year) }
+
+const last_year = 130
+
+spec fn is_on_day(span: Span, day: Int) -> Bool {
+  day == span.start / 1_440 or day == (span.end - 1) / 1_440
+}
 
 pub BookingIndexes is store.Indexes<MeetingKey, Booking> {
   fn add_keys(edit self, _key: MeetingKey, booking: Booking) {
+    claim every key: (Text, Int) {
+      @day.has(key)
+        == ((old @day).has(key) or (booking.holds(key.0) and is_on_day(booking.span, key.1)))
+    }
+
+    claim every key: (Text, Int) {
+      @year.has(key)
+        == ((old @year).has(key) or (booking.holds(key.0) and key.1 == year_of(booking.span.end)))
+    }
+
     if booking.is_called_off { return }
-    for id in booking.plan.team() { @interpreter.add((id, booking.span.end)) }
+    (team, span) = (booking.plan.team(), booking.span)
+    for done, id in team {
+      invariant every key: (Text, Int) {
+        @day.has(key)
+          == ((old @day).has(key) or (team[..done].has(key.0) and is_on_day(span, key.1)))
+      }
+
+      invariant every key: (Text, Int) {
+        @year.has(key)
+          == ((old @year).has(key) or (team[..done].has(key.0) and key.1 == year_of(span.end)))
+      }
+
+      @interpreter.add((id, span.end))
+      @day.add((id, day_of(span.start)))
+      @day.add((id, day_of(span.end - 1)))
+      @year.add((id, year_of(span.end)))
+    }
   }
 }
 
@@ -68,26 +114,86 @@ pub fn State.live_booking(self, key: MeetingKey) -> Booking? {
   if booking.is_called_off { none } else { booking }
 }
 
-// The keys of the interpreter's bookings that haven't ended.
-pub fn State.upcoming(self, interpreter: Str, now: Moment) -> List<MeetingKey> {
-  rows = @bookings.all_by(it => it.interpreter).under(interpreter)
-  rows.after((interpreter, calendar.minute_at(now))).keys()
+// The time for which this meeting holds the interpreter, going by its row and by no index.
+pub spec fn State.held(self, interpreter: Str, key: MeetingKey) -> Span? {
+  if @bookings.row(key) is some(booking) and booking.holds(interpreter) {
+    booking.span
+  } else {
+    none
+  }
 }
 
-// The interpreter's bookings that are within a break of `span`, in order, apart from one meeting's.
-pub fn State.booked_near(self, interpreter: Str, span: Span, except: MeetingKey) -> List<Span> {
-  var booked = List<Span>()
-  rows = @bookings.all_by(it => it.interpreter).under(interpreter)
-  for row in rows.after((interpreter, span.start - calendar.break_minutes)) {
-    if row.key() == except { continue }
-    other = row.read(booking => booking.span)
-
-    // An interpreter's bookings don't overlap, so they're in the order of their starts too.
-    if other.start >= span.end + calendar.break_minutes { break }
-    booked.push(other)
+// The keys of the interpreter's bookings that haven't ended.
+pub fn State.upcoming(self, interpreter: Str, now: Moment) -> List<MeetingKey> {
+  claim every key: MeetingKey {
+    result.has(key) == (@held(interpreter, key) is some(span) and span.end > now.seconds() / 60)
   }
 
-  booked
+  minute = calendar.minute_at(now)
+  var keys = List<MeetingKey>()
+  for year in year_of(minute)..last_year + 1 {
+    invariant every key: MeetingKey {
+      keys.has(key)
+        == (@held(interpreter, key) is some(span) and year_of(minute) <= year_of(span.end) < year)
+    }
+
+    keys += @ending_in(interpreter, year)
+  }
+
+  keys.filter(key => true == @bookings.read(key, booking => booking.span.end > minute))
+}
+
+fn State.ending_in(self, interpreter: Str, year: Int) -> List<MeetingKey> {
+  claim every key: MeetingKey {
+    result.has(key) == (@held(interpreter, key) is some(span) and year_of(span.end) == year)
+  }
+
+  @bookings.all_with_key(it => it.year, (interpreter, year)).keys()
+}
+
+fn State.on_day(self, interpreter: Str, day: Int) -> List<MeetingKey> {
+  claim every key: MeetingKey {
+    result.has(key) == (@held(interpreter, key) is some(span) and is_on_day(span, day))
+  }
+
+  @bookings.all_with_key(it => it.day, (interpreter, day)).keys()
+}
+
+fn State.span_of(self, key: MeetingKey) -> Span {
+  @bookings.read(key, booking => booking.span) else panic("it's in the index")
+}
+
+// The interpreter's bookings on the days that are within a break of `span`, apart from one
+// meeting's. They're in no order, and one that runs past midnight may come twice.
+pub fn State.booked_near(self, interpreter: Str, span: Span, except: MeetingKey) -> List<Span> {
+  // None is missed, and none is made up.
+  claim every key: MeetingKey {
+    if key != except and @held(interpreter, key) is some(other) {
+      calendar.are_apart(other, span) or result.has(other)
+    }
+  }
+
+  claim every other in result {
+    any key: MeetingKey { key != except and @held(interpreter, key) == other }
+  }
+
+  (from, until) = (span.start - calendar.break_minutes, span.end + calendar.break_minutes)
+  var keys = List<MeetingKey>()
+  for day in day_of(from)..day_of(until) + 1 {
+    invariant every key in keys { @held(interpreter, key) is not none }
+    invariant every key: MeetingKey {
+      if @held(interpreter, key) is some(other)
+          and other.end > from
+          and day > day_of(from)
+          and other.start / 1_440 < day {
+        keys.has(key)
+      }
+    }
+
+    keys += @on_day(interpreter, day)
+  }
+
+  keys.filter(key => key != except).map(key => @span_of(key))
 }
 
 // Whether the interpreter is free for the meeting, and can do their part of it.
