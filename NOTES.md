@@ -5,6 +5,8 @@
   resort, so a larger team that interprets directly wins over a smaller one that relays.
 - **Does the limit on a turn reach across meetings?** Meetings back to back would let someone work
   for hours without a pause. So an interpreter gets 15 minutes between two meetings.
+- **Was a meeting held, if it's moved or given up after it began?** The service can't tell that from
+  one that's only running late. It takes the safer reading, and gives the team their 15 minutes.
 - **What does "alternating" allow?** Two crews take turns here. Three people don't rotate through
   two seats, and nobody is booked for only a part of a meeting, though either could staff a meeting
   that is now refused.
@@ -34,6 +36,8 @@
 - Participants have no calendars. The organizer chooses the window to search.
 - Work isn't spread evenly. Of two equal interpreters, the same one is chosen whenever they're free.
 - A meeting can't be booked to start before the current minute.
+- If a booking is moved, canceled, deleted or called off after its first minute, none of its team
+  can start again until 15 minutes after that, or after its end if that came first.
 - Booking the same start again keeps the team. A move that's refused keeps the old booking.
 - Changing a booked meeting's participants or length plans it again at the same start. If that
   can't be done, the edit is refused.

@@ -214,3 +214,40 @@ test "no time is offered in the past, and a search has to have a sensible window
     }
   })
 }
+
+test "an interpreter gets their break even if the meeting that they worked in is given up" {
+  with_server(() => {
+    (ida, ann) = (new_interpreter("ida", "de>fr fr>de"), new_organizer("ann"))
+    (first, second) = (new_meeting(ann, 60), new_meeting(ann, 60))
+    expect book_at(ann, first, at("10:00")).status() == 200
+
+    // It's the meeting's last minutes, or it has just ended.
+    (minutes, now, too_soon, rested) =
+      each((55, "10:55", "11:09", "11:10"), (65, "11:05", "11:14", "11:15"))
+    move_clock(25h + 1m * minutes)
+    way = each("move", "cancel", "delete", "withdraw")
+    if way == "cancel" { expect ann.delete("{first}/booking").status() == 204 }
+    if way == "delete" { expect ann.delete(first).status() == 204 }
+    if way == "withdraw" {
+      from_now = profile_json("ida", "de>fr fr>de", 60, [(at(now), at("18:00"))])
+      expect ida.put("/interpreter?withdraw=true", from_now).status() == 200
+    }
+
+    next = if way == "move" { first } else { second }
+    expect book_at(ann, next, at(too_soon)).status() == 409
+    expect times_between(ann, next, at("10:00"), at("13:00")) == ["{rested}-12:00"]
+    expect book_at(ann, next, at(rested)).status() == 200
+  })
+}
+
+test "a booking that's given up in its first minute needs no break" {
+  with_server(() => {
+    (_, ann) = (new_interpreter("ida", "de>fr fr>de"), new_organizer("ann"))
+    meeting = new_meeting(ann, 60)
+    expect book_at(ann, meeting, at("10:00")).status() == 200
+    move_clock(25h)
+    expect book_at(ann, meeting, at("10:01")).status() == 200
+    expect ann.delete(meeting).status() == 204
+    expect book_at(ann, new_meeting(ann, 60), at("10:00")).status() == 200
+  })
+}

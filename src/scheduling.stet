@@ -20,7 +20,7 @@ pub fn propose(
   }
 
   span = Span { start, end: start + meeting.minutes }
-  pool = free_interpreters(state, key, span)
+  pool = free_interpreters(state, key, span, calendar.minute_at(now))
   plan = planner.plan(meeting.participants, meeting.minutes, pool) else fail error.conflict(
     "The interpreters who are free then can't cover this meeting.",
     code: "no_team",
@@ -42,10 +42,11 @@ pub fn book(
   booking
 }
 
-fn free_interpreters(state: State, key: MeetingKey, span: Span) -> List<Interpreter> {
+fn free_interpreters(state: State, key: MeetingKey, span: Span, now: Minute) -> List<Interpreter> {
   var pool = List<Interpreter>()
   for row in state.profiles.all() {
     (id, profile) = (row.key(), row.value())
+    if span.start < state.rested_from(id, key, now) { continue }
     if calendar.is_free(profile.availability, state.booked_near(id, span, except: key), span) {
       pool.push(profile.interpreter(id))
     }
@@ -64,12 +65,15 @@ pub fn possible_starts(
 ) -> List<Span> {
   (first, last) = (max(window.start, calendar.minute_at(now)), window.end - meeting.minutes)
   if first > last { return [] }
-  offers = state.profiles.all().map(row => {
+  offers = state.profiles.all().filter_map(row => {
     (id, profile) = (row.key(), row.value())
-    booked = calendar.merge(state.booked_near(id, window, except: key))
+    start = max(first, state.rested_from(id, key, calendar.minute_at(now)))
+    if start > last { return none }
+    rested = Span { start, end: window.end }
+    booked = calendar.merge(state.booked_near(id, rested, except: key))
     Offer {
       who: profile.interpreter(id),
-      starts: calendar.free_starts(profile.availability, booked, window, meeting.minutes),
+      starts: calendar.free_starts(profile.availability, booked, rested, meeting.minutes),
     }
   })
 

@@ -34,6 +34,11 @@ pub spec fn Booking.holds(self, interpreter: Str) -> Bool {
   not @is_called_off and @plan.books(interpreter)
 }
 
+// The minute up to which its team has worked, or none if it hasn't begun.
+fn Booking.worked_until(self, now: Minute) -> Minute? {
+  if @is_called_off or now <= @span.start { none } else { min(@span.end, now) }
+}
+
 // Each key starts with an interpreter whom the booking holds. A proof can't follow a range of these
 // keys, so the rules rest on the two that are looked up one key at a time.
 pub data BookingIndexes {
@@ -94,6 +99,8 @@ pub type State {
   pub meetings: store.Table<MeetingKey, Private<Meeting>> = store.Table(),
   // Everyone's plans depend on these, so they aren't private, and have no title or names.
   pub bookings: store.Table<MeetingKey, Booking, store.InMemory, BookingIndexes> = store.Table(),
+  // By interpreter, when they last stopped work on a booking that was then moved or given up.
+  pub stopped: store.Table<Text, Minute> = store.Table(),
 }
 
 pub State is store.Tables
@@ -196,6 +203,30 @@ pub fn State.booked_near(self, interpreter: Str, span: Span, except: MeetingKey)
   keys.filter(key => key != except).map(key => @span_of(key))
 }
 
+// The first start that leaves the interpreter a break after work that no booking will show: what
+// they did of one that's been given up, and of this meeting's, which a new one would replace.
+pub fn State.rested_from(self, interpreter: Str, key: MeetingKey, now: Minute) -> Int {
+  var from = 0
+  if @stopped.get(interpreter) is some(minute) { from = minute + calendar.break_minutes }
+  _ = @bookings.read(key, booking => {
+    if booking.worked_until(now) is some(minute) and booking.plan.team().has(interpreter) {
+      from = max(from, minute + calendar.break_minutes)
+    }
+  })
+
+  from
+}
+
+// Remembers the work that has just been done on a booking that's no longer there.
+fn State.note_stop(edit self, booking: Booking, now: Minute) {
+  minute = booking.worked_until(now) else return
+  if minute + calendar.break_minutes <= now { return }
+  for id in booking.plan.team() {
+    // Nothing is kept about a member who has left.
+    if @roles.has(id) { @stopped.put(id, max(minute, @stopped.get(id) else 0)) }
+  }
+}
+
 // Whether the interpreter is free for the meeting, and can do their part of it.
 pub fn State.can_keep(self, interpreter: Str, key: MeetingKey, booking: Booking) -> Bool {
   booked = @booked_near(interpreter, booking.span, except: key)
@@ -247,8 +278,9 @@ pub fn State.set_roles(edit self, member: Str, roles: Roles, now: Moment) {
 // Deletes a removed member's data. The library calls it as that member.
 pub fn State.remove_member(edit self, edit tx: Tx, _member_id: Str) {
   // A new table won't compile until it's listed here.
-  State { roles: _, profiles: _, meetings: _, bookings: _ } = self
+  State { roles: _, profiles: _, meetings: _, bookings: _, stopped: _ } = self
   @roles.remove(tx.user_id)
+  @stopped.remove(tx.user_id)
   @remove_interpreter(tx.user_id, tx.now)
   _ = @meetings.remove_range(:under(tx.user_id))
   _ = @bookings.remove_range(:under(tx.user_id))
@@ -257,9 +289,19 @@ pub fn State.remove_member(edit self, edit tx: Tx, _member_id: Str) {
 pub State is saved_state.Stored {
   keeps_members = true
 
+  fn add_to_change(before: State, edit after: State, edit tx: Tx) {
+    var given_up = List<Booking>()
+    _ = after.bookings.all_changes(before.bookings, (_, held, _) => {
+      if held is some(booking) { given_up.push(booking) }
+      true
+    })
+
+    for booking in given_up { after.note_stop(booking, calendar.minute_at(tx.now)) }
+  }
+
   fn rules(before: State, after: State, edit tx: Tx) {
     // A new table won't compile until it's listed here.
-    State { roles, profiles, meetings, bookings } = after
+    State { roles, profiles, meetings, bookings, stopped: _ } = after
 
     by_admin = roles.all_changes(before.roles, (member, _, given) => {
       tx.role >= admin_role or (member == tx.user_id and given is none)
@@ -311,6 +353,15 @@ pub State is saved_state.Stored {
       )
 
     tx.guard_rule("interpreters are booked only for what they can do", can_work)
+
+    is_rested = bookings.all_changes(before.bookings, (key, _, saved) => {
+      booking = saved else return true
+      booking.is_called_off or booking.plan.team().all(id => {
+        before.rested_from(id, key, calendar.minute_at(tx.now)) <= booking.span.start
+      })
+    })
+
+    tx.guard_rule("an interpreter gets a break after a booking that was given up", is_rested)
 
     count = meetings.count_under(tx.user_id)
     tx.guard_rule(

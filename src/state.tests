@@ -38,9 +38,9 @@ fn example() -> State {
 }
 
 // Returns whether the rules let `user_id` make this edit to the example.
-fn is_allowed(user_id: Str, make_edit: fn(edit State)) -> Bool {
+fn is_allowed(user_id: Str, make_edit: fn(edit State), now: Minute = 0) -> Bool {
   before = example()
-  var after = copy before, tx = saved_state.fake_tx(user_id, Moment.epoch())
+  var after = copy before, tx = saved_state.fake_tx(user_id, Moment.from_seconds(now * 60))
   make_edit(edit after)
   saved_state.run_rules(before, after, edit tx)
   tx.broken_rule is none
@@ -121,6 +121,14 @@ test "interpreters are booked only for what they can do" {
     Profile { ..ida, availability: [] },
   ] {
     expect not is_allowed("ida", state => state.profiles.put("ida", edited))
+  }
+}
+
+test "an interpreter gets a break after a booking that was given up" {
+  // The booking began at 100, and is moved at 130.
+  for (start, is_fine) in [(130, false), (144, false), (145, true)] {
+    expect is_allowed("ann", state => state.bookings.put(("ann", "0"), booking_at(start)), now: 130)
+      == is_fine
   }
 }
 
