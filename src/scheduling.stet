@@ -15,6 +15,14 @@ pub fn propose(
   start: Minute,
   now: Moment,
 ) -> Booking {
+  claim if succeeds {
+    every id: Text {
+      if result.plan.books(id) {
+        state.is_rested(id, key, now.seconds() / 60, result.span.start)
+      }
+    }
+  }
+
   if start < calendar.minute_at(now) {
     fail error.conflict("That start has passed.", code: "in_the_past")
   }
@@ -43,6 +51,8 @@ pub fn book(
 }
 
 fn free_interpreters(state: State, key: MeetingKey, span: Span, now: Minute) -> List<Interpreter> {
+  claim every who in result { state.is_rested(who.id, key, now, span.start) }
+
   var pool = List<Interpreter>()
   for row in state.profiles.all() {
     (id, profile) = (row.key(), row.value())

@@ -203,9 +203,20 @@ pub fn State.booked_near(self, interpreter: Str, span: Span, except: MeetingKey)
   keys.filter(key => key != except).map(key => @span_of(key))
 }
 
+pub spec fn State.is_rested(self, interpreter: Str, key: MeetingKey, now: Int, start: Int) -> Bool {
+  (if @stopped.row(interpreter) is some(minute) { minute + 15 <= start })
+    and (if @held(interpreter, key) is some(span) and span.start < now {
+      min(span.end, now) + 15 <= start
+    })
+}
+
 // The first start that leaves the interpreter a break after work that no booking will show: what
 // they did of one that's been given up, and of this meeting's, which a new one would replace.
 pub fn State.rested_from(self, interpreter: Str, key: MeetingKey, now: Minute) -> Int {
+  claim every start: Minute {
+    (result <= start) == @is_rested(interpreter, key, now, start)
+  }
+
   var from = 0
   if @stopped.get(interpreter) is some(minute) { from = minute + calendar.break_minutes }
   _ = @bookings.read(key, booking => {
@@ -238,9 +249,15 @@ pub fn State.can_keep(self, interpreter: Str, key: MeetingKey, booking: Booking)
 
 // The interpreter's upcoming bookings that don't fit their profile, or all if they have none.
 pub fn State.conflicts(self, interpreter: Str, now: Moment) -> List<MeetingKey> {
-  @upcoming(interpreter, now).filter(key => {
-    not @can_keep(interpreter, key, @bookings.get(key) else panic("it's in the index"))
-  })
+  claim every key in result { @held(interpreter, key) is not none }
+
+  var found = List<MeetingKey>()
+  for key in @upcoming(interpreter, now) {
+    booking = @bookings.get(key) else panic("it's in the index")
+    if not @can_keep(interpreter, key, booking) { found.push(key) }
+  }
+
+  found
 }
 
 fn State.booking_serves_meeting(self, key: MeetingKey, reader: private_rows.Reader) -> Bool {
@@ -251,9 +268,24 @@ fn State.booking_serves_meeting(self, key: MeetingKey, reader: private_rows.Read
     or (booking.plan.minutes == meeting.minutes and booking.plan.serves(meeting.participants))
 }
 
+spec fn is_called_off_at(keys: [MeetingKey], before: State, after: State) -> Bool {
+  every key: MeetingKey {
+    if keys.has(key) and before.bookings.row(key) is some(booking) {
+      after.bookings.row(key) == Booking { ..booking, is_called_off: true }
+    } else {
+      after.bookings.row(key) == before.bookings.row(key)
+    }
+  }
+}
+
 // Frees each whole team, since the rest of it couldn't serve the meeting alone.
 pub fn State.call_off(edit self, keys: [MeetingKey]) {
-  for key in keys {
+  claim identical(self, State { ..old self, bookings: @bookings })
+  claim is_called_off_at(keys, old self, self)
+
+  for done, key in keys {
+    invariant is_called_off_at(keys[..done], old self, self)
+
     _ = @bookings.update(key, booking => { booking.is_called_off = true })
   }
 }
@@ -307,19 +339,23 @@ pub State is saved_state.Stored {
       tx.role >= admin_role or (member == tx.user_id and given is none)
     })
 
-    tx.guard_rule("only an administrator gives or takes a role", by_admin)
+    kept_by_admin = tx.keeps_rule("only an administrator gives or takes a role", by_admin)
+    proved require kept_by_admin
 
     own_profile = profiles.all_changes(before.profiles, (member, _, saved) => {
       member == tx.user_id or (tx.role >= admin_role and saved is none)
     })
 
-    tx.guard_rule("only an interpreter can write their profile", own_profile)
+    kept_own_profile = tx.keeps_rule("only an interpreter can write their profile", own_profile)
+    proved require kept_own_profile
 
     only_own = meetings.all_changes(before.meetings, ((owner, _), _, _) => owner == tx.user_id)
-    tx.guard_rule("only its organizer can change a meeting", only_own)
+    kept_only_own = tx.keeps_rule("only its organizer can change a meeting", only_own)
+    proved require kept_only_own
 
     true_owner = meetings.all_new_values(before.meetings, row => row.owner, id => id == tx.user_id)
-    tx.guard_rule("a meeting belongs to the member who made it", true_owner)
+    kept_true_owner = tx.keeps_rule("a meeting belongs to the member who made it", true_owner)
+    proved require kept_true_owner
 
     by_organizer = bookings.all_changes(before.bookings, ((owner, _), held, saved) => {
       if owner == tx.user_id { return true }
@@ -328,10 +364,11 @@ pub State is saved_state.Stored {
         and (tx.role >= admin_role or earlier.plan.team().has(tx.user_id))
     })
 
-    tx.guard_rule(
+    kept_by_organizer = tx.keeps_rule(
       "only its organizer books a meeting, and its team or an admin may call it off",
       by_organizer,
     )
+    proved require kept_by_organizer
 
     // Either row's change could break this.
     is_served = bookings.all_changes(before.bookings, (key, _, _) => {
@@ -361,7 +398,9 @@ pub State is saved_state.Stored {
       })
     })
 
-    tx.guard_rule("an interpreter gets a break after a booking that was given up", is_rested)
+    kept_is_rested =
+      tx.keeps_rule("an interpreter gets a break after a booking that was given up", is_rested)
+    proved require kept_is_rested
 
     count = meetings.count_under(tx.user_id)
     tx.guard_rule(
