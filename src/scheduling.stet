@@ -5,6 +5,7 @@ import ./planner
 import ./plans { Interpreter }
 import ./state { Booking, Meeting, MeetingKey, State }
 import ./times { Offer }
+import ./valid
 
 // Fails with 409 if the start has passed, or no team is free then. A booking that the meeting
 // already has isn't in the way, so it can be moved by a few minutes.
@@ -15,6 +16,18 @@ pub fn propose(
   start: Minute,
   now: Moment,
 ) -> Booking {
+  claim if succeeds {
+    result.span.start == start and not result.is_called_off and valid.serves(result.plan, meeting)
+  }
+
+  claim if succeeds {
+    every id: Text {
+      if result.plan.books(id) {
+        valid.is_clear(state, id, result.span, key) and valid.fits_profile(state, id, result)
+      }
+    }
+  }
+
   claim if succeeds {
     every id: Text {
       if result.plan.books(id) {
@@ -51,6 +64,13 @@ pub fn book(
 }
 
 fn free_interpreters(state: State, key: MeetingKey, span: Span, now: Minute) -> List<Interpreter> {
+  claim every who in result {
+    state.profiles.row(who.id) is some(profile)
+      and who == profile.interpreter(who.id)
+      and every minute in span.start..span.end { calendar.covers(profile.availability, minute) }
+  }
+
+  claim every who in result { valid.is_clear(state, who.id, span, key) }
   claim every who in result { state.is_rested(who.id, key, now, span.start) }
 
   var pool = List<Interpreter>()

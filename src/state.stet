@@ -5,6 +5,7 @@ import server/store
 import ./calendar { Minute, Span }
 import ./languages { Directions, Name, Participant }
 import ./plans { Interpreter, MeetingMinutes, Plan, TurnLimit }
+import ./valid
 
 pub type Participants = List<Participant> where 1 <= it.size <= 500
 
@@ -240,6 +241,11 @@ fn State.note_stop(edit self, booking: Booking, now: Minute) {
 
 // Whether the interpreter is free for the meeting, and can do their part of it.
 pub fn State.can_keep(self, interpreter: Str, key: MeetingKey, booking: Booking) -> Bool {
+  claim if result {
+    valid.fits_profile(self, interpreter, booking)
+      and valid.is_clear(self, interpreter, booking.span, key)
+  }
+
   booked = @booked_near(interpreter, booking.span, except: key)
   true == @profiles.read(interpreter, profile => {
     calendar.is_free(profile.availability, booked, booking.span)
@@ -250,9 +256,22 @@ pub fn State.can_keep(self, interpreter: Str, key: MeetingKey, booking: Booking)
 // The interpreter's upcoming bookings that don't fit their profile, or all if they have none.
 pub fn State.conflicts(self, interpreter: Str, now: Moment) -> List<MeetingKey> {
   claim every key in result { @held(interpreter, key) is not none }
+  claim every key: MeetingKey {
+    if @bookings.row(key) is some(booking)
+        and booking.holds(interpreter)
+        and booking.span.end > now.seconds() / 60 {
+      result.has(key) or valid.fits_profile(self, interpreter, booking)
+    }
+  }
 
+  keys = @upcoming(interpreter, now)
   var found = List<MeetingKey>()
-  for key in @upcoming(interpreter, now) {
+  for done, key in keys {
+    invariant every seen in keys[..done] {
+      found.has(seen)
+        or (@bookings.row(seen) is some(kept) and valid.fits_profile(self, interpreter, kept))
+    }
+
     booking = @bookings.get(key) else panic("it's in the index")
     if not @can_keep(interpreter, key, booking) { found.push(key) }
   }
@@ -408,5 +427,17 @@ pub State is saved_state.Stored {
       count <= max_meetings or count <= before.meetings.count_under(tx.user_id),
       message: "You have too many meetings. Delete some old ones.",
     )
+
+    // Only tests skip these, to break a rule on purpose.
+    if not tx.skips_proof {
+      proved require if valid.every_meeting_is_served(before) {
+        valid.every_meeting_is_served(after)
+      }
+
+      proved require if valid.nobody_is_booked_twice(before) { valid.nobody_is_booked_twice(after) }
+      proved require if valid.every_team_can_work(before, tx.now) {
+        valid.every_team_can_work(after, tx.now)
+      }
+    }
   }
 }
