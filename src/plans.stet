@@ -79,10 +79,29 @@ pub spec fn one_direction_at_a_time(plan: Plan) -> Bool {
   }
 }
 
+// Its interpreter listens to the floor, or to a colleague who does.
+pub spec fn is_fed(channel: Channel, crew: [Channel]) -> Bool {
+  channel.direction.from == channel.floor or any first in crew {
+    first.floor == channel.floor
+      and first.direction.from == channel.floor
+      and first.direction.to == channel.direction.from
+      and first.interpreter != channel.interpreter
+  }
+}
+
 // The channel that the listener should tune to, with a direct one ahead of a relay.
 pub fn channel_for(listener: Participant, floor: Language, crew: [Channel]) -> Channel? {
   claim if result is not none { can_follow(listener, floor, crew) }
-  claim if result is some(heard) { crew.has(heard) and listener.follows(heard.direction.to) }
+  claim if result is none {
+    listener.follows(floor) or not can_follow(listener, floor, crew)
+  }
+
+  claim if result is some(heard) {
+    crew.has(heard)
+      and heard.floor == floor
+      and listener.follows(heard.direction.to)
+      and is_fed(heard, crew)
+  }
 
   useful = crew.filter(channel => channel.floor == floor and listener.follows(channel.direction.to))
   if useful.first_where(channel => channel.direction.from == floor) is some(direct) {
