@@ -5,9 +5,11 @@ import server/http { Request, SignedIn }
 import server/verbs { Verbs }
 import ./access
 import ./calendar
-import ./languages { Language }
+import ./languages { Language, Participant }
 import ./paging { PageQuery }
-import ./state { Booking, database }
+import ./plan_view { PlanView }
+import ./plans { Channel, Turn }
+import ./state { Booking, database, State }
 
 pub fn add_routes(edit router: http.Router<Text>) { router.read("GET /interpreter/bookings", list) }
 
@@ -36,17 +38,102 @@ fn list(caller: SignedIn<Text>, request: Request, query: PageQuery) -> Agenda {
 }
 
 fn own_turns(booking: Booking, interpreter: Str) -> List<OwnTurn> {
-  booking.plan.turns().filter_map(turn => {
-    own = booking.plan.crews[turn.crew].filter(channel => channel.interpreter == interpreter)
-    if own.is_empty() { return none }
-    OwnTurn {
-      start: calendar.timestamp(booking.span.start + turn.start),
-      end: calendar.timestamp(booking.span.start + turn.end),
-      channels: own.map(channel => Job {
-        floor: channel.floor,
-        from: channel.direction.from,
-        to: channel.direction.to,
-      }),
+  claim every turn in booking.plan.turns() {
+    if plans.is_in(booking.plan.crews[turn.crew], interpreter) {
+      any own in result { shows_turn(own, turn, booking, interpreter) }
     }
-  })
+  }
+
+  claim every own in result {
+    not own.channels.is_empty()
+      and any turn in booking.plan.turns() { shows_turn(own, turn, booking, interpreter) }
+  }
+
+  turns =
+    booking.plan.turns().filter(turn => plans.is_in(booking.plan.crews[turn.crew], interpreter))
+  turns.map(turn => own_turn(turn, booking, interpreter))
+}
+
+spec fn shows_turn(own: OwnTurn, turn: Turn, booking: Booking, interpreter: Str) -> Bool {
+  turn.crew < booking.plan.crews.size
+    and turn.start <= turn.end <= booking.plan.minutes
+    and own.start == calendar.timestamp(booking.span.start + turn.start)
+    and own.end == calendar.timestamp(booking.span.start + turn.end)
+    and every job: Job {
+      own.channels.has(job) == any channel in booking.plan.crews[turn.crew] {
+        channel.interpreter == interpreter
+          and job.floor == channel.floor
+          and job.from == channel.direction.from
+          and job.to == channel.direction.to
+      }
+    }
+}
+
+fn own_turn(turn: Turn, booking: Booking, interpreter: Str) -> OwnTurn {
+  require turn.start <= turn.end <= booking.plan.minutes
+  claim shows_turn(result, turn, booking, interpreter)
+
+  own = booking.plan.crews[turn.crew].filter(channel => channel.interpreter == interpreter)
+  OwnTurn {
+    start: calendar.timestamp(booking.span.start + turn.start),
+    end: calendar.timestamp(booking.span.start + turn.end),
+    channels: own.map(channel => Job {
+      floor: channel.floor,
+      from: channel.direction.from,
+      to: channel.direction.to,
+    }),
+  }
+}
+
+spec fn is_in_agenda(turns: [OwnTurn], start: Timestamp, end: Timestamp, job: Job) -> Bool {
+  any own in turns {
+    own.start == start and own.end == end and own.channels.has(job)
+  }
+}
+
+spec fn is_in_plan(view: PlanView, id: Str, start: Timestamp, end: Timestamp, job: Job) -> Bool {
+  any turn in view.turns {
+    turn.start == start
+      and turn.end == end
+      and view.crews.get(turn.crew) is some(crew)
+      and has_job(crew, id, job)
+  }
+}
+
+spec fn has_job(crew: plan_view.CrewView, id: Str, job: Job) -> Bool {
+  any channel in crew.channels {
+    channel.interpreter == id
+      and channel.floor == job.floor
+      and channel.from == job.from
+      and channel.to == job.to
+  }
+}
+
+// An interpreter is shown a job in a turn exactly when the organizer is shown it under their id.
+pub fn both_see_the_same_turns(
+  state: State,
+  people: [Participant],
+  booking: Booking,
+  id: Str,
+) -> ProofOnly<Bool> {
+  claim result
+
+  (view, turns) = (plan_view.of(state, people, booking), own_turns(booking, id))
+  planned = booking.plan.turns()
+  prove if not turns.is_empty() { booking.plan.books(id) and not view.team.is_empty() }
+  prove every own in turns {
+    any i, shown in view.turns {
+      shown.start == own.start and shown.end == own.end and shows_turn(own, planned[i], booking, id)
+    }
+  }
+
+  proof_only(
+    every start: Timestamp {
+      every end: Timestamp {
+        every job: Job {
+          is_in_agenda(turns, start, end, job) == is_in_plan(view, id, start, end, job)
+        }
+      }
+    }
+  )
 }

@@ -22,6 +22,9 @@ pub fn minute_of(at: Time) -> Minute { at.to_parts().0 / 60 }
 pub fn minute_at(now: Moment) -> Minute { now.seconds() / 60 }
 
 pub fn timestamp(minute: Minute) -> time.Timestamp {
+  // It's exact up to the end of the longest meeting that starts at the latest `Time`.
+  claim if minute * 60 <= start_of_9999 + 86_400 { result.to_parts() == (minute * 60, 0) }
+
   time.Timestamp.of(Moment.from_seconds(minute * 60))
 }
 
