@@ -2,39 +2,63 @@
 import json { Json }
 import time { Timestamp }
 import server/http { Request, SignedIn }
+import server/store
 import server/verbs { Verbs }
 import ./access
-import ./calendar
+import ./calendar { Minute }
 import ./languages { Language, Participant }
 import ./paging { PageQuery }
 import ./plan_view { PlanView }
 import ./plans { Channel, Turn }
-import ./state { Booking, database, State }
+import ./state { Booking, Bookings, database, MeetingKey, State }
 
 pub fn add_routes(edit router: http.Router<Text>) { router.read("GET /interpreter/bookings", list) }
 
 data Job { floor: Language, from: Language, to: Language }
 data OwnTurn { start: Timestamp, end: Timestamp, channels: List<Job> }
 data Entry { title: Text, start: Timestamp, end: Timestamp, turns: List<OwnTurn> }
-data Agenda { bookings: List<Entry>, next: Text? }
+pub data Agenda { bookings: List<Entry>, next: Text? }
 Agenda is Json { writes_null = true }
 
-// Lists the meetings that haven't ended, soonest first.
 fn list(caller: SignedIn<Text>, request: Request, query: PageQuery) -> Agenda {
   now = calendar.minute_at(Clock.now())
-  database.read(request, state => {
-    access.require_interpreter(state, caller.id)
-    rows = state.bookings.all_by(it => it.interpreter).under(caller.id).after((caller.id, now))
-    page = rows.page(query.from, query.limit, (key, booking) => Entry {
-      title: access.title_for_team(state, caller, key)
-        else panic("the index has only their bookings"),
-      start: calendar.timestamp(booking.span.start),
-      end: calendar.timestamp(booking.span.end),
-      turns: own_turns(booking, caller.id),
-    })
+  database.read(request, state => of(state, caller, query, now))
+}
 
-    Agenda { bookings: page.items, next: page.next }
+// Lists the meetings that haven't ended, soonest first.
+pub fn of(state: State, caller: SignedIn<Text>, query: PageQuery, now: Minute) -> Agenda {
+  access.require_interpreter(state, caller.id)
+  page = untitled_page(state.bookings, caller.id, query, now)
+  bookings = page.items.map(((key, entry)) => Entry {
+    ..entry,
+    title: access.title_for_team(state, caller, key)
+      else panic("the index has only their bookings"),
   })
+
+  Agenda { bookings, next: page.next }
+}
+
+// This isn't given the meetings, so nothing in them can affect which entries a page has.
+fn untitled_page(
+  bookings: Bookings,
+  interpreter: Str,
+  query: PageQuery,
+  now: Minute,
+) -> store.Page<(MeetingKey, Entry)> {
+  rows = bookings.all_by(it => it.interpreter).under(interpreter).after((interpreter, now))
+  rows.page(
+    query.from,
+    query.limit,
+    (key, booking) => (
+      key,
+      Entry {
+        title: "",
+        start: calendar.timestamp(booking.span.start),
+        end: calendar.timestamp(booking.span.end),
+        turns: own_turns(booking, interpreter),
+      },
+    ),
+  )
 }
 
 fn own_turns(booking: Booking, interpreter: Str) -> List<OwnTurn> {

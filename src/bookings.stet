@@ -5,10 +5,10 @@ import time { Timestamp }
 import server/http { Request, Response, SignedIn }
 import server/verbs { Verbs }
 import ./access
-import ./calendar { Span, Time }
+import ./calendar { Minute, Span, Time }
 import ./plan_view { PlanView }
 import ./scheduling
-import ./state { database }
+import ./state { database, State }
 
 pub fn add_routes(edit router: http.Router<Text>) {
   // A month of 500 interpreters who come and go every few minutes takes half a second.
@@ -24,7 +24,7 @@ data TimesQuery is http.Query { from: Time, until: Time }
 
 // The meeting can start at any minute from the one to the other.
 data StartRange { earliest_start: Timestamp, latest_start: Timestamp }
-data PossibleTimes is Json { times: List<StartRange> }
+pub data PossibleTimes is Json { times: List<StartRange> }
 
 fn list_times(
   caller: SignedIn<Text>,
@@ -37,12 +37,19 @@ fn list_times(
     fail error.with_field(error.bad_request("must be after from, by 31 days at most"), "until")
   }
 
-  starts = database.read(request, state => {
-    organizer = access.organizer_reading(state, caller)
-    meeting = organizer.meeting(state, id)
-    scheduling.possible_starts(state, organizer.key(id), meeting, Span { start, end }, now)
-  })
+  database.read(request, state => times_of(state, caller, id, Span { start, end }, now))
+}
 
+pub fn times_of(
+  state: State,
+  caller: SignedIn<Text>,
+  id: Str,
+  window: Span,
+  now: Moment,
+) -> PossibleTimes {
+  organizer = access.organizer_reading(state, caller)
+  meeting = organizer.meeting(state, id)
+  starts = scheduling.possible_starts(state, organizer.key(id), meeting, window, now)
   ranges = starts.map(span => StartRange {
     earliest_start: calendar.timestamp(span.start),
     latest_start: calendar.timestamp(span.end - 1),
@@ -55,12 +62,20 @@ data PlanQuery is http.Query { start: Time }
 
 fn preview(caller: SignedIn<Text>, request: Request, id: Str, query: PlanQuery) -> PlanView {
   (start, now) = (calendar.minute_of(query.start), Clock.now())
-  database.read(request, state => {
-    organizer = access.organizer_reading(state, caller)
-    meeting = organizer.meeting(state, id)
-    booking = scheduling.propose(state, organizer.key(id), meeting, start, now)
-    plan_view.of(state, meeting.participants, booking)
-  })
+  database.read(request, state => preview_of(state, caller, id, start, now))
+}
+
+pub fn preview_of(
+  state: State,
+  caller: SignedIn<Text>,
+  id: Str,
+  start: Minute,
+  now: Moment,
+) -> PlanView {
+  organizer = access.organizer_reading(state, caller)
+  meeting = organizer.meeting(state, id)
+  booking = scheduling.propose(state, organizer.key(id), meeting, start, now)
+  plan_view.of(state, meeting.participants, booking)
 }
 
 data BookingForm is Json { start: Time }

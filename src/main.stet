@@ -15,6 +15,7 @@ import ./agenda
 import ./bookings
 import ./interpreters
 import ./meetings
+import ./privacy
 import ./state { admin_role, database }
 
 // A saved meeting can only be opened by the store's rules, and by functions that claim whom it's

@@ -37,7 +37,7 @@ fn status_of(booking: Booking?) -> Status {
 // The start that's booked, or that was until it was called off.
 fn start_of(booking: Booking?) -> Timestamp? { calendar.timestamp((try booking).span.start) }
 
-data MeetingView is Json {
+pub data MeetingView is Json {
   id: Text,
   title: Text,
   minutes: Int,
@@ -72,10 +72,12 @@ fn create(caller: SignedIn<Text>, request: Request, form: MeetingForm) -> Respon
 }
 
 fn show(caller: SignedIn<Text>, request: Request, id: Str) -> MeetingView {
-  database.read(request, state => {
-    organizer = access.organizer_reading(state, caller)
-    view(state, organizer.key(id), organizer.meeting(state, id))
-  })
+  database.read(request, state => view_of(state, caller, id))
+}
+
+pub fn view_of(state: State, caller: SignedIn<Text>, id: Str) -> MeetingView {
+  organizer = access.organizer_reading(state, caller)
+  view(state, organizer.key(id), organizer.meeting(state, id))
 }
 
 data Summary { id: Text, title: Text, minutes: Int, status: Status, start: Timestamp? }

@@ -92,6 +92,8 @@ pub BookingIndexes is store.Indexes<MeetingKey, Booking> {
   }
 }
 
+pub type Bookings = store.Table<MeetingKey, Booking, store.InMemory, BookingIndexes>
+
 pub data Roles { organizer: Bool, interpreter: Bool }
 
 pub type State {
@@ -99,7 +101,7 @@ pub type State {
   pub profiles: store.Table<Text, Profile> = store.Table(),  // by member
   pub meetings: store.Table<MeetingKey, Private<Meeting>> = store.Table(),
   // Everyone's plans depend on these, so they aren't private, and have no title or names.
-  pub bookings: store.Table<MeetingKey, Booking, store.InMemory, BookingIndexes> = store.Table(),
+  pub bookings: Bookings = store.Table(),
   // By interpreter, when they last stopped work on a booking that was then moved or given up.
   pub stopped: store.Table<Text, Minute> = store.Table(),
 }
