@@ -29,6 +29,8 @@
 - A speaker keeps to one language for the whole meeting. It's the first in their `speaks` that
   everyone understands, or else the first that's interpreted, and the planner chooses which are.
 - One participant speaks at a time, so one interpreter can serve both sides of a conversation.
+- As few listeners as possible depend on a relay. They're added up over the spoken languages, and
+  for each the crew that relays to more of them counts.
 - A missing link is listed for every language that a speaker in need could choose, and any one of
   its `into` languages would close it.
 - The two crews take turns of the same length, apart from a shorter last one. They're as few as the

@@ -1,12 +1,11 @@
 // Compares the planner with a model that tries everything. The model calls none of its code.
 import random
+import ./examples { pool_of, room }
 import ./languages { Direction, Language, Participant }
 import ./planner
-import ./plans { Interpreter }
+import ./plans { Interpreter, MeetingMinutes, Plan }
 
-const minutes = 60
-
-data Case { people: List<Participant>, pool: List<Interpreter> }
+data Case { minutes: MeetingMinutes, people: List<Participant>, pool: List<Interpreter> }
 
 fn some_languages(edit rng: random.Rng, count: Size) -> List<Language> {
   var all = copy Language.all
@@ -16,15 +15,15 @@ fn some_languages(edit rng: random.Rng, count: Size) -> List<Language> {
 
 // Small enough to try everything, and scarce enough that relays and refusals are common.
 fn draw_case(edit rng: random.Rng) -> Case {
-  var case = Case { people: [], pool: [] }
+  minutes = [1, 2, 60, 1_440, 1 + rng.below(120), 1 + rng.below(1_440)][rng.below(6)]
+  var case = Case { minutes, people: [], pool: [] }
   for _ in 0..2 + rng.below(3) {
     known = some_languages(edit rng, [1, 1, 2][rng.below(3)])
     spoken = rng.below(known.size + 1)
-    case.people.push(Participant {
-      name: "P",
-      speaks: known[..spoken],
-      understands: known[spoken..],
-    })
+    person = Participant { name: "P", speaks: known[..spoken], understands: known[spoken..] }
+
+    // Groups of different sizes make it matter who gets the relay.
+    case.people += List.filled(1 + rng.below(3), person)
   }
 
   for i in 0..3 + rng.below(4) {
@@ -34,17 +33,31 @@ fn draw_case(edit rng: random.Rng) -> Case {
       directions.push_unique(Direction { from: pair[0], to: pair[1] })
     }
 
-    max_turn_minutes = [20, 59, 60][rng.below(3)]
+    max_turn_minutes =
+      [1 + rng.below(minutes), max(minutes - 1, 1), minutes + rng.below(2)][rng.below(3)]
     case.pool.push(Interpreter { id: "{i}", directions, max_turn_minutes })
   }
 
   case
 }
 
-// A set of interpreters is a number, with a bit for each. Returns whether each set can carry the
-// floor to everyone through `steps` interpreters, with one direction for each member.
-fn carrying_sets(case: Case, floor: Language, steps: Int) -> List<Bool> {
-  var can = List.filled(1 << case.pool.size, false)
+// More than any room has, for a floor that doesn't reach everyone.
+const unreached = 1_000
+
+// How many listeners need a second interpreter, if these directions are interpreted.
+fn relayed(people: [Participant], floor: Language, jobs: [Direction]) -> Int {
+  direct = [floor] + jobs.filter(job => job.from == floor).map(job => job.to)
+  second = jobs.filter(job => direct.has(job.from)).map(job => job.to)
+  people.sum(p => {
+    if direct.any(one => p.speaks.has(one) or p.understands.has(one)) { return 0 }
+    if second.any(one => p.speaks.has(one) or p.understands.has(one)) { 1 } else { unreached }
+  })
+}
+
+// A set of interpreters is a number, with a bit for each. Returns the fewest relayed listeners with
+// which each set can carry the floor, with one direction for each member.
+fn carrying_costs(case: Case, floor: Language) -> List<Int> {
+  var costs = List.filled(1 << case.pool.size, unreached)
   var ways: List<(Int, List<Direction>)> = [(0, [])]
   for i, who in case.pool {
     for (set, jobs) in copy ways {
@@ -54,84 +67,121 @@ fn carrying_sets(case: Case, floor: Language, steps: Int) -> List<Bool> {
   }
 
   for (set, jobs) in ways {
-    var heard: List<Language> = [floor]
-    for _ in 0..steps {
-      heard += jobs.filter(job => heard.has(job.from)).map(job => job.to)
-    }
+    costs[set] = min(costs[set], relayed(case.people, floor, jobs))
+  }
 
-    if case.people.all(p => heard.any(one => p.speaks.has(one) or p.understands.has(one))) {
-      for larger in 0..can.size {
-        if (larger & set) == set { can[larger] = true }
+  for set in 0..costs.size {
+    for i in 0..case.pool.size { costs[set] = min(costs[set], costs[set & ~(1 << i)]) }
+  }
+
+  costs
+}
+
+// For each set, the fewest relayed listeners with which it can staff the meeting as two crews, if
+// the speakers keep to one of these sets of floors. Each floor counts by its worse crew.
+fn team_costs(case: Case, choices: [List<Language>]) -> List<Int> {
+  carrying = Language.all.map(floor => carrying_costs(case, floor))
+  var short = 0, costs = List.filled(1 << case.pool.size, unreached)
+  for i, who in case.pool {
+    if who.max_turn_minutes < case.minutes { short |= 1 << i }
+  }
+
+  for a in 0..costs.size {
+    for b in 0..=a {
+      if (a & b & short) != 0 { continue }
+      for floors in choices {
+        cost = floors.sum(floor => max(carrying[Int(floor)][a], carrying[Int(floor)][b]))
+        costs[a | b] = min(costs[a | b], cost)
       }
     }
   }
 
-  can
+  costs
 }
 
-// Every set that can staff the meeting as two crews, where each speaker keeps to one language.
-fn model_teams(case: Case, steps: Int) -> Set<Int> {
-  carries = Language.all.map(floor => carrying_sets(case, floor, steps))
-  var short = 0, teams = Set<Int>()
-  for i, who in case.pool {
-    if who.max_turn_minutes < minutes { short |= 1 << i }
-  }
-
-  for a in 0..1 << case.pool.size {
-    for b in 0..=a {
-      works = (a & b & short) == 0 and case.people.all(p => {
-        p.speaks.is_empty()
-          or p.speaks.any(floor => carries[Int(floor)][a] and carries[Int(floor)][b])
-      })
-
-      if works { teams.add(a | b) }
-    }
-  }
-
-  teams
+// Every set of floors in which each speaker has a language.
+fn floor_choices(people: [Participant]) -> List<List<Language>> {
+  sets = List.filled_by(16, set => Language.all.filter(one => (set & (1 << Int(one))) != 0))
+  sets.filter(set => people.all(p => p.speaks.is_empty() or p.speaks.any(one => set.has(one))))
 }
 
 fn size_of(set: Int) -> Int { Int(u8(set).count_ones()) }
 
-// Returns how many more interpreters the planner books than the model's smallest team has.
-fn compare(case: Case) -> Int {
-  (possible, direct) = (model_teams(case, 2), model_teams(case, 1))
-  planned = planner.plan(case.people, minutes, case.pool)
-  expect (planned is none) == possible.is_empty()
-  plan = planned else return 0
+// There are as few turns as the team's shortest limit allows, and only the last can be shorter.
+fn check_turns(case: Case, plan: Plan) {
+  limits = case.pool.filter(who => plan.team().has(who.id)).map(who => who.max_turn_minutes)
+  limit = limits.min() else case.minutes
+  lengths = plan.turns().map(turn => turn.end - turn.start)
+  expect lengths.sum() == case.minutes and lengths.all(length => length <= min(limit, lengths[0]))
+  expect lengths[..lengths.size - 1].all(length => length == lengths[0])
+  expect (lengths.size - 1) * limit < case.minutes
+}
+
+// `excess` is how many more interpreters were booked than the model needs, for as few relays.
+data Verdict { has_relay: Bool, excess: Int }
+
+fn compare(case: Case) -> Verdict? {
+  costs = team_costs(case, floor_choices(case.people))
+  least = costs.min() else panic("there's always the empty set")
+  planned = planner.plan(case.people, case.minutes, case.pool)
+  expect (planned is none) == (least == unreached)
+  plan = try planned
+  check_turns(case, plan)
 
   var team = 0
   for i, who in case.pool {
     if plan.team().has(who.id) { team |= 1 << i }
   }
 
-  expect possible.has(team)
-  has_relay = plan.crews.any(crew => crew.any(channel => channel.direction.from != channel.floor))
-  expect has_relay == direct.is_empty()
-  if has_relay { return 0 }
+  floors = Language.all.filter(floor => plan.spoken.has(floor))
+  cost = floors.sum(floor => {
+    by_crew = plan.crews.map(crew => {
+      relayed(case.people, floor, crew.filter(one => one.floor == floor).map(one => one.direction))
+    })
 
-  // Nobody is spare, if the speakers keep the languages that they were given.
-  fixed = List.filled_by(case.people.size, i => Participant {
-    name: "P",
-    speaks: if plan.spoken[i] is some(floor) { [floor] } else { [] },
-    understands: Language.all.filter(
-      one => (case.people[i].speaks + case.people[i].understands).has(one)
-    ),
+    by_crew.max() else panic("there's a crew")
   })
 
-  expect model_teams(Case { ..case, people: fixed }, 1)
-    .all(other => other == team or (other & ~team) != 0)
-  size_of(team) - (direct.map(set => size_of(set)).min() else panic("there's a direct team"))
+  expect cost == least and costs[team] == least
+  has_relay = plan.crews.any(crew => crew.any(channel => channel.direction.from != channel.floor))
+  expect has_relay == (least > 0)
+
+  // Nobody is spare, if the speakers keep the languages that they were given.
+  for other, other_cost in team_costs(case, [floors]) {
+    expect other == team or (other & ~team) != 0 or other_cost > least
+  }
+
+  var smallest = size_of(team)
+  for other, other_cost in costs {
+    if other_cost == least { smallest = min(smallest, size_of(other)) }
+  }
+
+  Verdict { has_relay, excess: size_of(team) - smallest }
 }
 
-test "the planner finds a team whenever there is one, and relays only if it must" (seed: Int) {
+test "the planner finds a team whenever there is one, and relays to as few as it can" (seed: Int) {
   var rng = random.new(seed)
   for _ in 0..10 { _ = compare(draw_case(edit rng)) }
 }
 
 // The search doesn't promise the smallest team, so this keeps to one seed.
-test "in 2,000 small cases, no team without a relay is larger than it has to be" {
+test "in 2,000 small cases, no team is larger than it has to be" {
   set_time_limit(120s)
-  var rng = random.new(1)
-  for _ in 0..2_000 { expect compare(draw_case(edit rng)) == 0 }
+  var rng = random.new(1), relays = 0
+  for _ in 0..2_000 {
+    verdict = compare(draw_case(edit rng)) else continue
+    expect verdict.excess == 0
+    if verdict.has_relay { relays += 1 }
+  }
+
+  expect relays >= 100
+}
+
+// The first three can't be divided into two crews that each carry all three floors directly, so one
+// floor needs the relay. Drawn cases hardly ever have that.
+test "of the floors that could take the relay, it goes to the one with the fewest listeners" {
+  triangle = [("de>rm fr>rm", 30), ("fr>rm it>rm", 30), ("it>rm de>rm", 30)]
+  pool = pool_of(triangle + [("de>fr fr>it it>de", 60)])
+  people = room(["de/fr it", "fr/de it", "it/de fr", "/rm", each("/rm de", "/rm fr", "/rm it")])
+  expect compare(Case { minutes: 60, people, pool })?.has_relay == true
 }

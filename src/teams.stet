@@ -1,17 +1,21 @@
 // Chooses among the teams that could staff a meeting: relays only where they're needed, and then
 // few people.
 import ./crews { Candidate, Demand, Pair, find_pair, without }
+import ./routings { Routing }
 
 // `relayed` counts a listener once for each floor that reaches them by a relay.
 pub data Team { members: List<Candidate>, crews: Pair, relayed: Int }
 
 // Returns none only if no team can meet the demand.
-pub fn choose(take demand: Demand, candidates: [Candidate]) -> Team? {
+pub fn choose(demand: Demand, candidates: [Candidate]) -> Team? {
   ranked = candidates.sorted_by(candidate => -worth(candidate))
   _ = try find_pair(demand, ranked)
-  relayed = avoid_relays(edit demand, ranked)
-  members = shrink(demand, ranked)
-  Team { members, crews: find_pair(demand, members) else panic("the team was complete"), relayed }
+  levels = demand.map(options => relay_levels(options, ranked))
+  (narrowed, relayed) = avoid_relays(demand, levels, 0, ranked, Int.max_value())
+    else panic("the last level of each floor leaves the demand as it was")
+
+  members = shrink(narrowed, ranked)
+  Team { members, crews: find_pair(narrowed, members) else panic("the team was complete"), relayed }
 }
 
 // Roughly how many seats they could fill, since one who lasts sits in both crews.
@@ -19,24 +23,46 @@ fn worth(candidate: Candidate) -> Int {
   Int(candidate.offers.count_ones()) * if candidate.lasts { 2 } else { 1 }
 }
 
-// Narrows each floor in turn to the fewest relayed listeners that can still be staffed, and returns
-// their total.
-fn avoid_relays(edit demand: Demand, candidates: [Candidate]) -> Int {
-  var total = 0
-  for floor in 0..demand.size {
-    options = copy demand[floor]
-    var counts = options.map(option => option.relayed)
-    counts.dedup()
-    for count in counts {
-      demand[floor] = options.filter(option => option.relayed <= count)
-      if find_pair(demand, candidates) is not none {
-        total += count
-        break
-      }
-    }
+fn relaying_at_most(count: Int, options: [Routing]) -> List<Routing> {
+  options.filter(option => option.relayed <= count)
+}
+
+// The numbers of relayed listeners with which a floor could be staffed by itself, smallest first.
+fn relay_levels(options: [Routing], candidates: [Candidate]) -> List<Int> {
+  var counts: List<Int> = options.map(option => Int(option.relayed))
+  counts.dedup()
+  least = counts.find_where(
+    count => find_pair([relaying_at_most(count, options)], candidates) is not none
+  )
+  copy counts[least else panic("the whole demand can be met")..]
+}
+
+// Narrows each floor from `floor` on to one of its levels, with the smallest total that can be
+// staffed, if that's less than `limit`. Floors compete for interpreters when two crews are divided,
+// so the best level for one can cost the next more.
+fn avoid_relays(
+  demand: Demand,
+  levels: [List<Int>],
+  floor: Size,
+  candidates: [Candidate],
+  limit: Int,
+) -> (Demand, Int)? {
+  if floor == demand.size { return (demand, 0) }
+  least_left = levels[floor + 1..].sum(counts => counts[0])
+  var best: (Demand, Int)? = none, to_beat = limit, narrowed = copy demand
+  for count in levels[floor] {
+    if count + least_left >= to_beat { break }
+    narrowed[floor] = relaying_at_most(count, demand[floor])
+    if find_pair(narrowed, candidates) is none { continue }
+
+    // allow(may-not-terminate): `floor` rises to the number of floors, which is four at most.
+    (found, rest) =
+      avoid_relays(narrowed, levels, floor + 1, candidates, to_beat - count) else continue
+    to_beat = count + rest
+    best = (found, to_beat)
   }
 
-  total
+  best
 }
 
 // Finding the very smallest team is a set cover problem. This finds one in which nobody is spare,
