@@ -1,0 +1,253 @@
+// Compares the server with a plain diary, for two organizers who compete for four interpreters from
+// 22:00 until after midnight. The diary decides who is free, and the planner, which has a model of
+// its own, whether they make a team.
+import json
+import random
+import time { Timestamp }
+import server/scenarios { Reply, TestClient, kill, move_clock, start }
+import ./clients {
+  book_at, give_roles, meeting_json, new_interpreter, new_meeting, new_organizer, profile_json,
+  with_server,
+}
+import ./examples { pool_of, room }
+import ./languages { Participant }
+import ./planner
+import ./plans { Interpreter }
+import ./readback { SentAgenda, SentPlan, minute }
+
+// 22:00 on the day that a scene starts, in minutes since 1970.
+const evening = 20_878 * 1_440 + 22 * 60
+
+fn time_of(at: Int) -> Text { "{Timestamp.of(Moment.from_seconds(at * 60))}" }
+
+data Worker {
+  name: Text,
+  client: TestClient,
+  offer: Interpreter,
+  from: Int,
+  until: Int,
+  stopped: Int = 0,  // when they last interpreted, up to now
+}
+
+data Page {
+  organizer: TestClient,
+  path: Text,
+  people: List<Participant>,
+  minutes: Int,
+  plan: SentPlan? = none,
+}
+
+data Diary { now: Int, workers: List<Worker>, pages: List<Page> }
+
+fn is_in(plan: SentPlan, worker: Worker) -> Bool {
+  plan.team.any(member => member.name == worker.name)
+}
+
+fn Diary.is_free(self, worker: Worker, page: Page, from: Int) -> Bool {
+  until = from + page.minutes
+  worker.from <= from
+    and until <= worker.until
+    and worker.stopped + 15 <= from
+    and @pages.all(other => {
+      held = other.plan else return true
+      other.path == page.path
+        or not is_in(held, worker)
+        or minute(held.end) + 15 <= from
+        or until + 15 <= minute(held.start)
+    })
+}
+
+fn Diary.can_book(self, page: Page, from: Int) -> Bool {
+  free = @workers.filter(worker => @is_free(worker, page, from)).map(worker => worker.offer)
+  from >= @now and planner.plan(page.people, page.minutes, free) is not none
+}
+
+// Checks a plan that has just been confirmed against rules 1 to 5, and writes it down.
+fn Diary.enter(edit self, which: Size, take page: Page, from: Int, sent: Str) {
+  plan = json.decode<SentPlan>(sent)
+  expect minute(plan.start) == from
+  readback.check_listeners(plan, page.people, page.minutes)
+  for worker in @workers {
+    part = readback.part_of(plan, worker.name) else continue
+    expect @is_free(worker, page, from) and readback.can_work(part, worker.offer)
+  }
+
+  @pages[which] = Page { ..page, plan }
+}
+
+fn Diary.book(edit self, which: Size, from: Int) {
+  page = copy @pages[which]
+  fits = @can_book(page, from)
+  window = "from={time_of(from)}&until={time_of(from + page.minutes)}"
+  expect page.organizer.get("{page.path}/times?{window}").int_at("times.size")
+    == if fits { 1 } else { 0 }
+
+  preview = page.organizer.get("{page.path}/plan?start={time_of(from)}")
+  booked = book_at(page.organizer, page.path, time_of(from))
+  if page.plan is some(held) and minute(held.start) == from {
+    expect json.decode<SentPlan>(booked.body) == held
+    return
+  }
+
+  expect booked.status() == (if fits { 200 } else { 409 }) and booked.body == preview.body
+  if fits { @enter(which, page, from, booked.body) }
+}
+
+fn Diary.edit_meeting(edit self, which: Size, people: [Participant], minutes: Int) {
+  earlier = copy @pages[which]
+  page = Page { ..earlier, people, minutes }
+  saved = page.organizer.put(page.path, meeting_json(minutes, json.encode(people)))
+  if page.plan is some(held) and (minutes != earlier.minutes or page.people != earlier.people) {
+    fits = @can_book(page, minute(held.start))
+    expect saved.status() == if fits { 200 } else { 409 }
+    if fits {
+      @enter(which, page, minute(held.start), saved.json_at("booking"))
+    }
+  } else {
+    expect saved.status() == 200
+    @pages[which] = page
+  }
+}
+
+// The pages whose bookings this interpreter is still to work in, and couldn't.
+fn Diary.misfits(self, worker: Worker) -> List<Size> {
+  var found = List<Size>()
+  for which, page in @pages {
+    part = readback.part_of(page.plan else continue, worker.name) else continue
+    fits = worker.from <= minute(part.start)
+      and minute(part.end) <= worker.until
+      and readback.can_work(part, worker.offer)
+    if minute(part.end) > @now and not fits { found.push(which) }
+  }
+
+  found
+}
+
+fn Diary.edit_profile(edit self, who: Size, edit rng: random.Rng, withdraw: Bool) {
+  offer = offers[rng.below(offers.size)]
+  (from, until) = (evening + 5 * rng.below(12), evening + 120 + 5 * rng.below(60))
+  worker = Worker {
+    ..@workers[who],
+    offer: Interpreter { ..pool_of([offer])[0], id: "{who}" },
+    from,
+    until,
+  }
+
+  profile = profile_json(worker.name, offer.0, offer.1, [(time_of(from), time_of(until))])
+  misfits = @misfits(worker)
+  is_taken = withdraw or misfits.is_empty()
+  expect worker.client.put("/interpreter?withdraw={withdraw}", profile).status()
+    == if is_taken { 200 } else { 409 }
+  if not is_taken { return }
+  @workers[who] = worker
+  for which in misfits { @pages[which].plan = none }
+}
+
+// They get the role back and enter a profile, since a past plan has no name for them until then.
+fn Diary.lose_role(edit self, who: Size, edit rng: random.Rng) {
+  worker = copy @workers[who]
+  give_roles(worker.name)
+  for which in @misfits(Worker { ..worker, until: 0 }) { @pages[which].plan = none }
+
+  give_roles(worker.name, interpreter: true)
+  @edit_profile(who, edit rng, withdraw: false)
+}
+
+// Whoever is booked while the time passes has worked, whatever becomes of the booking later.
+fn Diary.pass(edit self, minutes: Int) {
+  move_clock(1m * minutes)
+  @now += minutes
+  for page in @pages {
+    held = page.plan else continue
+    for edit worker in @workers {
+      if is_in(held, worker) and minute(held.start) < @now {
+        worker.stopped = max(worker.stopped, min(minute(held.end), @now))
+      }
+    }
+  }
+}
+
+fn Diary.compare(self) {
+  for page in @pages {
+    shown = page.organizer.get(page.path)
+    expect (shown.text_at("status") == "booked") == (page.plan is not none)
+    if page.plan is some(held) {
+      expect json.decode<SentPlan>(shown.json_at("booking")) == held
+    }
+  }
+
+  for worker in @workers {
+    parts = @pages.filter_map(page => readback.part_of(try page.plan, worker.name))
+    expect json.decode<SentAgenda>(worker.client.get("/interpreter/bookings").body).bookings
+      == parts.filter(part => minute(part.end) > @now).sorted_by(part => minute(part.start))
+  }
+}
+
+const offers: List<(Str, Int)> = [
+  ("de>fr fr>de", 30),
+  ("de>fr fr>de de>it", 60),
+  ("de>it it>de fr>de", 90),
+  ("de>fr fr>de it>de", 20),
+]
+
+const rooms: List<List<Str>> = [
+  ["de", "fr"],
+  ["de", "/fr"],
+  ["fr", "/it"],
+  ["de", "it"],
+  ["de", "fr de"],
+]
+
+fn Diary.new() -> Diary {
+  move_clock(13h)
+  (pool, from, until) = (pool_of(offers), evening, evening + 400)
+  workers = List.filled_by(offers.size, i => {
+    client = new_interpreter("int{i}", offers[i].0, offers[i].1, [(time_of(from), time_of(until))])
+    Worker { name: "int{i}", client, offer: pool[i], from, until }
+  })
+
+  organizers = [new_organizer("ann"), new_organizer("bo")]
+  pages = List.filled_by(5, i => {
+    (organizer, people, minutes) = (organizers[i % 2], room(rooms[i % 4]), 20 + 10 * i)
+    Page { organizer, path: new_meeting(organizer, minutes, json.encode(people)), people, minutes }
+  })
+
+  Diary { now: evening, workers, pages }
+}
+
+fn Diary.take_step(edit self, edit rng: random.Rng) {
+  (which, who) = (rng.below(@pages.size), rng.below(@workers.size))
+  page = copy @pages[which]
+  match rng.below(16) {
+    0..=6 => @book(which, @now - 5 + 5 * rng.below([5, 24][rng.below(2)]))
+    7 => @edit_meeting(which, room(rooms[rng.below(rooms.size)]), 5 + 5 * rng.below(18))
+    8 => {
+      expect page.organizer.delete("{page.path}/booking").status() == 204
+      @pages[which].plan = none
+    }
+    9 => {
+      expect page.organizer.delete(page.path).status() == 204
+      path = new_meeting(page.organizer, page.minutes, json.encode(page.people))
+      @pages[which] = Page { ..page, path, plan: none }
+    }
+    10 => @edit_profile(who, edit rng, withdraw: rng.below(2) == 0)
+    11 => @lose_role(who, edit rng)
+    12 => {
+      kill()
+      start([])
+    }
+    else => @pass(5 + 5 * rng.below(8))
+  }
+}
+
+test "the server agrees with a diary of several interpreters and organizers" (seed: Int)
+    with scenarios {
+  set_time_limit(5m)
+  with_server(() => {
+    var rng = random.new(seed), diary = Diary()
+    for _ in 0..30 {
+      diary.take_step(edit rng)
+      diary.compare()
+    }
+  })
+}
