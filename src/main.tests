@@ -19,8 +19,21 @@ fn with_eva(scene: fn()) {
 fn set_up_customer(name: Str) -> Customer {
   (owner, spare) = (new_organizer(name), logged_in(name))
   id = owner.post("/meetings", meeting_json(60, title: "{name}'s claim")).text_at("id")
-  interpreter = new_interpreter("{name}-ida", "it>rm rm>it")
-  start = at(if name == access_test.names[0] { "09:00" } else { "12:00" })
+  (start, end) = if name == access_test.names[0] {
+    (at("09:00"), at("10:00"))
+  } else {
+    (at("12:00"), at("13:00"))
+  }
+
+  // Each customer's own interpreter is free for just that customer's meeting.
+  interpreter = new_interpreter("{name}-ida", "it>rm rm>it", 60, [(start, end)])
+  talk = meeting_json(
+    60,
+    `[{"name":"Ada","speaks":["it"]},{"name":"Gian","speaks":["rm"]}]`,
+    "{name}'s talk",
+  )
+  expect book_at(owner, "/meetings/{owner.post("/meetings", talk).text_at("id")}", start).status()
+    == 200
   expect owner.get("/meetings/{id}/plan?start={start}").status() == 200
   expect owner.get("/meetings/{id}/times?from={at("08:00")}&until={at("18:00")}").status() == 200
   expect book_at(owner, "/meetings/{id}", start).status() == 200
