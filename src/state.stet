@@ -304,9 +304,7 @@ pub fn State.call_off(edit self, keys: [MeetingKey]) {
   claim identical(self, State { ..old self, bookings: @bookings })
   claim is_called_off_at(keys, old self, self)
 
-  for done, key in keys {
-    invariant is_called_off_at(keys[..done], old self, self)
-
+  for key in keys {
     _ = @bookings.update(key, booking => { booking.is_called_off = true })
   }
 }
