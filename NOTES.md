@@ -35,6 +35,7 @@
   its `into` languages would close it.
 - The two crews take turns of the same length, apart from a shorter last one. They're as few as the
   team's shortest limit allows.
+- A plan lists participants by name. Two may have the same one, and then it doesn't tell them apart.
 - Participants have no calendars. The organizer chooses the window to search.
 - Work isn't spread evenly. Of two equal interpreters, the same one is chosen whenever they're free.
 - A meeting can't be booked to start before the current minute.

@@ -70,26 +70,61 @@ NOTES.md has the finer rules and the limits.
 
 ## How sure it is
 
-**Proved:** nobody is booked for participants who already understand each other.
+**Proved of what's saved, for every route** (src/valid.stet). A new server starts out this way, and
+no change can make it otherwise:
+- In a booked meeting, every participant can follow every speaker in every turn, through at most two
+  interpreters, who each work in one direction at a time.
+- Nobody is booked for participants who already understand each other.
+- Any two of an interpreter's bookings are at least 15 minutes apart.
+- Until a meeting ends, each of its interpreters is available throughout, is asked only for
+  directions that they entered, and never works in it for longer than their limit without a break.
+  That takes the clock not to be set back to before the end of a meeting that was over.
 
-**Checked on every booking, by a check that's proved** to pass only if:
-- every participant can follow every speaker in every turn, through at most two interpreters;
-- each interpreter works only in directions that they entered, and in one at a time;
-- no interpreter works longer than their limit without a break;
-- each is available throughout, and 15 minutes clear of the other meetings that were found for
-  them. Finding those is only tested.
+It's also proved that only its organizer changes or books a meeting, though its team or an
+administrator can call it off. Only an administrator gives a role, and only its owner writes a
+profile, though an administrator can remove one. The store still checks all of this at each change,
+and tests show that it refuses a bad one. The proofs trust the store and sign-in, and say nothing of
+rows that an earlier version saved.
 
-The store repeats these checks when a booking, its meeting or an interpreter's profile changes, and
-saves nothing that fails. That it does so is tested.
+A new booking is proved to start at least 15 minutes after its team's noted stop, and after the work
+that they did in the booking that it replaces. Noting the stop, when a booking that has begun is
+given up, is only tested.
 
-**Also proved:** the turns fill the meeting with no gap. Joining an interpreter's windows adds no
-minute that they didn't enter. Apart from the store's own checks, a saved meeting is opened only for
-its organizer, or to give its title to an interpreter who's booked for it. That trusts sign-in.
+**Checked on every booking:** the search for a team isn't proved. Its plan goes through a proved
+check, and the request fails if it doesn't pass. The proofs above rest on that check, so they don't
+say that a meeting which needs interpreters is ever accepted. Tests do. The limit of 5,000 meetings
+is checked at each change, and isn't proved.
+
+**Proved of a plan as it's shown:**
+- The team, the speakers' languages, the channels and the turns are those of the booking, and the
+  turns fill the meeting with no gap.
+- In each crew, whoever doesn't understand a spoken language is listed on a channel for it, in a
+  language that they understand, and on no second one. Two participants with the same name can't be
+  told apart there.
+- For a booking, its interpreter is shown just the turns and directions that its organizer is shown
+  for them.
+
+Those proofs stop at the records that are then written as JSON. That the routes pass them the right
+meeting and booking, and that an agenda lists all of an interpreter's bookings, is only tested.
+
+**Proved of privacy** (src/privacy.stet): for anyone but a meeting's organizer, who takes part makes
+no difference to the reply or the refusal from an agenda, a meeting, its times or its plan. That's
+for the same booking, so it doesn't hide which interpreters are busy, or which directions they're
+asked for. It says nothing of timing. Apart from the store's own checks, a saved meeting is opened
+only for its organizer, or to give its title to an interpreter who's booked for it. The list of
+meetings and the routes that write are only tested, by comparing two servers whose participants
+differ.
+
+**Also proved:** joining an interpreter's windows adds no minute that they didn't enter.
 
 **Only tested:**
-- That a team is found whenever two crews could do it, and that a relay is used only if it must be.
-  Both are compared with a model that tries every team.
-- That the team is small. The same model checks that a team without a relay has nobody to spare.
-  The search doesn't promise the smallest possible team.
-- The missing links, the possible times, and how a plan is written out as JSON.
-- Roles, requests that race, and that a confirmed booking survives crashes and disk faults.
+- That a team is found whenever two crews could do it, that as few listeners as possible depend on a
+  relay, and that the turns are as few as the limits allow. A model tries every team, for small
+  meetings of any length.
+- That the team is small. The same model checks that nobody is spare, with a relay or without. The
+  search doesn't promise the smallest possible team.
+- That a booking or an edit is accepted exactly when a team is free, and that the possible times
+  agree. A plain diary checks that for two organizers and four interpreters, and reads the rules
+  back from the replies.
+- The missing links, which role each route needs, requests that race, and that a confirmed booking
+  survives crashes and disk faults.
