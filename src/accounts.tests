@@ -23,3 +23,13 @@ test "an old session needs the password to delete the account" with scenarios {
     expect ann.call("DELETE", "/me", `{"password":"ann password"}`).status() == 204
   })
 }
+
+test "a member whose name is an email address can be given a role, and lose it" with scenarios {
+  with_server(() => {
+    ann = sign_up("ann@example.ch")
+    give_roles("ann@example.ch", organizer: true)
+    expect ann.get("/meetings").status() == 200
+    give_roles("ann@example.ch")
+    expect ann.get("/meetings").status() == 403
+  })
+}
