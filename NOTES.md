@@ -11,7 +11,8 @@
   two seats, and nobody is booked for only a part of a meeting, though either could staff a meeting
   that is now refused.
 - **Who may use the service?** The spec doesn't say. Anyone can make an account, which can do
-  nothing until an administrator makes it an organizer or an interpreter.
+  nothing until an administrator makes it an organizer or an interpreter. No name is verified, not
+  even an email address, so the administrator has to ask the person which account is theirs.
 
 ## Rules that must always hold
 1. In a booked meeting, I can understand every speaker, from start to end, through at most two

@@ -44,7 +44,9 @@ data RolesForm is Json { organizer: Bool, interpreter: Bool }
 
 fn set_roles(admin: Staff<Text>, request: Request, name: Str, form: RolesForm) -> Response {
   database.write(request, admin, (state, tx) => {
-    member = error.found(tx.members.by_name(name))
+    // `by_name` leaves out an email address that isn't confirmed, and this service confirms no
+    // name.
+    member = error.found(tx.members.any_by_name(name))
     roles = Roles { organizer: form.organizer, interpreter: form.interpreter }
     state.set_roles(member.id, roles, tx.now)
     tx.withhold_stored_responses(member.id)
