@@ -3,53 +3,12 @@
 import exec
 import json { Json }
 import settings
-import time
 import unix
-import web
+import ./built { Direction, Participant, Saved, Window, codes, put, signed_in, start, time_after }
 
-data Login is Json { name: Text, password: Text }
-data Joined is Json { token: Text }
-data Saved is Json { id: Text }
 data Booking is Json { team: List<json.RawJson>, turns: List<json.RawJson> }
 data Booked is Json { booking: Booking }
 data Times is Json { times: List<json.RawJson> }
-
-const password = "a long password"
-const codes: List<Text> = ["de", "fr", "it", "rm"]
-
-// Starts the server, and waits until it says that it's ready.
-fn start() -> exec.Child {
-  program = settings.program("PROGRAM") else panic("PROGRAM isn't set")
-  options = exec.Start {
-    env: [
-      exec.Variable { name: "ADMIN_NAME", value: "boss" },
-      exec.Variable { name: "ADMIN_PASSWORD", value: password },
-    ],
-    output: :pipe,
-    error: :inherit,
-    overrides: exec.any_environment(),
-  }
-
-  :started(server) = exec.start(program, options) else panic("the server didn't start")
-  if Exec.stream(server, :output)?.next() is none { panic("the server didn't start") }
-  server
-}
-
-fn signed_in(url: Url, route: Url, name: Str) -> web.Client {
-  var api = web.Client { site: web.site(url) }
-  token = api.post_json<Joined>(route, json.encode(Login { name, password })).token
-  api.auth = web.bearer_from_secret(copy token, url)
-  api
-}
-
-fn put(api: web.Client, path: Url, body: Str) {
-  _ = api.request(path, web.Request { method: "PUT", body: :json(body) })
-}
-
-fn time_after(origin: Moment, minutes: Int) -> Text { "{time.Timestamp.of(origin + 1m * minutes)}" }
-
-data Direction is Json { from: Text, to: Text }
-data Window is Json { start: Text, end: Text }
 
 // Interpreter number `n` works out of one language and in one-minute turns. They're there for the
 // whole first day, and then come and go in the rest of their 2,000 windows.
@@ -68,8 +27,6 @@ fn profile(n: Int, origin: Moment) -> Text {
     .put("availability", windows)
     .finish()
 }
-
-data Participant is Json { name: Text, speaks: List<Text> }
 
 fn meeting(minutes: Int) -> Text {
   people = List.filled_by(500, i => Participant { name: "é".repeat(100), speaks: [codes[i % 4]] })
