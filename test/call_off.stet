@@ -1,6 +1,7 @@
 // Calls off the most that one organizer can book: 5,000 meetings, each with the largest team. It
 // has to happen in one change, and only the built server shows whether that gets enough CPU time.
 import exec
+import io
 import json { Json }
 import settings
 import tasks
@@ -57,15 +58,66 @@ fn is_booked(interpreter: web.Client) -> Bool {
   not interpreter.get_json<Agenda>("/interpreter/bookings?limit=1").bookings.is_empty()
 }
 
+// Every way in which one request calls off many bookings.
+type Way =
+  | organizer_loses_role
+  | organizer_leaves
+  | interpreter_loses_role
+  | interpreter_leaves
+  | interpreter_withdraws
+
+fn call_off(url: Url, way: Way) {
+  (no_roles, leave) = (`{"organizer":false,"interpreter":false}`, web.Request { method: "DELETE" })
+  match way {
+    :organizer_loses_role => put(signed_in(url, "/login", "boss"), "/members/ann/roles", no_roles)
+    :organizer_leaves => _ = signed_in(url, "/login", "ann").request("/me", leave)
+    :interpreter_loses_role =>
+      put(signed_in(url, "/login", "boss"), "/members/member0/roles", no_roles)
+    :interpreter_leaves => _ = signed_in(url, "/login", "member0").request("/me", leave)
+    :interpreter_withdraws =>
+      put(signed_in(url, "/login", "member0"), "/interpreter?withdraw=true", profile(0, []))
+  }
+}
+
+// It waits, since a member's rows are deleted some time after they've left.
+fn becomes_free(interpreter: web.Client) -> Bool {
+  for _ in 0..300 {
+    if not is_booked(interpreter) { return true }
+    _ = tasks.sleep(100ms)
+  }
+
+  false
+}
+
+fn copy_folder(from: Path, to: Path) {
+  io.make_folders(to)
+  for name in io.list_names(from) { io.copy_file("{from}/{name}", "{to}/{name}") }
+}
+
 fn main() {
   url = settings.url("URL") else panic("URL isn't set")
   var server = start()
   book_everything(url)
-  put(
-    signed_in(url, "/login", "boss"),
-    "/members/ann/roles",
-    `{"organizer":false,"interpreter":false}`,
-  )
-  if is_booked(signed_in(url, "/login", "member1")) { panic("a booking wasn't called off") }
   _ = exec.stop(server, :kill, 0s)
+  copy_folder("data", "booked")
+
+  var failed = List<Text>()
+  for way in Way.all {
+    io.remove_tree("data")
+    copy_folder("booked", "data")
+    server = start()
+    partner = signed_in(url, "/login", "member1")
+    if not is_booked(partner) { panic("the bookings were lost") }
+    worked = {
+      call_off(url, way)
+      becomes_free(partner)
+    } catch _ {
+      false
+    }
+
+    if not worked { failed.push(way.name) }
+    _ = exec.stop(server, :kill, 0s)
+  }
+
+  if not failed.is_empty() { panic("the bookings weren't called off: {failed}") }
 }
