@@ -5,11 +5,13 @@ import server/account
 import server/http { Anyone, NoLimit, Request, Response, SignedIn, Staff }
 import server/members
 import server/verbs { Verbs }
-import ./state { database, Roles, State }
+import ./state { cpu_to_call_off, database, Roles, State }
 
 pub fn add_routes(edit router: http.Router<Text>) {
   router.write("POST /logout", log_out)
-  router.write("PUT /members/:name/roles", set_roles)
+  router.with(http.Options { cpu: cpu_to_call_off }, group => {
+    group.write("PUT /members/:name/roles", set_roles)
+  })
 
   // These hash a password, so they get a longer time limit.
   router.with(members.slow, group => {

@@ -7,10 +7,13 @@ import ./access
 import ./calendar { Span, Time }
 import ./languages { Directions, Name }
 import ./plans { TurnLimit }
-import ./state { database, Profile }
+import ./state { cpu_to_call_off, database, Profile }
 
 pub fn add_routes(edit router: http.Router<Text>) {
-  router.write("PUT /interpreter", save_profile)
+  router.with(http.Options { cpu: cpu_to_call_off }, group => {
+    group.write("PUT /interpreter", save_profile)
+  })
+
   router.read("GET /interpreter", show_profile)
 }
 
