@@ -54,3 +54,19 @@ test "four languages with one-way interpreters take every one of them" {
   made = planned(["de", "fr", "it", "rm"], 120, offers.map(offer => (offer.0[..], offer.1)))
   expect made.team().size == 24 and made.turns().size == 4
 }
+
+test "nobody is booked who would be spare if the relay went to another listener" {
+  made = planned(["de", "fr", "it"], 120, [
+    ("rm>de", 30),
+    ("de>rm", 20),
+    ("de>fr it>de rm>fr", 30),
+    ("it>fr fr>de", 30),
+    ("it>fr rm>de rm>fr", 20),
+    ("it>rm rm>fr fr>rm", 20),
+    ("rm>it rm>fr", 120),
+    ("it>fr", 120),
+    ("fr>rm de>it fr>it", 20),
+  ])
+
+  expect made.team().size == 7
+}
