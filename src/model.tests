@@ -117,6 +117,17 @@ fn check_turns(case: Case, plan: Plan) {
   expect (lengths.size - 1) * limit < case.minutes
 }
 
+// The plan's relayed listeners, with each floor counted by its worse crew.
+fn cost_of(plan: Plan, people: [Participant]) -> Int {
+  Language.all.filter(floor => plan.spoken.has(floor)).sum(floor => {
+    by_crew = plan.crews.map(crew => {
+      relayed(people, floor, crew.filter(one => one.floor == floor).map(one => one.direction))
+    })
+
+    by_crew.max() else panic("there's a crew")
+  })
+}
+
 // `excess` is how many more interpreters were booked than the model needs, for as few relays.
 data Verdict { has_relay: Bool, excess: Int }
 
@@ -133,21 +144,12 @@ fn compare(case: Case) -> Verdict? {
     if plan.team().has(who.id) { team |= 1 << i }
   }
 
-  floors = Language.all.filter(floor => plan.spoken.has(floor))
-  cost = floors.sum(floor => {
-    by_crew = plan.crews.map(crew => {
-      relayed(case.people, floor, crew.filter(one => one.floor == floor).map(one => one.direction))
-    })
-
-    by_crew.max() else panic("there's a crew")
-  })
-
-  expect cost == least and costs[team] == least
+  expect cost_of(plan, case.people) == least and costs[team] == least
   has_relay = plan.crews.any(crew => crew.any(channel => channel.direction.from != channel.floor))
   expect has_relay == (least > 0)
 
-  // Nobody is spare, if the speakers keep the languages that they were given.
-  for other, other_cost in team_costs(case, [floors]) {
+  // Nobody is spare, even if the speakers chose other languages.
+  for other, other_cost in costs {
     expect other == team or (other & ~team) != 0 or other_cost > least
   }
 
@@ -184,4 +186,43 @@ test "of the floors that could take the relay, it goes to the one with the fewes
   pool = pool_of(triangle + [("de>fr fr>it it>de", 60)])
   people = room(["de/fr it", "fr/de it", "it/de fr", "/rm", each("/rm de", "/rm fr", "/rm it")])
   expect compare(Case { minutes: 60, people, pool })?.has_relay == true
+}
+
+// Too large for the model. Two crews compete for barely enough interpreters, so there are often
+// several equally good ways to share out the relays.
+fn draw_large_case(edit rng: random.Rng) -> Case {
+  people = if rng.below(4) == 0 {
+    room(["de fr", "fr it", "it rm", "rm de"])
+  } else {
+    room(["de", "fr", "it", "rm"])
+  }
+
+  var case = Case { minutes: 60, people, pool: [] }
+  for i in 0..8 + rng.below(3) {
+    var directions = List<Direction>()
+    for _ in 0..3 + rng.below(2) {
+      pair = some_languages(edit rng, 2)
+      directions.push_unique(Direction { from: pair[0], to: pair[1] })
+    }
+
+    max_turn_minutes = if rng.below(10) == 0 { 60 } else { 30 }
+    case.pool.push(Interpreter { id: "{i}", directions, max_turn_minutes })
+  }
+
+  case
+}
+
+test "without any one of its team, a meeting has no plan or relays to more listeners" (seed: Int) {
+  set_time_limit(120s)
+  var rng = random.new(seed)
+  for _ in 0..100 {
+    case = draw_large_case(edit rng)
+    plan = planner.plan(case.people, case.minutes, case.pool) else continue
+    team = case.pool.filter(who => plan.team().has(who.id))
+    for gone in team {
+      rest = team.filter(who => who != gone)
+      smaller = planner.plan(case.people, case.minutes, rest) else continue
+      expect cost_of(smaller, case.people) > cost_of(plan, case.people)
+    }
+  }
 }
