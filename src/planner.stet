@@ -57,7 +57,21 @@ pub fn demands(people: [Participant]) -> List<Demand> {
 
 fn best_team(people: [Participant], minutes: MeetingMinutes, pool: [Interpreter]) -> Team? {
   candidates = List.filled_by(pool.size, i => Candidate(i, pool[i], minutes))
-  found = demands(people).filter_map(demand => teams.choose(demand, candidates))
+  choices = demands(people)
+  var team = try best_among(choices, candidates)
+
+  // Each search settles on its floors and on who gets the relays before it shrinks its team.
+  // Another choice that's as good may do without one of them.
+  for member in copy team.members {
+    rest = crews.without(team.members, member)
+    if best_among(choices, rest, limit: team.relayed + 1) is some(smaller) { team = smaller }
+  }
+
+  team
+}
+
+fn best_among(choices: [Demand], candidates: [Candidate], limit: Int = Int.max_value()) -> Team? {
+  found = choices.filter_map(demand => teams.choose(demand, candidates, limit))
   found.min_by(team => (team.relayed, team.members.size))
 }
 

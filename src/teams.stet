@@ -6,14 +6,12 @@ import ./routings { Routing }
 // `relayed` counts a listener once for each floor that reaches them by a relay.
 pub data Team { members: List<Candidate>, crews: Pair, relayed: Int }
 
-// Returns none only if no team can meet the demand.
-pub fn choose(demand: Demand, candidates: [Candidate]) -> Team? {
+// Returns none only if no team can meet the demand with fewer than `limit` relayed listeners.
+pub fn choose(demand: Demand, candidates: [Candidate], limit: Int = Int.max_value()) -> Team? {
   ranked = candidates.sorted_by(candidate => -worth(candidate))
   _ = try find_pair(demand, ranked)
   levels = demand.map(options => relay_levels(options, ranked))
-  (narrowed, relayed) = avoid_relays(demand, levels, 0, ranked, Int.max_value())
-    else panic("the last level of each floor leaves the demand as it was")
-
+  (narrowed, relayed) = try avoid_relays(demand, levels, 0, ranked, limit)
   members = shrink(narrowed, ranked)
   Team { members, crews: find_pair(narrowed, members) else panic("the team was complete"), relayed }
 }
