@@ -10,9 +10,21 @@
 - **What does "alternating" allow?** Two crews take turns here. Three people don't rotate through
   two seats, and nobody is booked for only a part of a meeting, though either could staff a meeting
   that is now refused.
+- **How small is a "small team"?** Nobody in it is spare, but other people could sometimes make a
+  smaller one. In random pools of 7 to 10, about one team in 140 was larger by one.
+- **Should longer turns count in choosing a team?** They don't. Someone with a limit of one minute
+  can be chosen over a colleague with 30, and an hour then has 60 turns, with breaks of a minute.
+- **Should an edit keep the team?** Any change to the participants plans again, so correcting a name
+  can replace the interpreters, who aren't told. Once a meeting has begun, it can't be made longer
+  or given a latecomer.
+- **Should a withdrawal book a stand-in?** The meeting is called off even if one is free, and its
+  organizer only finds out by looking. The rest of its team just see it go from their agendas.
+- **May two participants have the same name?** They may, and a plan can then list "Müller" on both
+  the Italian and the Romansh channel. The alternative is to refuse the second name.
 - **Who may use the service?** The spec doesn't say. Anyone can make an account, which can do
   nothing until an administrator makes it an organizer or an interpreter. No name is verified, not
-  even an email address, so the administrator has to ask the person which account is theirs.
+  even an email address, so the administrator has to ask the person which account is theirs. A
+  password can't be changed or reset.
 
 ## Rules that must always hold
 1. In a booked meeting, I can understand every speaker, from start to end, through at most two
@@ -36,7 +48,6 @@
   its `into` languages would close it.
 - The two crews take turns of the same length, apart from a shorter last one. They're as few as the
   team's shortest limit allows.
-- A plan lists participants by name. Two may have the same one, and then it doesn't tell them apart.
 - Participants have no calendars. The organizer chooses the window to search.
 - Work isn't spread evenly. Of two equal interpreters, the same one is chosen whenever they're free.
 - A meeting can't be booked to start before the current minute.

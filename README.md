@@ -78,7 +78,8 @@ no change can make it otherwise:
 - Any two of an interpreter's bookings are at least 15 minutes apart.
 - Until a meeting ends, each of its interpreters is available throughout, is asked only for
   directions that they entered, and never works in it for longer than their limit without a break.
-  That takes the clock not to be set back to before the end of a meeting that was over.
+  The proof takes any minute off as a break. It also assumes that the clock isn't set back to before
+  the end of a meeting that was over.
 
 It's also proved that only its organizer changes or books a meeting, though its team or an
 administrator can call it off. Only an administrator gives a role, and only its owner writes a
@@ -121,10 +122,13 @@ differ.
 - That a team is found whenever two crews could do it, that as few listeners as possible depend on a
   relay, and that the turns are as few as the limits allow. A model tries every team, for small
   meetings of any length.
-- That the team is small. The same model checks that nobody is spare, with a relay or without. The
-  search doesn't promise the smallest possible team.
+- That the team is small. The same model checks that nobody is spare, with a relay or without, and
+  larger teams are planned again without each member. The search doesn't promise the smallest
+  possible team.
 - That a booking or an edit is accepted exactly when a team is free, and that the possible times
   agree. A plain diary checks that for two organizers and four interpreters, and reads the rules
   back from the replies.
+- That a withdrawal calls off only the bookings that no longer fit, that 5,000 can be called off at
+  once, and that joining an interpreter's windows loses none of their time.
 - The missing links, which role each route needs, requests that race, and that a confirmed booking
   survives crashes and disk faults.
