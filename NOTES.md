@@ -1,30 +1,13 @@
 # Notes
 
 ## Open questions about the spec
-- **When is a relay "necessary"?** A relay can save an interpreter. It's taken here as a last
-  resort, so a larger team that interprets directly wins over a smaller one that relays.
-- **Does the limit on a turn reach across meetings?** Meetings back to back would let someone work
-  for hours without a pause. So an interpreter gets 15 minutes between two meetings.
-- **Was a meeting held, if it's moved or given up after it began?** The service can't tell that from
-  one that's only running late. It takes the safer reading, and gives the team their 15 minutes.
-- **What does "alternating" allow?** Two crews take turns here. Three people don't rotate through
-  two seats, and nobody is booked for only a part of a meeting, though either could staff a meeting
-  that is now refused.
-- **How small is a "small team"?** Nobody in it is spare, but other people could sometimes make a
-  smaller one. In random pools of 7 to 10, about one team in 140 was larger by one.
 - **Should longer turns count in choosing a team?** They don't. Someone with a limit of one minute
   can be chosen over a colleague with 30, and an hour then has 60 turns, with breaks of a minute.
 - **Should an edit keep the team?** Any change to the participants plans again, so correcting a name
-  can replace the interpreters, who aren't told. Once a meeting has begun, it can't be made longer
-  or given a latecomer.
-- **Should a withdrawal book a stand-in?** The meeting is called off even if one is free, and its
-  organizer only finds out by looking. The rest of its team just see it go from their agendas.
+  can replace the interpreters, who aren't told.
 - **May two participants have the same name?** They may, and a plan can then list "Müller" on both
   the Italian and the Romansh channel. The alternative is to refuse the second name.
-- **Who may use the service?** The spec doesn't say. Anyone can make an account, which can do
-  nothing until an administrator makes it an organizer or an interpreter. No name is verified, not
-  even an email address, so the administrator has to ask the person which account is theirs. A
-  password can't be changed or reset.
+- **Can a password be changed?** It can't be changed or reset.
 
 ## Rules that must always hold
 1. In a booked meeting, I can understand every speaker, from start to end, through at most two
@@ -38,28 +21,38 @@
 7. A booking that was confirmed to me isn't lost in a crash.
 
 ## Other rules
+- Anyone can make an account, which can do nothing until an administrator makes it an organizer or
+  an interpreter. No name is verified, not even an email address, so the administrator has to ask
+  the person which account is theirs.
 - Whoever speaks a language also understands it. Someone with an empty `speaks` only listens.
 - A speaker keeps to one language for the whole meeting. It's the first in their `speaks` that
   everyone understands, or else the first that's interpreted, and the planner chooses which are.
 - One participant speaks at a time, so one interpreter can serve both sides of a conversation.
-- As few listeners as possible depend on a relay. They're added up over the spoken languages, and
-  for each the crew that relays to more of them counts.
+- A relay is a last resort, so a larger team that interprets directly wins over a smaller one that
+  relays. As few listeners as possible depend on one. They're added up over the spoken languages,
+  and for each the crew that relays to more of them counts.
+- A team is small enough when nobody in it is spare, even if other people could make a smaller one.
 - A missing link is listed for every language that a speaker in need could choose, and any one of
   its `into` languages would close it.
+- Two crews alternate. Three people don't rotate through two seats, and nobody is booked for only a
+  part of a meeting.
 - The two crews take turns of the same length, apart from a shorter last one. They're as few as the
   team's shortest limit allows.
 - Participants have no calendars. The organizer chooses the window to search.
 - Work isn't spread evenly. Of two equal interpreters, the same one is chosen whenever they're free.
 - A meeting can't be booked to start before the current minute.
-- If a booking is moved, canceled, deleted or called off after its first minute, none of its team
-  can start again until 15 minutes after that, or after its end if that came first.
+- An interpreter gets 15 minutes between two meetings.
+- A meeting that has begun counts as worked, even if it's only running late. If its booking is
+  moved, canceled, deleted or called off after its first minute, none of its team can start again
+  until 15 minutes after that, or after its end if that came first.
+- A booked meeting that has begun can't be extended or given a latecomer.
 - Booking the same start again keeps the team. A move that's refused keeps the old booking.
 - Changing a booked meeting's participants or length plans it again at the same start. If that
   can't be done, the edit is refused.
 - A profile that no longer fits an upcoming booking is refused, unless the interpreter withdraws.
 - A booking that hasn't ended is called off if one of its team withdraws, leaves or loses their
   role, or its organizer loses theirs. Its whole team is freed. No message is sent and no stand-in
-  is booked: the organizer sees `called_off`, and books again.
+  is booked, even if one is free: the organizer sees `called_off`, and books again.
 - An interpreter's profile is deleted with their role, and an organizer's meetings with their
   account.
 - An interpreter sees a meeting's title, its time and their own turns, but not who takes part.
