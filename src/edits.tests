@@ -1,0 +1,104 @@
+// What an edit of a meeting does to its booking.
+import server/scenarios { Reply, TestClient, move_clock }
+import ./clients {
+  at, book_at, meeting_json, new_interpreter, new_meeting, new_organizer, urs_and_zoe, with_server,
+}
+
+with scenarios
+
+const urs = `{"name":"Urs","speaks":["de"]}`
+const zoe = `{"name":"Zoé","speaks":["fr"]}`
+const eva = `{"name":"Eva","speaks":["de"]}`
+
+// The names of a meeting's interpreters, in the order of the alphabet.
+fn team_of(meeting: Reply) -> List<Text> {
+  size = meeting.int_at("booking.team.size")
+  List.filled_by(size, i => meeting.text_at("booking.team.{i}.name")).sorted()
+}
+
+fn is_idle(interpreter: TestClient) -> Bool {
+  interpreter.get("/interpreter/bookings").int_at("bookings.size") == 0
+}
+
+test "correcting a name keeps the booking, before the meeting, during it and after it" {
+  with_server(() => {
+    for name in ["ida", "jon"] { _ = new_interpreter(name, "de>fr fr>de", 30) }
+
+    ann = new_organizer("ann")
+    meeting = new_meeting(ann, 60, urs_and_zoe.replace("Zoé", "Zoe"))
+    booked = book_at(ann, meeting, at("09:00"))
+    kim = new_interpreter("kim", "de>fr fr>de", 90)
+    move_clock(each(0h, 24h + 30m, 48h))
+    edited = ann.put(meeting, meeting_json(60))
+    expect edited.status() == 200 and team_of(edited) == ["ida", "jon"] and is_idle(kim)
+    expect edited.json_at("booking") == booked.body.replace("Zoe", "Zoé")
+  })
+}
+
+test "an edit keeps the team while it can serve, and lets go of whoever is spare" {
+  with_server(() => {
+    pair = ["ida", "jon"].map(name => new_interpreter(name, "de>fr fr>de", 30))
+    ann = new_organizer("ann")
+    meeting = new_meeting(ann, 60)
+    expect book_at(ann, meeting, at("09:00")).status() == 200
+    kim = new_interpreter("kim", "de>fr fr>de", 90)
+
+    three = "[{urs},{zoe},{eva}]"
+    longer = ann.put(meeting, meeting_json(90, three))
+    expect team_of(longer) == ["ida", "jon"] and longer.int_at("booking.turns.size") == 3
+    expect longer.text_at("booking.turns.0.end") == at("09:30")
+
+    shorter = ann.put(meeting, meeting_json(30, three))
+    expect team_of(shorter).size == 1 and shorter.int_at("booking.turns.size") == 1
+    expect pair.count(interpreter => is_idle(interpreter)) == 1 and is_idle(kim)
+
+    // The one who's left can't do an hour alone.
+    hour = ann.put(meeting, meeting_json(60, three))
+    expect team_of(hour) == ["kim"] and hour.int_at("booking.turns.size") == 1
+
+    lia = `{"name":"Lia","speaks":[],"understands":["it"]}`
+    refused = ann.put(meeting, meeting_json(60, "[{urs},{zoe},{eva},{lia}]"))
+    expect refused.status() == 409 and refused.text_at("error") == "no_team"
+    expect ann.get(meeting).body == hour.body
+
+    understood = ann.put(meeting, meeting_json(60, three.replace(`["fr"]`, `["fr","de"]`)))
+    expect understood.text_at("status") == "booked" and team_of(understood).is_empty()
+  })
+}
+
+test "an edit keeps a relay, and a move or a new booking plans from everyone" {
+  with_server(() => {
+    _ = (new_interpreter("ida", "rm>de"), new_interpreter("jon", "de>fr"))
+    ann = new_organizer("ann")
+    two = `{"name":"Gian","speaks":["rm"]},{"name":"Mia","speaks":[],"understands":["fr"]}`
+    meeting = new_meeting(ann, 60, "[{two}]")
+    expect book_at(ann, meeting, at("09:00")).int_at("team.size") == 2
+    _ = new_interpreter("kim", "rm>fr")
+
+    luc = `{"name":"Luc","speaks":[],"understands":["fr"]}`
+    expect team_of(ann.put(meeting, meeting_json(60, "[{two},{luc}]"))) == ["ida", "jon"]
+
+    start = each("09:00", "09:01")
+    if start == "09:00" { expect ann.delete("{meeting}/booking").status() == 204 }
+    expect book_at(ann, meeting, at(start)).status() == 200
+    expect team_of(ann.get(meeting)) == ["kim"]
+  })
+}
+
+test "once a meeting has begun, its length and its languages can't be edited" {
+  with_server(() => {
+    (_, ann) = (new_interpreter("ida", "de>fr fr>de", 90), new_organizer("ann"))
+    meeting = new_meeting(ann, 60)
+    expect book_at(ann, meeting, at("09:00")).status() == 200
+    move_clock(24h + 1m)
+    for body in [
+      meeting_json(61),
+      meeting_json(60, "[{urs},{zoe},{eva}]"),
+      meeting_json(60, "[{urs}]"),
+      meeting_json(60, "[{zoe},{urs}]"),
+      meeting_json(60, urs_and_zoe.replace(`["fr"]`, `["fr"],"understands":["it"]`)),
+    ] {
+      expect ann.put(meeting, body).text_at("error") == "in_the_past"
+    }
+  })
+}
