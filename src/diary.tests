@@ -57,9 +57,13 @@ fn Diary.is_free(self, worker: Worker, page: Page, from: Int) -> Bool {
     })
 }
 
+fn Diary.can_staff(self, page: Page, from: Int, workers: [Worker]) -> Bool {
+  free = workers.filter(worker => @is_free(worker, page, from)).map(worker => worker.offer)
+  planner.plan(page.people, page.minutes, free) is not none
+}
+
 fn Diary.can_book(self, page: Page, from: Int) -> Bool {
-  free = @workers.filter(worker => @is_free(worker, page, from)).map(worker => worker.offer)
-  from >= @now and planner.plan(page.people, page.minutes, free) is not none
+  from >= @now and @can_staff(page, from, @workers)
 }
 
 // Checks a plan that has just been confirmed against rules 1 to 5, and writes it down.
@@ -93,19 +97,70 @@ fn Diary.book(edit self, which: Size, from: Int) {
   if fits { @enter(which, page, from, booked.body) }
 }
 
+// The plan, with each of these people under the name that's at their place in `renamed`.
+fn with_names(take plan: SentPlan, people: [Participant], renamed: [Participant]) -> SentPlan {
+  names = Map.of_pairs(List.filled_by(people.size, i => (people[i].name, renamed[i].name)))
+  for edit speaker in plan.speakers { speaker.name = names[speaker.name] }
+  for edit crew in plan.crews {
+    for edit channel in crew.channels {
+      channel.listeners = channel.listeners.map(name => names[name])
+    }
+  }
+
+  plan
+}
+
+fn nameless(people: [Participant]) -> List<Participant> {
+  people.map(person => Participant { ..person, name: "Someone" })
+}
+
 fn Diary.edit_meeting(edit self, which: Size, people: [Participant], minutes: Int) {
   earlier = copy @pages[which]
   page = Page { ..earlier, people, minutes }
-  saved = page.organizer.put(page.path, meeting_json(minutes, json.encode(people)))
-  if page.plan is some(held) and (minutes != earlier.minutes or page.people != earlier.people) {
-    fits = @can_book(page, minute(held.start))
+  saved = page.organizer.put(page.path, meeting_json(minutes, json.encode(people), "At {@now}"))
+  if page.plan is some(held)
+      and (minutes != earlier.minutes or nameless(people) != nameless(earlier.people)) {
+    from = minute(held.start)
+    fits = @can_book(page, from)
     expect saved.status() == if fits { 200 } else { 409 }
-    if fits {
-      @enter(which, page, minute(held.start), saved.json_at("booking"))
+    if not fits { return }
+
+    // While its team can serve it, nobody else is booked. Otherwise it's planned like any other.
+    team = @workers.filter(worker => is_in(held, worker))
+    if @can_staff(page, from, team) {
+      plan = json.decode<SentPlan>(saved.json_at("booking"))
+      expect plan.team.all(member => held.team.has(member))
+    } else {
+      expect saved.json_at("booking")
+        == page.organizer.get("{page.path}/plan?start={time_of(from)}").body
     }
+
+    @enter(which, page, from, saved.json_at("booking"))
   } else {
     expect saved.status() == 200
-    @pages[which] = page
+    @pages[which] = Page {
+      ..page,
+      plan: page.plan.map(held => with_names(held, earlier.people, people)),
+    }
+  }
+}
+
+// Changes just the names, just the length or just the people, or both of the last two.
+fn Diary.draw_edit(edit self, which: Size, edit rng: random.Rng) {
+  page = copy @pages[which]
+  (people, minutes) = (room(rooms[rng.below(rooms.size)]), 5 + 5 * rng.below(18))
+  match rng.below(4) {
+    0 => {
+      var names = ["P0", "P1", "Zoé"]
+      rng.shuffle(edit names)
+      renamed =
+        List.filled_by(page.people.size, i => Participant { ..page.people[i], name: names[i] })
+
+      @edit_meeting(which, renamed, page.minutes)
+    }
+    1 => @edit_meeting(which, page.people, minutes)
+    2 => @edit_meeting(which, people, page.minutes)
+    else => @edit_meeting(which, people, minutes)
   }
 }
 
@@ -220,7 +275,7 @@ fn Diary.take_step(edit self, edit rng: random.Rng) {
   page = copy @pages[which]
   match rng.below(16) {
     0..=6 => @book(which, @now - 5 + 5 * rng.below([5, 24][rng.below(2)]))
-    7 => @edit_meeting(which, room(rooms[rng.below(rooms.size)]), 5 + 5 * rng.below(18))
+    7 => @draw_edit(which, edit rng)
     8 => {
       expect page.organizer.delete("{page.path}/booking").status() == 204
       @pages[which].plan = none
@@ -247,6 +302,26 @@ test "the server agrees with a diary of several interpreters and organizers" (se
     var rng = random.new(seed), diary = Diary()
     for _ in 0..30 {
       diary.take_step(edit rng)
+      diary.compare()
+    }
+  })
+}
+
+// The meetings lie close together and their interpreters' profiles change, so an edit often finds
+// someone free who'd have been chosen, or one of its own team in another meeting.
+test "the server agrees with the diary through many edits of booked meetings" (seed: Int)
+    with scenarios {
+  set_time_limit(5m)
+  with_server(() => {
+    var rng = random.new(seed), diary = Diary()
+    for which in 0..diary.pages.size { diary.book(which, evening + 60 + 30 * which) }
+    for _ in 0..80 {
+      match rng.below(8) {
+        0..=4 => diary.draw_edit(rng.below(diary.pages.size), edit rng)
+        5..=6 => diary.edit_profile(rng.below(diary.workers.size), edit rng, withdraw: false)
+        else => diary.pass(5 + 5 * rng.below(4))
+      }
+
       diary.compare()
     }
   })
