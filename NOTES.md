@@ -3,8 +3,6 @@
 ## Open questions about the spec
 - **Should longer turns count in choosing a team?** They don't. Someone with a limit of one minute
   can be chosen over a colleague with 30, and an hour then has 60 turns, with breaks of a minute.
-- **Should an edit keep the team?** Any change to the participants plans again, so correcting a name
-  can replace the interpreters, who aren't told.
 - **May two participants have the same name?** They may, and a plan can then list "Müller" on both
   the Italian and the Romansh channel. The alternative is to refuse the second name.
 - **Can a password be changed?** It can't be changed or reset.
@@ -19,6 +17,8 @@
 5. I'm never booked for two meetings at once, or for a time when I'm not available.
 6. Only I can see who takes part in my meetings, and only I can edit or book them.
 7. A booking that was confirmed to me isn't lost in a crash.
+8. An edit never brings in a new interpreter while the team that I booked can still serve my
+   meeting. Rules 1 to 5 hold after any edit.
 
 ## Other rules
 - Anyone can make an account, which can do nothing until an administrator makes it an organizer or
@@ -45,10 +45,16 @@
 - A meeting that has begun counts as worked, even if it's only running late. If its booking is
   moved, canceled, deleted or called off after its first minute, none of its team can start again
   until 15 minutes after that, or after its end if that came first.
-- A booked meeting that has begun can't be extended or given a latecomer.
-- Booking the same start again keeps the team. A move that's refused keeps the old booking.
-- Changing a booked meeting's participants or length plans it again at the same start. If that
-  can't be done, the edit is refused.
+- Once a booked meeting has begun, only its title and names can be edited. It can't be extended or
+  given a latecomer.
+- Booking the same start again keeps the team. A move, a preview, or a booking after a cancellation
+  is planned from everyone who's free. A move that's refused keeps the old booking.
+- An edit of just the title or participants' names keeps the whole booking, even once the meeting
+  has begun or ended. Each participant's languages have to stay as they were listed, at the same
+  place in the list.
+- Any other edit of a booked meeting plans it again at the same start, from those of its team who
+  are free, even if others would need fewer people or no relay. Whoever is then spare is let go. If
+  they can't serve it, it's planned from everyone who's free, or else the edit is refused.
 - A profile that no longer fits an upcoming booking is refused, unless the interpreter withdraws.
 - A booking that hasn't ended is called off if one of its team withdraws, leaves or loses their
   role, or its organizer loses theirs. Its whole team is freed. No message is sent and no stand-in

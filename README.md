@@ -128,6 +128,8 @@ differ.
 - That a booking or an edit is accepted exactly when a team is free, and that the possible times
   agree. A plain diary checks that for two organizers and four interpreters, and reads the rules
   back from the replies.
+- That an edit of names keeps the booking, and that no edit brings in a new interpreter while the
+  team can still serve. The same diary checks that.
 - That a withdrawal calls off only the bookings that no longer fit, that 5,000 can be called off at
   once, and that joining an interpreter's windows loses none of their time.
 - The missing links, which role each route needs, requests that race, and that a confirmed booking

@@ -104,17 +104,23 @@ fn list(caller: SignedIn<Text>, request: Request, query: PageQuery) -> MeetingPa
   })
 }
 
+// A plan knows its participants by their places in the list, and has no title or names.
+fn needs_new_plan(earlier: Meeting, edited: Meeting) -> Bool {
+  edited.minutes != earlier.minutes
+    or edited.participants.map(person => (person.speaks, person.understands))
+      != earlier.participants.map(person => (person.speaks, person.understands))
+}
+
 fn update(caller: SignedIn<Text>, request: Request, id: Str, form: MeetingForm) -> Response {
   database.write(request, caller, (state, tx) => {
     organizer = access.organizer_writing(state, tx)
     (key, earlier, meeting) = (organizer.key(id), organizer.meeting(state, id), form.meeting())
     state.meetings.put(key, Private(organizer.id(), meeting))
 
-    // A booked meeting keeps its start. If no team fits it any more, the whole edit is refused.
-    needs_new_plan =
-      meeting.minutes != earlier.minutes or meeting.participants != earlier.participants
-    if needs_new_plan and state.live_booking(key) is some(held) {
-      _ = scheduling.book(edit state, key, meeting, held.span.start, tx.now)
+    // A booked meeting keeps its start, and its team if they can serve it. If no team fits it any
+    // more, the whole edit is refused.
+    if needs_new_plan(earlier, meeting) and state.live_booking(key) is some(held) {
+      _ = scheduling.book(edit state, key, meeting, held.span.start, tx.now, held.plan.team())
     }
 
     http.json_of(200, view(state, key, meeting))

@@ -8,13 +8,15 @@ import ./times { Offer }
 import ./valid
 
 // Fails with 409 if the start has passed, or no team is free then. A booking that the meeting
-// already has isn't in the way, so it can be moved by a few minutes.
+// already has isn't in the way, so it can be moved by a few minutes. If those of `team` who are
+// free can serve the meeting, nobody else is considered.
 pub fn propose(
   state: State,
   key: MeetingKey,
   meeting: Meeting,
   start: Minute,
   now: Moment,
+  team: [Text] = [],
 ) -> Booking {
   claim if succeeds {
     result.span.start == start and not result.is_called_off and valid.serves(result.plan, meeting)
@@ -42,6 +44,11 @@ pub fn propose(
 
   span = Span { start, end: start + meeting.minutes }
   pool = free_interpreters(state, key, span, calendar.minute_at(now))
+  own = pool.filter(who => team.has(who.id))
+  if not own.is_empty() and planner.plan(meeting.participants, meeting.minutes, own) is some(plan) {
+    return Booking { span, plan }
+  }
+
   plan = planner.plan(meeting.participants, meeting.minutes, pool) else fail error.conflict(
     "The interpreters who are free then can't cover this meeting.",
     code: "no_team",
@@ -57,8 +64,9 @@ pub fn book(
   meeting: Meeting,
   start: Minute,
   now: Moment,
+  team: [Text] = [],
 ) -> Booking {
-  booking = propose(state, key, meeting, start, now)
+  booking = propose(state, key, meeting, start, now, team)
   state.bookings.put(key, booking)
   booking
 }
