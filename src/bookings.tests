@@ -1,7 +1,7 @@
 import server/scenarios { TestClient, becomes_true, day, move_clock }
 import ./clients {
   at, book_at, give_roles, meeting_json, new_interpreter, new_meeting, new_organizer, profile_json,
-  with_server,
+  team_of, with_server,
 }
 
 with scenarios
@@ -249,5 +249,23 @@ test "a booking that's given up in its first minute needs no break" {
     expect book_at(ann, meeting, at("10:01")).status() == 200
     expect ann.delete(meeting).status() == 204
     expect book_at(ann, new_meeting(ann, 60), at("10:00")).status() == 200
+  })
+}
+
+test "an hour goes to the two with the longest limits, and the next to those who are left" {
+  with_server(() => {
+    _ = new_interpreter("ida", "de>fr fr>de de>it it>de", 5)
+    for name in ["kim", "lea"] { _ = new_interpreter(name, "de>fr fr>de", 30) }
+
+    ann = new_organizer("ann")
+    (first, second) = (new_meeting(ann, 60), new_meeting(ann, 60))
+    preview = ann.get("{first}/plan?start={at("09:00")}")
+    booked = book_at(ann, first, at("09:00"))
+    expect team_of(ann.get(first)) == ["kim", "lea"] and booked.int_at("turns.size") == 2
+    expect preview.body == booked.body
+
+    _ = new_interpreter("jon", "de>fr fr>de", 20)
+    expect book_at(ann, second, at("09:00")).int_at("turns.size") == 12
+    expect team_of(ann.get(second)) == ["ida", "jon"]
   })
 }

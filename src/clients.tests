@@ -80,3 +80,9 @@ pub fn new_meeting(organizer: TestClient, minutes: Int, participants: Str = urs_
 pub fn book_at(organizer: TestClient, meeting: Str, start: Str) -> Reply {
   organizer.put("{meeting}/booking", json.object().put("start", start).finish())
 }
+
+// The names of a meeting's interpreters, in the order of the alphabet.
+pub fn team_of(meeting: Reply) -> List<Text> {
+  size = meeting.int_at("booking.team.size")
+  List.filled_by(size, i => meeting.text_at("booking.team.{i}.name")).sorted()
+}

@@ -1,7 +1,8 @@
 // What an edit of a meeting does to its booking.
-import server/scenarios { Reply, TestClient, move_clock }
+import server/scenarios { TestClient, move_clock }
 import ./clients {
-  at, book_at, meeting_json, new_interpreter, new_meeting, new_organizer, urs_and_zoe, with_server,
+  at, book_at, meeting_json, new_interpreter, new_meeting, new_organizer, team_of, urs_and_zoe,
+  with_server,
 }
 
 with scenarios
@@ -9,12 +10,6 @@ with scenarios
 const urs = `{"name":"Urs","speaks":["de"]}`
 const zoe = `{"name":"Zoé","speaks":["fr"]}`
 const eva = `{"name":"Eva","speaks":["de"]}`
-
-// The names of a meeting's interpreters, in the order of the alphabet.
-fn team_of(meeting: Reply) -> List<Text> {
-  size = meeting.int_at("booking.team.size")
-  List.filled_by(size, i => meeting.text_at("booking.team.{i}.name")).sorted()
-}
 
 fn is_idle(interpreter: TestClient) -> Bool {
   interpreter.get("/interpreter/bookings").int_at("bookings.size") == 0

@@ -70,3 +70,16 @@ test "nobody is booked who would be spare if the relay went to another listener"
 
   expect made.team().size == 7
 }
+
+test "of interpreters with the same directions, those with the longer limits take the turns" {
+  limits = each(
+    [5, 5, 30, 30],
+    [5, 30, 5, 30],
+    [5, 30, 30, 5],
+    [30, 5, 5, 30],
+    [30, 5, 30, 5],
+    [30, 30, 5, 5],
+  )
+  made = planned(["de", "fr"], 60, limits[..].map(limit => ("de>fr fr>de", limit)))
+  expect made.team().size == 2 and made.turns().map(turn => turn.end) == [30, 60]
+}
