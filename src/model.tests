@@ -212,17 +212,48 @@ fn draw_large_case(edit rng: random.Rng) -> Case {
   case
 }
 
+fn check_nobody_is_spare(case: Case, plan: Plan) {
+  team = case.pool.filter(who => plan.team().has(who.id))
+  for gone in team {
+    rest = team.filter(who => who != gone)
+    smaller = planner.plan(case.people, case.minutes, rest) else continue
+    expect cost_of(smaller, case.people) > cost_of(plan, case.people)
+  }
+}
+
 test "without any one of its team, a meeting has no plan or relays to more listeners" (seed: Int) {
   set_time_limit(120s)
   var rng = random.new(seed)
   for _ in 0..100 {
     case = draw_large_case(edit rng)
-    plan = planner.plan(case.people, case.minutes, case.pool) else continue
-    team = case.pool.filter(who => plan.team().has(who.id))
-    for gone in team {
-      rest = team.filter(who => who != gone)
-      smaller = planner.plan(case.people, case.minutes, rest) else continue
-      expect cost_of(smaller, case.people) > cost_of(plan, case.people)
+    check_nobody_is_spare(case, planner.plan(case.people, case.minutes, case.pool) else continue)
+  }
+}
+
+// Some of the pool get a colleague with the same directions, and each limit that's short of the
+// meeting is drawn again. That changes nothing about which teams could serve it.
+test "longer limits are chosen, and that costs no relay and leaves nobody spare" (seed: Int) {
+  set_time_limit(120s)
+  var rng = random.new(seed)
+  for _ in 0..20 {
+    var case = draw_large_case(edit rng)
+    for who in copy case.pool[..4] { case.pool.push(Interpreter { ..who, id: "{who.id}b" }) }
+
+    even = planner.plan(case.people, case.minutes, case.pool) else continue
+    for edit who in case.pool {
+      if who.max_turn_minutes < case.minutes { who.max_turn_minutes = 1 + rng.below(59) }
+    }
+
+    plan = planner.plan(case.people, case.minutes, case.pool) else panic("the team is still there")
+    expect cost_of(plan, case.people) == cost_of(even, case.people)
+    check_nobody_is_spare(case, plan)
+    check_turns(case, plan)
+
+    left_out = case.pool.filter(who => not plan.team().has(who.id))
+    for member in case.pool.filter(who => plan.team().has(who.id) and who.max_turn_minutes < 60) {
+      asked = plan.crews.flat_map(crew => crew.filter(one => one.interpreter == member.id))
+      able = left_out.filter(who => asked.all(one => who.directions.has(one.direction)))
+      expect able.all(who => who.max_turn_minutes <= member.max_turn_minutes)
     }
   }
 }

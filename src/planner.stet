@@ -8,6 +8,7 @@ import ./teams { Team }
 // Returns none if the pool can't staff the meeting.
 pub fn plan(people: [Participant], minutes: MeetingMinutes, pool: [Interpreter]) -> Plan? {
   claim if result is some(made) { made.minutes == minutes and is_sound(made, people, pool) }
+  claim if result is some(made) { passes_over_nobody(made, pool) }
   claim if languages.understand_each_other(people) {
     result is some(made) and every crew in made.crews { crew.is_empty() }
   }
@@ -35,6 +36,24 @@ spec fn is_sound(made: Plan, people: [Participant], pool: [Interpreter]) -> Bool
         }
       }
     }
+}
+
+// Nobody who needs relieving is booked while a colleague with a longer limit, who offers all that
+// the plan asks of them, is left out.
+spec fn passes_over_nobody(made: Plan, pool: [Interpreter]) -> Bool {
+  every member in pool {
+    every colleague in pool {
+      if made.books(member.id)
+          and not made.books(colleague.id)
+          and member.max_turn_minutes < min(made.minutes, colleague.max_turn_minutes) {
+        any crew in made.crews {
+          any channel in crew {
+            channel.interpreter == member.id and not colleague.directions.has(channel.direction)
+          }
+        }
+      }
+    }
+  }
 }
 
 // Meeting any one of these is enough. There's one for each set of floor languages that gives every
