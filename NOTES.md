@@ -1,8 +1,6 @@
 # Notes
 
 ## Open questions about the spec
-- **Should longer turns count in choosing a team?** They don't. Someone with a limit of one minute
-  can be chosen over a colleague with 30, and an hour then has 60 turns, with breaks of a minute.
 - **May two participants have the same name?** They may, and a plan can then list "Müller" on both
   the Italian and the Romansh channel. The alternative is to refuse the second name.
 - **Can a password be changed?** It can't be changed or reset.
@@ -34,6 +32,9 @@
 - A team is small enough when nobody in it is spare, even if other people could make a smaller one.
 - A missing link is listed for every language that a speaker in need could choose, and any one of
   its `into` languages would close it.
+- A new plan never books someone whose limit is shorter than the meeting while it leaves out a
+  colleague who has a longer limit and offers every direction that the plan asks of them. Only
+  colleagues whom that plan may choose from count, so on an edit that may be just the team.
 - Two crews alternate. Three people don't rotate through two seats, and nobody is booked for only a
   part of a meeting.
 - The two crews take turns of the same length, apart from a shorter last one. They're as few as the

@@ -116,7 +116,11 @@ only for its organizer, or to give its title to an interpreter who's booked for 
 meetings and the routes that write are only tested, by comparing two servers whose participants
 differ.
 
-**Also proved:** joining an interpreter's windows adds no minute that they didn't enter.
+**Also proved:**
+- The planner never books someone whose limit is shorter than the meeting while it leaves out a
+  colleague who has a longer limit and offers all that's asked of them. That it's given everyone who
+  is free to choose from is only tested.
+- Joining an interpreter's windows adds no minute that they didn't enter.
 
 **Only tested:**
 - That a team is found whenever two crews could do it, that as few listeners as possible depend on a

@@ -9,9 +9,10 @@ import ./calendar
 import ./languages { MissingLink, Name }
 import ./paging { PageQuery }
 import ./plan_view { PlanView }
-import ./plans { MeetingMinutes }
+import ./plans { MeetingMinutes, Plan }
 import ./scheduling
 import ./state { Booking, database, Meeting, MeetingKey, Participants, State }
+import ./valid
 
 pub fn add_routes(edit router: http.Router<Text>) {
   router.write("POST /meetings", create)
@@ -106,9 +107,18 @@ fn list(caller: SignedIn<Text>, request: Request, query: PageQuery) -> MeetingPa
 
 // A plan knows its participants by their places in the list, and has no title or names.
 fn needs_new_plan(earlier: Meeting, edited: Meeting) -> Bool {
-  edited.minutes != earlier.minutes
-    or edited.participants.map(person => (person.speaks, person.understands))
-      != earlier.participants.map(person => (person.speaks, person.understands))
+  claim if not result {
+    every plan: Plan {
+      if valid.serves(plan, earlier) { valid.serves(plan, edited) }
+    }
+  }
+
+  (before, after) = (earlier.participants, edited.participants)
+  is_same_room = before.size == after.size and every i, person in after {
+    person.speaks == before[i].speaks and person.understands == before[i].understands
+  }
+
+  edited.minutes != earlier.minutes or not is_same_room
 }
 
 fn update(caller: SignedIn<Text>, request: Request, id: Str, form: MeetingForm) -> Response {

@@ -16,7 +16,7 @@ pub fn plan(people: [Participant], minutes: MeetingMinutes, pool: [Interpreter])
   made = if languages.speakers_in_need(people).is_empty() {
     Plan { minutes, spoken: choose_spoken(people, []), crews: [[]], turn_minutes: minutes }
   } else {
-    write_plan(try best_team(people, minutes, pool), people, minutes, pool)
+    try best_plan(people, minutes, pool)
   }
 
   is_staffed = made.team().all(id => pool.any(who => who.id == id and made.suits(who)))
@@ -74,9 +74,59 @@ pub fn demands(people: [Participant]) -> List<Demand> {
   least.map(set => set.map(floor => routings.routings(floor, people)))
 }
 
-fn best_team(people: [Participant], minutes: MeetingMinutes, pool: [Interpreter]) -> Team? {
-  candidates = List.filled_by(pool.size, i => Candidate(i, pool[i], minutes))
+// The search only knows whether a limit covers the meeting, so longer limits are brought in
+// afterward. A newcomer may make someone spare, so that team is planned again. This ends, since
+// each round's team is smaller, or has longer limits.
+fn best_plan(people: [Participant], minutes: MeetingMinutes, pool: [Interpreter]) -> Plan? {
+  claim if result is some(made) { made.minutes == minutes and passes_over_nobody(made, pool) }
+
   choices = demands(people)
+  var made = write_plan(try best_team(choices, minutes, pool), people, minutes, pool)
+  while with_longer_limits(made, pool) is some(longer) {
+    team = best_team(choices, minutes, longer) else panic("they can take the same seats")
+    made = write_plan(team, people, minutes, longer)
+  }
+
+  made
+}
+
+// The plan's team, with a colleague in place of each member who should give way to one, or none if
+// nobody should. The shortest limit sets the turns, so it gets the first choice.
+fn with_longer_limits(made: Plan, pool: [Interpreter]) -> List<Interpreter>? {
+  claim if result is none { passes_over_nobody(made, pool) }
+
+  booked = made.team()
+  var team = List<Interpreter>(), others = pool.filter(who => not booked.has(who.id))
+  var is_changed = false
+  members = pool.filter(who => booked.has(who.id)).sorted_by(who => who.max_turn_minutes)
+  for done, member in members {
+    invariant is_changed or every who in pool { booked.has(who.id) or others.has(who) }
+    invariant is_changed or every seen in members[..done] {
+      every who in others { not gives_way(made, seen, who) }
+    }
+
+    able = others.filter(colleague => gives_way(made, member, colleague))
+    if able.max_by(colleague => colleague.max_turn_minutes) is some(longest) {
+      team.push(longest)
+      others.retain(colleague => colleague.id != longest.id)
+      is_changed = true
+    } else {
+      team.push(member)
+    }
+  }
+
+  if is_changed { team } else { none }
+}
+
+fn gives_way(made: Plan, member: Interpreter, colleague: Interpreter) -> Bool {
+  member.max_turn_minutes < min(made.minutes, colleague.max_turn_minutes)
+    and made.crews.all(crew => crew.all(channel => {
+      channel.interpreter != member.id or colleague.directions.has(channel.direction)
+    }))
+}
+
+fn best_team(choices: [Demand], minutes: MeetingMinutes, pool: [Interpreter]) -> Team? {
+  candidates = List.filled_by(pool.size, i => Candidate(i, pool[i], minutes))
   var team = try best_among(choices, candidates)
 
   // Each search settles on its floors and on who gets the relays before it shrinks its team.
