@@ -82,3 +82,32 @@ test "a meeting can be edited and deleted" {
     expect ann.get(path).status() == 404 and ann.put(path, meeting_json(90)).status() == 404
   })
 }
+
+test "two participants can't have the same name" {
+  with_server(() => {
+    ann = new_organizer("ann")
+    twins = `[{"name":"Müller","speaks":["de"]},{"name":"Müller","speaks":["fr"]}]`
+    refused = ann.post("/meetings", meeting_json(60, twins))
+    expect refused.status() == 400 and refused.text_at("error") == "bad_request"
+    expect refused.text_at("field") == "participants"
+    expect ann.get("/meetings").int_at("meetings.size") == 0
+
+    told_apart = `[{"name":"Müller","speaks":["de"]},{"name":"A. Müller","speaks":["fr"]}]`
+    made = ann.post("/meetings", meeting_json(60, told_apart))
+    expect made.status() == 201
+    path = "/meetings/{made.text_at("id")}"
+    edited = ann.put(path, meeting_json(60, twins))
+    expect edited.status() == 400 and edited.body == refused.body
+    expect ann.get(path).body == made.body
+  })
+}
+
+test "names are compared byte for byte, wherever they are in the list" {
+  with_server(() => {
+    ann = new_organizer("ann")
+    (last, status) =
+      each(("Müller", 400), ("müller", 201), ("Müller ", 201), ("Mu\u{308}ller", 201))
+    people = ["Müller", "Urs", last].map(name => "\{\"name\":\"{name}\",\"speaks\":[\"de\"]}")
+    expect ann.post("/meetings", meeting_json(60, "[{people.join(",")}]")).status() == status
+  })
+}
