@@ -27,6 +27,25 @@ pub fn Participant.follows(self, language: Language) -> Bool {
   @speaks.has(language) or @understands.has(language)
 }
 
+// A plan lists its speakers and listeners by name, so only then can it tell them apart.
+pub fn have_distinct_names(people: [Participant]) -> Bool {
+  claim result == every i, person in people {
+    every earlier in people[..i] { earlier.name != person.name }
+  }
+
+  var seen = Set<Text>()
+  for done, person in people {
+    invariant every name: Text {
+      seen.has(name) == people[..done].any(one => one.name == name)
+    }
+
+    if seen.has(person.name) { return false }
+    seen.add(person.name)
+  }
+
+  true
+}
+
 // Each speaker has a language that the whole room understands.
 pub spec fn understand_each_other(people: [Participant]) -> Bool {
   every speaker in people {

@@ -380,6 +380,15 @@ pub State is saved_state.Stored {
     kept_true_owner = tx.keeps_rule("a meeting belongs to the member who made it", true_owner)
     proved require kept_true_owner
 
+    // A meeting that an earlier version saved may repeat a name, until it's edited.
+    told_apart = meetings.all_changes(before.meetings, ((owner, _), _, saved) => {
+      meeting = saved?.read(private_rows.read_as(owner)) else return true
+      languages.have_distinct_names(meeting.participants)
+    })
+
+    kept_told_apart = tx.keeps_rule("no two participants have the same name", told_apart)
+    proved require kept_told_apart
+
     by_organizer = bookings.all_changes(before.bookings, ((owner, _), held, saved) => {
       if owner == tx.user_id { return true }
       earlier = held else return false

@@ -57,6 +57,16 @@ test "a meeting belongs to the member who made it" {
   expect not is_allowed("bo", state => state.meetings.insert(("bo", "1"), Private("ann", review)))
 }
 
+fn with_two_named_urs(title: Name) -> Private<Meeting> {
+  participants = review.participants.map(person => Participant { ..person, name: "Urs" })
+  Private("ann", Meeting { ..review, title, participants })
+}
+
+test "no two participants have the same name" {
+  key = ("ann", each("0", "1"))
+  expect not is_allowed("ann", state => state.meetings.put(key, with_two_named_urs("Review")))
+}
+
 test "an organizer has at most 5,000 meetings" {
   expect is_allowed("ann", state => for i in 1..5_000 { add_meeting(edit state, "ann", "{i}") })
   expect not is_allowed("ann", state => for i in 1..5_001 { add_meeting(edit state, "ann", "{i}") })
