@@ -1,8 +1,6 @@
 # Notes
 
 ## Open questions about the spec
-- **May two participants have the same name?** They may, and a plan can then list "Müller" on both
-  the Italian and the Romansh channel. The alternative is to refuse the second name.
 - **Can a password be changed?** It can't be changed or reset.
 
 ## Rules that must always hold
@@ -22,6 +20,9 @@
 - Anyone can make an account, which can do nothing until an administrator makes it an organizer or
   an interpreter. No name is verified, not even an email address, so the administrator has to ask
   the person which account is theirs.
+- Adding or editing a meeting in which two names are the same, byte for byte, gets 400. One that an
+  earlier version saved with a repeated name can still be shown, searched, booked, canceled and
+  deleted, but an edit of it has to make the names differ.
 - Whoever speaks a language also understands it. Someone with an empty `speaks` only listens.
 - A speaker keeps to one language for the whole meeting. It's the first in their `speaks` that
   everyone understands, or else the first that's interpreted, and the planner chooses which are.

@@ -83,9 +83,10 @@ no change can make it otherwise:
 
 It's also proved that only its organizer changes or books a meeting, though its team or an
 administrator can call it off. Only an administrator gives a role, and only its owner writes a
-profile, though an administrator can remove one. The store still checks all of this at each change,
-and tests show that it refuses a bad one. The proofs trust the store and sign-in, and say nothing of
-rows that an earlier version saved.
+profile, though an administrator can remove one. No meeting is added or edited so that two of its
+participants have the same name. The store still checks all of this at each change, and tests show
+that it refuses a bad one. The proofs trust the store and sign-in, and say nothing of rows that an
+earlier version saved.
 
 A new booking is proved to start at least 15 minutes after its team's noted stop, and after the work
 that they did in the booking that it replaces. Noting the stop, when a booking that has begun is
@@ -100,8 +101,8 @@ is checked at each change, and isn't proved.
 - The team, the speakers' languages, the channels and the turns are those of the booking, and the
   turns fill the meeting with no gap.
 - In each crew, whoever doesn't understand a spoken language is listed on a channel for it, in a
-  language that they understand, and on no second one. Two participants with the same name can't be
-  told apart there.
+  language that they understand, and on no second one. If an earlier version saved two participants
+  with the same name, they can't be told apart there.
 - For a booking, its interpreter is shown just the turns and directions that its organizer is shown
   for them.
 

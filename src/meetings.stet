@@ -22,7 +22,11 @@ pub fn add_routes(edit router: http.Router<Text>) {
   router.write("DELETE /meetings/:id", delete)
 }
 
-data MeetingForm is Json { title: Name, minutes: MeetingMinutes, participants: Participants }
+// The saved type can't ask this, since an earlier version let a name be repeated.
+type NewParticipants = Participants
+  where languages.have_distinct_names(it), "must each have a different name"
+
+data MeetingForm is Json { title: Name, minutes: MeetingMinutes, participants: NewParticipants }
 
 fn MeetingForm.meeting(self) -> Meeting {
   Meeting { title: @title, minutes: @minutes, participants: @participants }

@@ -67,6 +67,23 @@ test "no two participants have the same name" {
   expect not is_allowed("ann", state => state.meetings.put(key, with_two_named_urs("Review")))
 }
 
+test "a meeting that was saved with a repeated name can be booked, canceled and deleted" {
+  key = ("ann", "0")
+  var before = example()
+  before.meetings.put(key, with_two_named_urs("Review"))
+  var after = copy before, tx = saved_state.fake_tx("ann", Moment.epoch())
+  action = each("book", "cancel", "delete", "rename", "retitle")
+  if action == "book" { after.bookings.put(key, booking_at(110)) }
+  if action == "cancel" or action == "delete" { after.bookings.remove(key) }
+  if action == "delete" { after.meetings.remove(key) }
+  if action == "rename" { add_meeting(edit after, "ann", "0") }
+  if action == "retitle" { after.meetings.put(key, with_two_named_urs("Appeal")) }
+  saved_state.run_rules(before, after, edit tx)
+
+  // An edit has to make the names differ.
+  expect (tx.broken_rule is none) == (action != "retitle")
+}
+
 test "an organizer has at most 5,000 meetings" {
   expect is_allowed("ann", state => for i in 1..5_000 { add_meeting(edit state, "ann", "{i}") })
   expect not is_allowed("ann", state => for i in 1..5_001 { add_meeting(edit state, "ann", "{i}") })

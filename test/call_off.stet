@@ -40,7 +40,7 @@ fn book_everything(url: Url) {
     put(interpreter, "/interpreter", profile(n, [always]))
   }
 
-  people = codes.map(code => Participant { name: "P", speaks: [code] })
+  people = codes.map(code => Participant { name: code, speaks: [code] })
   meeting =
     json.object().put("title", "Assembly").put("minutes", 60).put("participants", people).finish()
 

@@ -29,7 +29,10 @@ fn profile(n: Int, origin: Moment) -> Text {
 }
 
 fn meeting(minutes: Int) -> Text {
-  people = List.filled_by(500, i => Participant { name: "é".repeat(100), speaks: [codes[i % 4]] })
+  people = List.filled_by(500, i => {
+    Participant { name: "é".repeat(98) + i.zero_pad(4), speaks: [codes[i % 4]] }
+  })
+
   json.object()
     .put("title", "Assembly")
     .put("minutes", minutes)
