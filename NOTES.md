@@ -1,7 +1,7 @@
 # Notes
 
 ## Open questions about the spec
-- **Can a password be changed?** It can't be changed or reset.
+None.
 
 ## Rules that must always hold
 1. In a booked meeting, I can understand every speaker, from start to end, through at most two
@@ -15,6 +15,7 @@
 7. A booking that was confirmed to me isn't lost in a crash.
 8. An edit never brings in a new interpreter while the team that I booked can still serve my
    meeting. Rules 1 to 5 hold after any edit.
+9. Once I've changed my password, neither the old one nor an old token opens my account.
 
 ## Other rules
 - Anyone can make an account, which can do nothing until an administrator makes it an organizer or

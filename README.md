@@ -54,6 +54,7 @@ limit has two *crews*, which take `turns`. Whoever's limit covers the whole meet
 |-|-|-|
 | Anyone | `POST /join`, `POST /login` | Takes `name` and `password`, and returns a `token` |
 | Member | `POST /logout`, `DELETE /me` | Ends the session, or deletes the account |
+| Member | `PUT /me/password` | Takes `old_password` and `new_password` in JSON, ends all of their sessions, and returns a new `token` |
 | Administrator | `PUT /members/:name/roles` | Sets `organizer` and `interpreter` |
 | Interpreter | `PUT`, `GET /interpreter` | Their whole profile. With `?withdraw=true`, a `PUT` calls off the bookings that no longer fit |
 | Interpreter | `GET /interpreter/bookings` | Their upcoming meetings and turns |
@@ -67,6 +68,10 @@ Times are RFC 3339 in whole minutes (in a query, write `+` as `%2B`), and come b
 takes `limit`, and `from` with the `next` of the page before. An error has an `error` code and a
 `message`, such as 409 `no_team`, `in_the_past` or `booked`. `GET /healthz` is a readiness check.
 NOTES.md has the finer rules and the limits.
+
+A new password has to be one that joining would accept, and a wrong old one gets 403 `bad_password`.
+**A forgotten password can't be reset,** even by an administrator, since whoever could reset it
+could read that member's meetings.
 
 ## How sure it is
 
@@ -137,5 +142,7 @@ differ.
   team can still serve. The same diary checks that.
 - That a withdrawal calls off only the bookings that no longer fit, that 5,000 can be called off at
   once, and that joining an interpreter's windows loses none of their time.
+- That a change of password shuts out the old one and every old token, also in a race or after a
+  crash.
 - The missing links, which role each route needs, requests that race, and that a confirmed booking
   survives crashes and disk faults.

@@ -1,4 +1,4 @@
-// Signing up, logging in, being given roles and leaving.
+// Signing up, logging in, changing a password, being given roles and leaving.
 import error
 import json { Json }
 import server/account
@@ -17,6 +17,7 @@ pub fn add_routes(edit router: http.Router<Text>) {
   router.with(members.slow, group => {
     group.write("POST /join", join)
     group.write("POST /login", log_in)
+    group.write("PUT /me/password", change_password)
     group.write("DELETE /me", leave)
   })
 
@@ -34,6 +35,15 @@ fn log_in(_: Anyone<NoLimit>, request: Request) -> Response {
 
 fn log_out(caller: SignedIn<Text>, request: Request) -> Response {
   members.log_out(request, caller, database)
+}
+
+data PasswordForm is Json { old_password: account.Password, new_password: account.Password }
+
+// The library ends all of the member's sessions, and adds a new `token` to the reply.
+fn change_password(caller: SignedIn<Text>, request: Request, form: PasswordForm) -> Response {
+  members.new_password(request, caller, form.old_password, form.new_password, database, (_, _) => {
+    http.json(200, "\{}")
+  })
 }
 
 // Ten minutes after logging in, a member has to send their password to do this.

@@ -1,4 +1,5 @@
 // Tests that cover every route, on a simulated network, disk and clock.
+import json
 import server/access_test { Customer }
 import server/request_search
 import server/scenarios { anonymous }
@@ -17,7 +18,12 @@ fn with_eva(scene: fn()) {
 }
 
 fn set_up_customer(name: Str) -> Customer {
-  (owner, spare) = (new_organizer(name), logged_in(name))
+  // The password stays the same, so that the request can be sent again.
+  change =
+    json.object().put("old_password", "{name} password").put("new_password", "{name} password")
+  expect new_organizer(name).put("/me/password", change.finish()).status() == 200
+
+  (owner, spare) = (logged_in(name), logged_in(name))
   id = owner.post("/meetings", meeting_json(60, title: "{name}'s claim")).text_at("id")
   (start, end) = if name == access_test.names[0] {
     (at("09:00"), at("10:00"))
