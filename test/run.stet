@@ -28,9 +28,9 @@ fn profile(n: Int, origin: Moment) -> Text {
     .finish()
 }
 
-fn meeting(minutes: Int) -> Text {
+fn meeting(minutes: Int, letter: Str = "é") -> Text {
   people = List.filled_by(500, i => {
-    Participant { name: "é".repeat(98) + i.zero_pad(4), speaks: [codes[i % 4]] }
+    Participant { name: letter.repeat(98) + i.zero_pad(4), speaks: [codes[i % 4]] }
   })
 
   json.object()
@@ -60,6 +60,9 @@ fn main() {
 
   long = boss.post_json<Saved>("/meetings", meeting(1_440)).id
   put(boss, "/meetings/{long}/booking", json.object().put("start", from).finish())
+
+  // An edit of every name, and then two that plan the meeting again from its team.
+  for minutes in [1_440, 1_439, 1_440] { put(boss, "/meetings/{long}", meeting(minutes, "ü")) }
 
   // The booking is really on the disk.
   _ = exec.stop(server, :kill, 0s)
