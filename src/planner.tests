@@ -83,3 +83,13 @@ test "of interpreters with the same directions, those with the longer limits tak
   made = planned(["de", "fr"], 60, limits[..].map(limit => ("de>fr fr>de", limit)))
   expect made.team().size == 2 and made.turns().map(turn => turn.end) == [30, 60]
 }
+
+test "of two equal interpreters, the same one stays when the other gives way to a longer limit" {
+  equals = [("de>fr de>it", 5), ("de>it de>fr", 5)]
+  made = planned(
+    ["de", "/fr", "/it"],
+    60,
+    equals + [("de>fr", 30), ("de>it", 30), (each("de>fr", "de>it"), 30)],
+  )
+  expect made.team().sorted() == ["0", "2", "3", "4"]
+}
