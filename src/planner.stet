@@ -115,7 +115,7 @@ fn with_longer_limits(made: Plan, pool: [Interpreter]) -> List<Interpreter>? {
     }
   }
 
-  if is_changed { team } else { none }
+  if is_changed { earliest_equals(team, pool) } else { none }
 }
 
 fn gives_way(made: Plan, member: Interpreter, colleague: Interpreter) -> Bool {
@@ -123,6 +123,24 @@ fn gives_way(made: Plan, member: Interpreter, colleague: Interpreter) -> Bool {
     and made.crews.all(crew => crew.all(channel => {
       channel.interpreter != member.id or colleague.directions.has(channel.direction)
     }))
+}
+
+// The team in the pool's order, with the first of any equal interpreters, as the search would have.
+fn earliest_equals(take team: List<Interpreter>, pool: [Interpreter]) -> List<Interpreter> {
+  var chosen = List<Interpreter>()
+  for who in pool {
+    at = team.find_where(member => are_equal(member, who)) else continue
+    _ = team.swap_remove(at)
+    chosen.push(who)
+  }
+
+  chosen
+}
+
+fn are_equal(a: Interpreter, b: Interpreter) -> Bool {
+  a.max_turn_minutes == b.max_turn_minutes
+    and a.directions.all(direction => b.directions.has(direction))
+    and b.directions.all(direction => a.directions.has(direction))
 }
 
 fn best_team(choices: [Demand], minutes: MeetingMinutes, pool: [Interpreter]) -> Team? {
