@@ -11,11 +11,18 @@ None.
 3. Nobody is booked when we already understand each other.
 4. I never interpret for longer than my limit without a break.
 5. I'm never booked for two meetings at once, or for a time when I'm not available.
-6. Only I can see who takes part in my meetings, and only I can edit or book them.
+6. Only I can see who takes part in my meetings, and only I can edit or book them. The one exception
+   is the repair of a booking that an interpreter drops out of, and they can't choose its team.
 7. A booking that was confirmed to me isn't lost in a crash.
 8. An edit never brings in a new interpreter while the team that I booked can still serve my
    meeting. Rules 1 to 5 hold after any edit.
 9. Once I've changed my password, neither the old one nor an old token opens my account.
+10. If an interpreter drops out before my meeting begins, it isn't called off while the others who
+    are free can serve it. Rules 1 to 5 hold after a repair.
+11. A colleague's dropping out of a meeting that hasn't begun never changes my part while a stand-in
+    is free.
+12. I never gain or lose a booking, or have its time or my turns changed, without a notice that only
+    I can read, and I'm never told of a change that didn't happen.
 
 ## Other rules
 - Anyone can make an account, which can do nothing until an administrator makes it an organizer or
@@ -60,9 +67,26 @@ None.
   are free, even if others would need fewer people or no relay. Whoever is then spare is let go. If
   they can't serve it, it's planned from everyone who's free, or else the edit is refused.
 - A profile that no longer fits an upcoming booking is refused, unless the interpreter withdraws.
-- A booking that hasn't ended is called off if one of its team withdraws, leaves or loses their
-  role, or its organizer loses theirs. Its whole team is freed. No message is sent and no stand-in
-  is booked, even if one is free: the organizer sees `called_off`, and books again.
+- An interpreter drops out of a booking by withdrawing, leaving or losing their role. If it hasn't
+  begun, a stand-in takes exactly their channels and turns. Failing that, it's planned again as an
+  edit is. Either way it keeps its time, and no other booking is disturbed.
+- A stand-in is outside the team, is free, offers every direction of the part, and has a limit that
+  allows the turns of that part. The longest limit wins, and of equals the same one each time.
+  Nobody is then let go as spare, or gives way to a longer limit.
+- Whoever withdraws is left out of the repair, even if their new profile would allow a smaller part.
+- A booking can still be repaired in its first minute, as it can still be made or edited then.
+- A booking that hasn't ended is called off if it can't be repaired, if someone drops out once it
+  has begun, or if its organizer loses their role. Its whole team is freed, and it stays
+  `called_off` until it's booked again.
+- If a member leaves, or loses both roles at once, the teams of their own meetings are freed first,
+  and so can stand in for them elsewhere.
+- A notice tells only the outcome of a request, so a member gets at most one for each meeting in
+  each role. It's saved with its change, and never alters.
+- A booking that has ended is in no agenda. So canceling or deleting it makes no notice, and moving
+  it gives its new team `booked`.
+- An organizer who drops out of their own meeting is told in both roles.
+- A member's newest 1,000 notices are kept, also after they lose a role, and go with their account.
+  Those that others were given stay.
 - An interpreter's profile is deleted with their role, and an organizer's meetings with their
   account.
 - An interpreter sees a meeting's title, its time and their own turns, but not who takes part.
