@@ -4,6 +4,7 @@ import error
 import server/http
 import server/private_rows { Private, Reader }
 import server/saved_state { Tx }
+import ./notices { Notice }
 import ./state { Meeting, MeetingKey, State }
 
 // A member who has the organizer's role. The field is private, so that handlers can't read a row
@@ -71,4 +72,21 @@ pub fn title_for_team(state: State, caller: http.SignedIn<Text>, key: MeetingKey
   if not (try state.live_booking(key)).plan.team().has(caller.id) { return none }
   stored = try state.meetings.get(key)
   stored.read(private_rows.read_as(stored.owner))?.title
+}
+
+// The title is also all that a notice tells of a meeting. package.stet lets only src/notices ask.
+pub fn title_for_notice(state: State, key: MeetingKey) -> Text {
+  title = state.meetings.read(key, stored => {
+    meeting = stored.read(private_rows.read_as(stored.owner)) else panic("it's read as its owner")
+    copy meeting.title
+  })
+
+  title else panic("a booking has a meeting")
+}
+
+// Returns none if the notice is someone else's.
+pub fn own_notice(caller: http.SignedIn<Text>, stored: Private<Notice>) -> Notice? {
+  claim (result is not none) == (stored.owner == caller.id)
+
+  stored.read(private_rows.read_as(caller.id))
 }

@@ -40,3 +40,43 @@ test "bookings are listed soonest first, in pages, until they end" {
     expect ida.get("/interpreter/bookings").text_at("bookings.0.start") == at("11:00")
   })
 }
+
+// Every plan of four minutes in which Ida has a turn, with one of two jobs.
+fn small_bookings() -> List<Booking> {
+  job = Channel {
+    floor: :de,
+    direction: languages.Direction { from: :de, to: :fr },
+    interpreter: "ida",
+  }
+
+  crews: List<plans.Crew> = [
+    [job],
+    [Channel { ..job, floor: :rm }],
+    [Channel { ..job, interpreter: "eva" }],
+  ]
+  var choices = List<plans.Crews>()
+  for first in crews {
+    choices.push([first])
+    for second in crews { choices.push([first, second]) }
+  }
+
+  var found = List<Booking>()
+  for chosen in choices {
+    for turn_minutes in 1..=5 {
+      plan = plans.Plan { minutes: 4, spoken: [], crews: chosen, turn_minutes }
+      found.push(Booking { span: calendar.Span { start: 0, end: 4 }, plan })
+    }
+  }
+
+  found.filter(booking => not own_turns(booking, "ida").is_empty())
+}
+
+test "two parts are equal exactly when the agenda shows the same turns for them" {
+  bookings = small_bookings()
+  for a in bookings {
+    for b in bookings {
+      expect (a.plan.part_of("ida") == b.plan.part_of("ida"))
+        == (own_turns(a, "ida") == own_turns(b, "ida"))
+    }
+  }
+}

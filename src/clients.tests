@@ -86,3 +86,9 @@ pub fn team_of(meeting: Reply) -> List<Text> {
   size = meeting.int_at("booking.team.size")
   List.filled_by(size, i => meeting.text_at("booking.team.{i}.name")).sorted()
 }
+
+// The kinds of a member's newest notices, newest first.
+pub fn kinds_for(member: TestClient) -> List<Text> {
+  page = member.get("/notices")
+  List.filled_by(page.int_at("notices.size"), i => page.text_at("notices.{i}.kind"))
+}

@@ -13,16 +13,19 @@ import ./access
 import ./accounts
 import ./agenda
 import ./bookings
+import ./inbox
 import ./interpreters
 import ./meetings
 import ./privacy
 import ./state { admin_role, database }
 
-// A saved meeting can only be opened by the store's rules, and by functions that claim whom it's
-// for.
+// A saved meeting or notice can only be opened by the store's rules, and by functions that say
+// whom or what it's for.
 claim never uses private_rows.read_as except [
   access.organizer_reading,
   access.organizer_writing,
+  access.own_notice,
+  access.title_for_notice,
   access.title_for_team,
   state.State.rules,
 ]
@@ -30,6 +33,7 @@ claim never uses private_rows.read_as except [
 fn add_routes(edit router: http.Router<Text>) {
   accounts.add_routes(edit router)
   agenda.add_routes(edit router)
+  inbox.add_routes(edit router)
 
   // The longest lists of participants and of availability need this much.
   router.with(http.Options { max_body: 1 << 20 }, group => {

@@ -173,6 +173,19 @@ pub fn Plan.turns(self) -> List<Turn> {
 
 pub fn is_in(crew: [Channel], id: Str) -> Bool { crew.any(channel => channel.interpreter == id) }
 
+// What one interpreter does in the first turn and in the second, which the later turns repeat. It's
+// quicker to compare than their turns, of which there can be 1,440.
+pub data Part { turn_minutes: Int, first: Crew, second: Crew }
+
+pub fn Plan.part_of(self, id: Str) -> Part {
+  own = @crews.map(crew => crew.filter(channel => channel.interpreter == id))
+  Part {
+    turn_minutes: min(@turn_minutes, @minutes),
+    first: own[0],
+    second: if @turn_minutes < @minutes { own[1 % own.size] } else { [] },
+  }
+}
+
 pub spec fn Plan.works(self, id: Str, minute: Int) -> Bool {
   0 <= minute < @minutes and any channel in @crews[@crew_at(minute)] { channel.interpreter == id }
 }

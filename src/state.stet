@@ -4,6 +4,7 @@ import server/saved_state { Tx }
 import server/store
 import ./calendar { Minute, Span }
 import ./languages { Directions, Name, Participant }
+import ./notices { Notices }
 import ./plans { Interpreter, MeetingMinutes, Plan, TurnLimit }
 import ./valid
 
@@ -104,6 +105,7 @@ pub type State {
   pub bookings: Bookings = store.Table(),
   // By interpreter, when they last stopped work on a booking that was then moved or given up.
   pub stopped: store.Table<Text, Minute> = store.Table(),
+  pub notices: Notices = store.Table(),
 }
 
 pub State is store.Tables
@@ -333,12 +335,13 @@ pub fn State.set_roles(edit self, member: Str, roles: Roles, now: Moment) {
 // Deletes a removed member's data. The library calls it as that member.
 pub fn State.remove_member(edit self, edit tx: Tx, _member_id: Str) {
   // A new table won't compile until it's listed here.
-  State { roles: _, profiles: _, meetings: _, bookings: _, stopped: _ } = self
+  State { roles: _, profiles: _, meetings: _, bookings: _, stopped: _, notices: _ } = self
   @roles.remove(tx.user_id)
   @stopped.remove(tx.user_id)
   @remove_interpreter(tx.user_id, tx.now)
   _ = @meetings.remove_range(:under(tx.user_id))
   _ = @bookings.remove_range(:under(tx.user_id))
+  _ = @notices.remove_range(:under(tx.user_id))
 }
 
 pub State is saved_state.Stored {
@@ -352,11 +355,12 @@ pub State is saved_state.Stored {
     })
 
     for booking in given_up { after.note_stop(booking, calendar.minute_at(tx.now)) }
+    notices.tell_of_changes(before, edit after, calendar.minute_at(tx.now))
   }
 
   fn rules(before: State, after: State, edit tx: Tx) {
     // A new table won't compile until it's listed here.
-    State { roles, profiles, meetings, bookings, stopped: _ } = after
+    State { roles, profiles, meetings, bookings, stopped: _, notices: _ } = after
 
     by_admin = roles.all_changes(before.roles, (member, _, given) => {
       tx.role >= admin_role or (member == tx.user_id and given is none)
