@@ -92,3 +92,12 @@ pub fn kinds_for(member: TestClient) -> List<Text> {
   page = member.get("/notices")
   List.filled_by(page.int_at("notices.size"), i => page.text_at("notices.{i}.kind"))
 }
+
+// Saves an empty availability, and drops out of every booking that hasn't ended.
+pub fn withdraw(interpreter: TestClient) {
+  expect interpreter.put("/interpreter?withdraw=true", never_available).status() == 200
+}
+
+pub const never_available =
+  `{"name":"ill","directions":[{"from":"de","to":"fr"},{"from":"fr","to":"de"}],`
+    + `"max_turn_minutes":60,"availability":[]}`

@@ -19,6 +19,7 @@ data NoticeView is Json {
   start: Timestamp,
   end: Timestamp,
   old_start: Timestamp?,
+  meeting: Text?,
 }
 
 data NoticePage { notices: List<NoticeView>, next: Text? }
@@ -37,6 +38,7 @@ fn list(caller: SignedIn<Text>, request: Request, query: PageQuery) -> NoticePag
         start: calendar.timestamp(notice.span.start),
         end: calendar.timestamp(notice.span.end),
         old_start: notice.old_start.map(minute => calendar.timestamp(minute)),
+        meeting: notice.meeting,
       }
     })
 

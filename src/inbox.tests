@@ -1,7 +1,7 @@
-import server/scenarios { anonymous, kill, move_clock, start }
+import server/scenarios { anonymous, becomes_true, kill, move_clock, start }
 import ./clients {
-  at, book_at, kinds_for, meeting_json, new_interpreter, new_meeting, new_organizer, sign_up,
-  with_server,
+  at, book_at, give_roles, kinds_for, withdraw, meeting_json, new_interpreter, new_meeting,
+  new_organizer, sign_up, with_server,
 }
 
 with scenarios
@@ -71,5 +71,43 @@ test "a meeting that's moved after it has ended is new to the agenda" {
     move_clock(25h)
     expect book_at(ann, meeting, at("14:00")).status() == 200
     expect kinds_for(ida) == ["booked", "booked"]
+  })
+}
+
+test "when an organizer goes, their interpreter is released and nobody stands in" {
+  with_server(() => {
+    ida = new_interpreter("ida", "de>fr fr>de")
+    (ann, bea) = (new_organizer("ann"), new_organizer("bea"))
+    first = new_meeting(ann, 60)
+    second = "/meetings/{bea.post("/meetings", meeting_json(60, title: "Flood")).text_at("id")}"
+    expect book_at(ann, first, at("09:00")).status() == 200
+    expect book_at(bea, second, at("11:00")).status() == 200
+    kim = new_interpreter("kim", "de>fr fr>de")
+
+    // The second time, there's nothing left to call off.
+    for _ in 0..2 { give_roles("ann") }
+    expect kinds_for(ann) == ["called_off"] and kinds_for(ida) == ["released", "booked", "booked"]
+    expect "/meetings/{ann.get("/notices").text_at("notices.0.meeting")}" == first
+
+    expect bea.delete("/me").status() == 204
+    expect becomes_true(10s, () => kinds_for(ida) == ["released", "released", "booked", "booked"])
+    expect ida.get("/notices").text_at("notices.0.title") == "Flood" and kinds_for(kim).is_empty()
+  })
+}
+
+test "a meeting that has begun is called off, though a colleague is free" {
+  with_server(() => {
+    (ida, ann) = (new_interpreter("ida", "de>fr fr>de"), new_organizer("ann"))
+    meeting = new_meeting(ann, 60)
+    expect book_at(ann, meeting, at("09:00")).status() == 200
+    kim = new_interpreter("kim", "de>fr fr>de")
+    move_clock(24h + each(1m, 5m))
+    withdraw(ida)
+    expect ann.get(meeting).text_at("status") == "called_off" and kinds_for(kim).is_empty()
+
+    // Editing and deleting it tell nobody anything more.
+    expect ann.put(meeting, meeting_json(30)).status() == 200
+    expect ann.delete(meeting).status() == 204
+    expect kinds_for(ann) == ["called_off"] and kinds_for(ida) == ["released", "booked"]
   })
 }

@@ -6,7 +6,7 @@ import server/scenarios { anonymous }
 import server/two_worlds
 import ./clients {
   at, book_at, give_roles, sign_up, logged_in, meeting_json, new_interpreter, new_organizer,
-  with_server,
+  profile_json, with_server, withdraw,
 }
 
 // Eva interprets for every organizer, so she belongs to none of them.
@@ -38,8 +38,15 @@ fn set_up_customer(name: Str) -> Customer {
     `[{"name":"Ada","speaks":["it"]},{"name":"Gian","speaks":["rm"]}]`,
     "{name}'s talk",
   )
-  expect book_at(owner, "/meetings/{owner.post("/meetings", talk).text_at("id")}", start).status()
-    == 200
+  talk_path = "/meetings/{owner.post("/meetings", talk).text_at("id")}"
+  expect book_at(owner, talk_path, start).status() == 200
+
+  // The talk is called off and booked again, so that its organizer has a notice too.
+  withdraw(interpreter)
+  profile = profile_json("{name}-ida", "it>rm rm>it", 60, [(start, end)])
+  expect interpreter.put("/interpreter", profile).status() == 200
+  expect book_at(owner, talk_path, start).status() == 200
+
   expect owner.get("/meetings/{id}/plan?start={start}").status() == 200
   expect owner.get("/meetings/{id}/times?from={at("08:00")}&until={at("18:00")}").status() == 200
   expect book_at(owner, "/meetings/{id}", start).status() == 200

@@ -6,9 +6,16 @@ import ./access
 import ./calendar { Minute, Span }
 import ./state { Booking, MeetingKey, State }
 
-pub type Kind = booked | changed | released
+pub type Kind = booked | changed | released | called_off
 
-pub data Notice { at: Minute, kind: Kind, title: Text, span: Span, old_start: Minute? = none }
+pub data Notice {
+  at: Minute,
+  kind: Kind,
+  title: Text,
+  span: Span,
+  old_start: Minute? = none,  // only if it's `changed`
+  meeting: Text? = none,      // only for the organizer
+}
 
 // By member, and then by number.
 pub type Notices = store.Table<(Text, Int), Private<Notice>>
@@ -42,7 +49,19 @@ pub fn tell_of_changes(before: State, edit after: State, now: Minute) {
       // Nothing is kept about a member who has left.
       if after.roles.has(member) { give(edit after.notices, member, notice) }
     }
+
+    if true == after.bookings.read(key, booking => booking.is_called_off) {
+      tell_organizer(edit after, key, :called_off, now)
+    }
   }
+}
+
+fn tell_organizer(edit state: State, key: MeetingKey, kind: Kind, now: Minute) {
+  claim identical(state, State { ..old state, notices: state.notices })
+
+  span = state.bookings.read(key, booking => booking.span) else panic("it has just been saved")
+  title = access.title_for_notice(state, key)
+  give(edit state.notices, key.0, Notice { at: now, kind, title, span, meeting: key.1 })
 }
 
 // The meeting's booking, if it's in its team's agendas.

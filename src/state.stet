@@ -438,6 +438,14 @@ pub State is saved_state.Stored {
       tx.keeps_rule("an interpreter gets a break after a booking that was given up", is_rested)
     proved require kept_is_rested
 
+    is_fixed = after.notices.all_changes(before.notices, ((member, number), given, saved) => {
+      if saved is some(notice) { return given is none and notice.owner == member }
+      number + notices.max_kept <= notices.last_number(after.notices, member)
+        or not roles.has(member)
+    })
+
+    tx.guard_rule("a member's notice stays as it is, until it's too old or they leave", is_fixed)
+
     count = meetings.count_under(tx.user_id)
     tx.guard_rule(
       "an organizer has at most 5,000 meetings",

@@ -197,3 +197,34 @@ test "a booking is upcoming until it ends, however far ahead it is" {
   expect state.upcoming("ida", Moment.from_seconds((start + 60) * 60)).is_empty()
   expect state.upcoming("eva", Moment.epoch()).is_empty()
 }
+
+test "a member's notice stays as it is, until it's too old or they leave" {
+  notice = notices.Notice { at: 0, kind: :called_off, title: "Review", span: booking_at(100).span }
+  var before = example()
+  before.notices.put(("ann", 1), Private("ann", notice))
+  var after = copy before, tx = saved_state.fake_tx("ann", Moment.epoch())
+  action = each("add", "misdirect", "alter", "remove", "remove early", "remove late", "leave")
+  if action == "add" { after.notices.put(("ann", 2), Private("ann", notice)) }
+  if action == "misdirect" { after.notices.put(("bo", 1), Private("ann", notice)) }
+  if action == "alter" {
+    after.notices.put(("ann", 1), Private("ann", notices.Notice { ..notice, title: "Appeal" }))
+  }
+
+  if action.starts_with("remove") { after.notices.remove(("ann", 1)) }
+  if action == "remove early" { after.notices.put(("ann", 1_000), Private("ann", notice)) }
+  if action == "remove late" { after.notices.put(("ann", 1_001), Private("ann", notice)) }
+  if action == "leave" { after.remove_member(edit tx, "ann") }
+  saved_state.run_rules(before, after, edit tx)
+  expect (tx.broken_rule is none) == ["add", "remove late", "leave"].has(action)
+}
+
+test "a member's notices go with their account, and the ones that others were given stay" {
+  var before = example(), tx = saved_state.fake_tx("ida", Moment.epoch())
+  before.roles.put("ida", Roles { organizer: false, interpreter: true })
+  notice = notices.Notice { at: 0, kind: :booked, title: "Review", span: booking_at(100).span }
+  before.notices.put(("ida", 1), Private("ida", notice))
+  var after = copy before
+  after.remove_member(edit tx, "ida")
+  notices.tell_of_changes(before, edit after, 0)
+  expect after.notices.all().keys() == [("ann", 1)]
+}
