@@ -222,5 +222,9 @@ fn Plan.longest_stretch(self, id: Str) -> Int {
   }
 
   if @crews.all(crew => is_in(crew, id)) { return @minutes }
-  if @crews.any(crew => is_in(crew, id)) { min(@turn_minutes, @minutes) } else { 0 }
+  first_turn = min(@turn_minutes, @minutes)
+  if is_in(@crews[0], id) { return first_turn }
+
+  // The second crew's only turn may be the last, which can be shorter.
+  if @crews.any(crew => is_in(crew, id)) { min(@turn_minutes, @minutes - first_turn) } else { 0 }
 }

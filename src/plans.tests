@@ -74,6 +74,13 @@ test "a turn may reach the limit, and not pass it" {
   expect two_crews.suits(worker(de_fr, 30)) and not two_crews.suits(worker(de_fr, 29))
 }
 
+test "someone whose only turn is the shorter last one needs a limit for just that" {
+  plan = Plan { ..two_crews, minutes: 41, turn_minutes: 21 }
+  relief = Channel { ..de_fr, interpreter: "d" }
+  expect plan.suits(worker(relief, 20)) and not plan.suits(worker(relief, 19))
+  expect not plan.suits(worker(de_fr, 20)) and not two_crews.suits(worker(relief, 29))
+}
+
 test "turns that follow each other count as one" {
   expect two_crews.suits(worker(rm_de, 70)) and not two_crews.suits(worker(rm_de, 69))
   expect not plan_of([[rm_de]]).suits(worker(rm_de, 30))
