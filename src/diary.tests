@@ -178,6 +178,33 @@ fn Diary.misfits(self, worker: Worker) -> List<Size> {
   found
 }
 
+// Checks what has become of a booking that this interpreter has just dropped out of.
+fn Diary.drop_out(edit self, which: Size, leaver: Str) {
+  page = copy @pages[which]
+  held = page.plan else panic("it was booked")
+  from = minute(held.start)
+  @pages[which].plan = none
+  if from < @now { return }
+
+  part = readback.part_of(held, leaver) else panic("they were in it")
+  able = @workers.filter(worker => {
+    not is_in(held, worker)
+      and @is_free(worker, page, from)
+      and readback.can_work(part, worker.offer)
+  })
+
+  if able.max_by(worker => worker.offer.max_turn_minutes) is some(stand_in) {
+    sent = page.organizer.get(page.path).json_at("booking")
+    plan = json.decode<SentPlan>(sent)
+    expect plan.team.size == held.team.size and readback.part_of(plan, stand_in.name) == part
+    for member in held.team.filter(member => member.name != leaver) {
+      expect readback.part_of(plan, member.name) == readback.part_of(held, member.name)
+    }
+
+    @enter(which, page, from, sent)
+  }
+}
+
 fn Diary.edit_profile(edit self, who: Size, edit rng: random.Rng, withdraw: Bool) {
   offer = offers[rng.below(offers.size)]
   (from, until) = (evening + 5 * rng.below(12), evening + 120 + 5 * rng.below(60))
@@ -195,14 +222,14 @@ fn Diary.edit_profile(edit self, who: Size, edit rng: random.Rng, withdraw: Bool
     == if is_taken { 200 } else { 409 }
   if not is_taken { return }
   @workers[who] = worker
-  for which in misfits { @pages[which].plan = none }
+  for which in misfits { @drop_out(which, worker.name) }
 }
 
 // They get the role back and enter a profile, since a past plan has no name for them until then.
 fn Diary.lose_role(edit self, who: Size, edit rng: random.Rng) {
   worker = copy @workers[who]
   give_roles(worker.name)
-  for which in @misfits(Worker { ..worker, until: 0 }) { @pages[which].plan = none }
+  for which in @misfits(Worker { ..worker, until: 0 }) { @drop_out(which, worker.name) }
 
   give_roles(worker.name, interpreter: true)
   @edit_profile(who, edit rng, withdraw: false)

@@ -7,6 +7,7 @@ import ./access
 import ./calendar { Span, Time }
 import ./languages { Directions, Name }
 import ./plans { TurnLimit }
+import ./repairs
 import ./state { cpu_to_call_off, database, Profile }
 
 pub fn add_routes(edit router: http.Router<Text>) {
@@ -58,7 +59,7 @@ fn view(profile: Profile) -> ProfileView {
   }
 }
 
-// `withdraw` calls off the bookings that don't fit the new profile, as when someone falls ill.
+// `withdraw` drops out of the bookings that don't fit the new profile, as when someone falls ill.
 data SaveQuery is http.Query { withdraw: Bool = false }
 
 fn save_profile(
@@ -79,7 +80,7 @@ fn save_profile(
       )
     }
 
-    state.call_off(conflicts)
+    repairs.drop_out(edit state, tx.user_id, conflicts, tx.now)
     http.json_of(200, view(profile))
   })
 }

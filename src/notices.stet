@@ -6,7 +6,7 @@ import ./access
 import ./calendar { Minute, Span }
 import ./state { Booking, MeetingKey, State }
 
-pub type Kind = booked | changed | released | called_off
+pub type Kind = booked | changed | released | called_off | stand_in
 
 pub data Notice {
   at: Minute,
@@ -56,7 +56,8 @@ pub fn tell_of_changes(before: State, edit after: State, now: Minute) {
   }
 }
 
-fn tell_organizer(edit state: State, key: MeetingKey, kind: Kind, now: Minute) {
+// A repair has to call this itself, since its rows can look just like those of an edit.
+pub fn tell_organizer(edit state: State, key: MeetingKey, kind: Kind, now: Minute) {
   claim identical(state, State { ..old state, notices: state.notices })
 
   span = state.bookings.read(key, booking => booking.span) else panic("it has just been saved")

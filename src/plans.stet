@@ -45,6 +45,15 @@ pub fn Plan.team(self) -> List<Text> {
   team
 }
 
+// The same plan, with one interpreter's channels given to another.
+pub fn Plan.handed_over(self, from: Str, to: Str) -> Plan {
+  crews = @crews.map(crew => crew.map(channel => {
+    if channel.interpreter == from { Channel { ..channel, interpreter: to } } else { channel }
+  }))
+
+  Plan { ..self, crews }
+}
+
 // The listener understands the floor, or someone who interprets it, or someone else who interprets
 // that interpreter.
 pub spec fn can_follow(listener: Participant, floor: Language, crew: [Channel]) -> Bool {

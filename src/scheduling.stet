@@ -71,7 +71,12 @@ pub fn book(
   booking
 }
 
-fn free_interpreters(state: State, key: MeetingKey, span: Span, now: Minute) -> List<Interpreter> {
+pub fn free_interpreters(
+  state: State,
+  key: MeetingKey,
+  span: Span,
+  now: Minute,
+) -> List<Interpreter> {
   claim every who in result {
     state.profiles.row(who.id) is some(profile)
       and who == profile.interpreter(who.id)

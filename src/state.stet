@@ -6,6 +6,7 @@ import ./calendar { Minute, Span }
 import ./languages { Directions, Name, Participant }
 import ./notices { Notices }
 import ./plans { Interpreter, MeetingMinutes, Plan, TurnLimit }
+import ./repairs
 import ./valid
 
 pub type Participants = List<Participant> where 1 <= it.size <= 500
@@ -39,6 +40,15 @@ pub spec fn Booking.holds(self, interpreter: Str) -> Bool {
 // The minute up to which its team has worked, or none if it hasn't begun.
 fn Booking.worked_until(self, now: Minute) -> Minute? {
   if @is_called_off or now <= @span.start { none } else { min(@span.end, now) }
+}
+
+// Whether this could be the repair of `earlier`, once that interpreter has dropped out.
+pub fn Booking.goes_on_without(self, interpreter: Str, earlier: Booking, now: Minute) -> Bool {
+  not earlier.is_called_off
+    and not @is_called_off
+    and now <= earlier.span.start
+    and @span == earlier.span
+    and not @plan.team().has(interpreter)
 }
 
 // Each key starts with an interpreter whom the booking holds. A proof can't follow a range of these
@@ -317,7 +327,7 @@ pub fn State.call_off(edit self, keys: [MeetingKey]) {
 
 fn State.remove_interpreter(edit self, member: Str, now: Moment) {
   @profiles.remove(member)
-  @call_off(@upcoming(member, now))
+  repairs.drop_out(edit self, member, @upcoming(member, now), now)
 }
 
 pub fn State.set_roles(edit self, member: Str, roles: Roles, now: Moment) {
@@ -396,12 +406,19 @@ pub State is saved_state.Stored {
     by_organizer = bookings.all_changes(before.bookings, ((owner, _), held, saved) => {
       if owner == tx.user_id { return true }
       earlier = held else return false
-      saved == Booking { ..earlier, is_called_off: true }
-        and (tx.role >= admin_role or earlier.plan.team().has(tx.user_id))
+      later = saved else return false
+      if later == Booking { ..earlier, is_called_off: true } {
+        return tx.role >= admin_role or earlier.plan.team().has(tx.user_id)
+      }
+
+      earlier.plan.team().any(id => {
+        (id == tx.user_id or (tx.role >= admin_role and not profiles.has(id)))
+          and later.goes_on_without(id, earlier, calendar.minute_at(tx.now))
+      })
     })
 
     kept_by_organizer = tx.keeps_rule(
-      "only its organizer books a meeting, and its team or an admin may call it off",
+      "only its organizer books a meeting, and its team or an admin may repair it or call it off",
       by_organizer,
     )
     proved require kept_by_organizer

@@ -159,11 +159,28 @@ test "an interpreter gets a break after a booking that was given up" {
   }
 }
 
-test "a member of the team can call a booking off, and do nothing else with it" {
+test "a member of the team can call a booking off, but not move or cancel it" {
   expect is_allowed("ida", state => state.call_off([("ann", "0")]))
   expect not is_allowed("bo", state => state.call_off([("ann", "0")]))
   expect not is_allowed("ida", state => state.bookings.put(("ann", "0"), booking_at(110)))
   expect not is_allowed("ida", state => state.bookings.remove(("ann", "0")))
+}
+
+test "a booking is repaired only for whoever drops out, at its own time and before it begins" {
+  key = ("ann", "0")
+  var before = example()
+  before.profiles.put("eva", ida)
+  way = each("withdrawn", "role taken", "role kept", "by eva", "moved", "begun", "called off")
+  if way == "called off" { before.call_off([key]) }
+  (user, role) = if way.starts_with("role") { ("boss", admin_role) } else { ("ida", 0) }
+  now = Moment.from_seconds(60 * if way == "begun" { 101 } else { 100 })
+  var after = copy before
+  var tx = saved_state.fake_tx(if way == "by eva" { "eva" } else { user }, now, role)
+  held = booking_at(if way == "moved" { 110 } else { 100 })
+  after.bookings.put(key, Booking { ..held, plan: held.plan.handed_over("ida", "eva") })
+  if way == "role taken" { after.profiles.remove("ida") }
+  saved_state.run_rules(before, after, edit tx)
+  expect (tx.broken_rule is none) == ["withdrawn", "role taken"].has(way)
 }
 
 test "an interpreter can't leave a booking behind" {

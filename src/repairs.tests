@@ -1,0 +1,103 @@
+import server/scenarios { TestClient, becomes_true, move_clock }
+import ./clients {
+  at, book_at, give_roles, kinds_for, never_available, new_interpreter, new_meeting, new_organizer,
+  profile_json, team_of, urs_and_zoe, with_server, withdraw,
+}
+
+with scenarios
+
+const both_ways = "de>fr fr>de"
+
+// Returns the meeting's path.
+fn booked_at(
+  organizer: TestClient,
+  start: Str,
+  minutes: Int = 60,
+  people: Str = urs_and_zoe,
+) -> Text {
+  meeting = new_meeting(organizer, minutes, people)
+  expect book_at(organizer, meeting, at(start)).status() == 200
+  meeting
+}
+
+// The booking as its organizer sees it, without this interpreter's name and id.
+fn booking_around(name: Str, organizer: TestClient, meeting: Str) -> Text {
+  shown = organizer.get(meeting)
+  for i in 0..shown.int_at("booking.team.size") {
+    if shown.text_at("booking.team.{i}.name") != name { continue }
+    id = shown.text_at("booking.team.{i}.id")
+    return shown.json_at("booking").replace(id, "").replace("\"{name}\"", "")
+  }
+
+  panic("they aren't in the team")
+}
+
+test "stand-ins take over one part, the longest limit first, until nobody is left" {
+  with_server(() => {
+    (ida, jon) = (new_interpreter("ida", both_ways, 30), new_interpreter("jon", both_ways, 30))
+    ann = new_organizer("ann")
+    meeting = booked_at(ann, "09:00")
+    rest = booking_around("ida", ann, meeting)
+    (kim, lea) = (new_interpreter("kim", both_ways, 30), new_interpreter("lea", both_ways, 90))
+    expect ida.put("/interpreter", never_available).text_at("error") == "booked"
+    expect kinds_for(ida) == ["booked"] and kinds_for(ann).is_empty() and kinds_for(lea).is_empty()
+
+    // Jon stays, though Lea could do it alone.
+    withdraw(ida)
+    expect booking_around("lea", ann, meeting) == rest
+    expect kinds_for(ida) == ["released", "booked"] and kinds_for(lea) == ["booked"]
+    expect kinds_for(jon) == ["booked"] and kinds_for(kim).is_empty()
+    expect kinds_for(ann) == ["stand_in"]
+    expect "/meetings/{ann.get("/notices").text_at("notices.0.meeting")}" == meeting
+
+    expect lea.delete("/me").status() == 204
+    expect becomes_true(10s, () => kinds_for(kim) == ["booked"])
+    expect booking_around("kim", ann, meeting) == rest
+
+    give_roles("kim")
+    expect kinds_for(ann) == ["called_off", "stand_in", "stand_in"]
+    for member in [jon, kim] { expect kinds_for(member) == ["released", "booked"] }
+    expect ida.put("/interpreter", profile_json("ida", both_ways, 30)).status() == 200
+    expect ann.get(meeting).text_at("status") == "called_off"
+  })
+}
+
+test "a stand-in keeps their break and their other bookings" {
+  with_server(() => {
+    (ida, ann) = (new_interpreter("ida", both_ways), new_organizer("ann"))
+    meetings = ["09:00", "11:00", "14:00"].map(start => booked_at(ann, start))
+    _ = new_interpreter("kim", both_ways)
+    short = booked_at(ann, "10:10", 30)
+    afternoon = profile_json("ida", both_ways, 60, [(at("13:00"), at("17:00"))])
+    expect ida.put("/interpreter?withdraw=true", afternoon).body == ida.get("/interpreter").body
+
+    expect ann.get(meetings[0]).text_at("status") == "called_off"
+    expect team_of(ann.get(meetings[1])) == ["kim"] and team_of(ann.get(short)) == ["kim"]
+    expect team_of(ann.get(meetings[2])) == ["ida"]
+  })
+}
+
+test "a stand-in's limit only has to allow the turn that they take" {
+  with_server(() => {
+    team = ["ida", "jon"].map(name => new_interpreter(name, both_ways, 30))
+    ann = new_organizer("ann")
+    _ = (booked_at(ann, "09:00", 41), new_interpreter("kim", both_ways, 20))
+    for member in team {
+      turn = member.get("/interpreter/bookings").text_at("bookings.0.turns.0.start")
+      if turn == at("09:21") { withdraw(member) }
+    }
+
+    expect kinds_for(ann) == ["stand_in"]
+  })
+}
+
+test "a booking is repaired in its first minute, by the first of two equals" {
+  with_server(() => {
+    (ida, ann) = (new_interpreter("ida", both_ways), new_organizer("ann"))
+    meeting = booked_at(ann, "09:00")
+    for name in ["kim", "lea"] { _ = new_interpreter(name, both_ways) }
+    move_clock(24h)
+    withdraw(ida)
+    expect team_of(ann.get(meeting)) == ["kim"]
+  })
+}
