@@ -8,3 +8,4 @@ limits src/main.stet
   may edit ($DATA or data) including $MORE_DATA
   nobody may use saved_state.Tx.skip_proof
   only src/notices may use src/access.title_for_notice
+  only src/repairs may use src/access.meeting_to_repair

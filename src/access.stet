@@ -84,6 +84,13 @@ pub fn title_for_notice(state: State, key: MeetingKey) -> Text {
   title else panic("a booking has a meeting")
 }
 
+// A repair plans a meeting in someone else's request, and tells them nothing of it. package.stet
+// lets only src/repairs ask.
+pub fn meeting_to_repair(state: State, key: MeetingKey) -> Meeting {
+  stored = state.meetings.get(key) else panic("a booking has a meeting")
+  stored.read(private_rows.read_as(key.0)) else panic("it's kept under its owner")
+}
+
 // Returns none if the notice is someone else's.
 pub fn own_notice(caller: http.SignedIn<Text>, stored: Private<Notice>) -> Notice? {
   claim (result is not none) == (stored.owner == caller.id)

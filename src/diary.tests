@@ -201,8 +201,19 @@ fn Diary.drop_out(edit self, which: Size, leaver: Str) {
       expect readback.part_of(plan, member.name) == readback.part_of(held, member.name)
     }
 
-    @enter(which, page, from, sent)
+    return @enter(which, page, from, sent)
   }
+
+  others = @workers.filter(worker => worker.name != leaver)
+  if not @can_staff(page, from, others) { return }
+  rest = others.filter(worker => is_in(held, worker))
+  allowed = if @can_staff(page, from, rest) { rest } else { others }
+  sent = page.organizer.get(page.path).json_at("booking")
+  for member in json.decode<SentPlan>(sent).team {
+    expect allowed.any(worker => worker.name == member.name)
+  }
+
+  @enter(which, page, from, sent)
 }
 
 fn Diary.edit_profile(edit self, who: Size, edit rng: random.Rng, withdraw: Bool) {

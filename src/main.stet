@@ -22,6 +22,7 @@ import ./state { admin_role, database }
 // A saved meeting or notice can only be opened by the store's rules, and by functions that say
 // whom or what it's for.
 claim never uses private_rows.read_as except [
+  access.meeting_to_repair,
   access.organizer_reading,
   access.organizer_writing,
   access.own_notice,

@@ -6,7 +6,7 @@ import ./access
 import ./calendar { Minute, Span }
 import ./state { Booking, MeetingKey, State }
 
-pub type Kind = booked | changed | released | called_off | stand_in
+pub type Kind = booked | changed | released | called_off | stand_in | replanned
 
 pub data Notice {
   at: Minute,

@@ -1,4 +1,5 @@
 // Keeps a booking going when one of its interpreters drops out.
+import ./access
 import ./calendar { Minute }
 import ./notices
 import ./plans { Interpreter, Plan }
@@ -25,8 +26,12 @@ data Repair { plan: Plan, kind: notices.Kind }
 fn repair(state: State, key: MeetingKey, held: Booking, leaver: Str, now: Minute) -> Repair? {
   if held.span.start < now { return none }
   pool = scheduling.free_interpreters(state, key, held.span, now).filter(who => who.id != leaver)
-  who = try stand_in(held.plan, leaver, pool)
-  Repair { plan: held.plan.handed_over(leaver, who.id), kind: :stand_in }
+  if stand_in(held.plan, leaver, pool) is some(who) {
+    return Repair { plan: held.plan.handed_over(leaver, who.id), kind: :stand_in }
+  }
+
+  plan = try scheduling.plan_keeping(held.plan.team(), access.meeting_to_repair(state, key), pool)
+  Repair { plan, kind: :replanned }
 }
 
 // Of equal limits, the earliest in the pool wins.

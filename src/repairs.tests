@@ -101,3 +101,60 @@ test "a booking is repaired in its first minute, by the first of two equals" {
     expect team_of(ann.get(meeting)) == ["kim"]
   })
 }
+
+test "with no stand-in, the turns are planned again for a shorter limit" {
+  with_server(() => {
+    (ida, jon) = (new_interpreter("ida", both_ways, 30), new_interpreter("jon", both_ways, 30))
+    ann = new_organizer("ann")
+    meeting = booked_at(ann, "09:00", 40)
+    (rest, kim) = (booking_around("ida", ann, meeting), new_interpreter("kim", both_ways, 20))
+    withdraw(ida)
+    expect booking_around("kim", ann, meeting) == rest
+
+    _ = new_interpreter("lea", both_ways, 15)
+    withdraw(kim)
+    shown = ann.get(meeting)
+    expect team_of(shown) == ["jon", "lea"]
+    expect List.filled_by(3, i => shown.text_at("booking.turns.{i}.end"))
+      == [at("09:14"), at("09:28"), at("09:40")]
+    expect kinds_for(ann) == ["replanned", "stand_in"] and kinds_for(jon) == ["changed", "booked"]
+    expect jon.get("/notices").text_at("notices.0.old_start") == at("09:00")
+  })
+}
+
+test "a repair can bring in a relay, and do away with one" {
+  with_server(() => {
+    (ida, ann) = (new_interpreter("ida", "rm>fr"), new_organizer("ann"))
+    people = `[{"name":"Gian","speaks":["rm"]},{"name":"Mia","speaks":[],"understands":["fr"]}]`
+    meeting = booked_at(ann, "09:00", 60, people)
+    (jon, kim) = (new_interpreter("jon", "rm>de"), new_interpreter("kim", "de>fr"))
+    lea = new_interpreter("lea", "fr>rm")
+    withdraw(ida)
+    expect team_of(ann.get(meeting)) == ["jon", "kim"] and kinds_for(ann) == ["replanned"]
+
+    expect lea.put("/interpreter", profile_json("lea", "fr>rm rm>fr")).status() == 200
+    withdraw(jon)
+    expect team_of(ann.get(meeting)) == ["lea"] and kinds_for(kim) == ["released", "booked"]
+  })
+}
+
+test "a partner who can do it alone does, and no outsider is brought in" {
+  with_server(() => {
+    (ida, jon) = (new_interpreter("ida", "de>fr"), new_interpreter("jon", "fr>de"))
+    ann = new_organizer("ann")
+    meeting = booked_at(ann, "09:00")
+    for name in ["kim", "lea"] { _ = new_interpreter(name, both_ways, 30) }
+    expect jon.put("/interpreter", profile_json("jon", both_ways)).status() == 200
+    withdraw(ida)
+    expect team_of(ann.get(meeting)) == ["jon"] and kinds_for(jon) == ["changed", "booked"]
+  })
+}
+
+test "whoever withdraws isn't given a smaller part" {
+  with_server(() => {
+    (ida, ann) = (new_interpreter("ida", both_ways), new_organizer("ann"))
+    _ = (booked_at(ann, "09:00"), new_interpreter("jon", both_ways, 30))
+    expect ida.put("/interpreter?withdraw=true", profile_json("ida", both_ways, 30)).status() == 200
+    expect kinds_for(ann) == ["called_off"]
+  })
+}

@@ -2,7 +2,7 @@
 import error
 import ./calendar { Minute, Span }
 import ./planner
-import ./plans { Interpreter }
+import ./plans { Interpreter, Plan }
 import ./state { Booking, Meeting, MeetingKey, State }
 import ./times { Offer }
 import ./valid
@@ -44,17 +44,22 @@ pub fn propose(
 
   span = Span { start, end: start + meeting.minutes }
   pool = free_interpreters(state, key, span, calendar.minute_at(now))
-  own = pool.filter(who => team.has(who.id))
-  if not own.is_empty() and planner.plan(meeting.participants, meeting.minutes, own) is some(plan) {
-    return Booking { span, plan }
-  }
-
-  plan = planner.plan(meeting.participants, meeting.minutes, pool) else fail error.conflict(
+  plan = plan_keeping(team, meeting, pool) else fail error.conflict(
     "The interpreters who are free then can't cover this meeting.",
     code: "no_team",
   )
 
   Booking { span, plan }
+}
+
+// Plans from those of the pool who are in `team`, or else from all of it.
+pub fn plan_keeping(team: [Text], meeting: Meeting, pool: [Interpreter]) -> Plan? {
+  own = pool.filter(who => team.has(who.id))
+  if not own.is_empty() and planner.plan(meeting.participants, meeting.minutes, own) is some(plan) {
+    return plan
+  }
+
+  planner.plan(meeting.participants, meeting.minutes, pool)
 }
 
 // Call this in the change that saves it, so that nobody else can take the team in between.
