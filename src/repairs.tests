@@ -1,7 +1,7 @@
 import server/scenarios { TestClient, becomes_true, move_clock }
 import ./clients {
-  at, book_at, give_roles, kinds_for, never_available, new_interpreter, new_meeting, new_organizer,
-  profile_json, team_of, urs_and_zoe, with_server, withdraw,
+  at, book_at, give_roles, kinds_for, logged_in, never_available, new_interpreter, new_meeting,
+  new_organizer, profile_json, team_of, urs_and_zoe, with_server, withdraw,
 }
 
 with scenarios
@@ -156,5 +156,41 @@ test "whoever withdraws isn't given a smaller part" {
     _ = (booked_at(ann, "09:00"), new_interpreter("jon", both_ways, 30))
     expect ida.put("/interpreter?withdraw=true", profile_json("ida", both_ways, 30)).status() == 200
     expect kinds_for(ann) == ["called_off"]
+  })
+}
+
+test "the team of a departing member's own meeting stands in for them, after its break" {
+  with_server(() => {
+    (ida, ann) = (new_interpreter("ida", both_ways), new_organizer("ann"))
+    give_roles("ida", organizer: true, interpreter: true)
+    (start, outcome) = each(("09:44", "called_off"), ("09:45", "stand_in"))
+    _ = booked_at(ann, start)
+    _ = (new_interpreter("kim", both_ways), booked_at(ida, "09:00"))
+
+    move_clock(24h + 30m)
+    if each(true, false) {
+      give_roles("ida")
+    } else {
+      expect logged_in("ida").delete("/me").status() == 204
+    }
+
+    expect becomes_true(10s, () => kinds_for(ann) == [outcome])
+  })
+}
+
+test "an organizer who drops out of their own meeting is told once in each role" {
+  with_server(() => {
+    ida = new_interpreter("ida", both_ways)
+    give_roles("ida", organizer: true, interpreter: true)
+    (_, kim) = (booked_at(ida, "09:00"), new_interpreter("kim", both_ways))
+    if each(true, false) {
+      withdraw(ida)
+      expect kinds_for(ida).sorted() == ["booked", "released", "stand_in"]
+      expect kinds_for(kim) == ["booked"]
+    } else {
+      give_roles("ida")
+      expect kinds_for(ida).sorted() == ["booked", "called_off", "released"]
+      expect kinds_for(kim).is_empty()
+    }
   })
 }

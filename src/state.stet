@@ -325,6 +325,8 @@ pub fn State.call_off(edit self, keys: [MeetingKey]) {
   }
 }
 
+// If the member's own meetings go in the same change, free their teams and note their stops first.
+// Those interpreters can then stand in, once they've had their break.
 fn State.remove_interpreter(edit self, member: Str, now: Moment) {
   @profiles.remove(member)
   repairs.drop_out(edit self, member, @upcoming(member, now), now)
@@ -332,14 +334,16 @@ fn State.remove_interpreter(edit self, member: Str, now: Moment) {
 
 pub fn State.set_roles(edit self, member: Str, roles: Roles, now: Moment) {
   @roles.put(member, roles)
-  if not roles.interpreter { @remove_interpreter(member, now) }
 
   // Nobody could cancel these any more.
   if not roles.organizer {
     held = @bookings.all().under(member).to_list()
     upcoming = held.filter(((_, booking)) => booking.span.end > calendar.minute_at(now))
     @call_off(upcoming.map(((key, _)) => key))
+    for (_, booking) in upcoming { @note_stop(booking, calendar.minute_at(now)) }
   }
+
+  if not roles.interpreter { @remove_interpreter(member, now) }
 }
 
 // Deletes a removed member's data. The library calls it as that member.
@@ -348,10 +352,13 @@ pub fn State.remove_member(edit self, edit tx: Tx, _member_id: Str) {
   State { roles: _, profiles: _, meetings: _, bookings: _, stopped: _, notices: _ } = self
   @roles.remove(tx.user_id)
   @stopped.remove(tx.user_id)
-  @remove_interpreter(tx.user_id, tx.now)
-  _ = @meetings.remove_range(:under(tx.user_id))
-  _ = @bookings.remove_range(:under(tx.user_id))
   _ = @notices.remove_range(:under(tx.user_id))
+  _ = @meetings.remove_range(:under(tx.user_id))
+  for (_, booking) in @bookings.remove_range(:under(tx.user_id)) {
+    @note_stop(booking, calendar.minute_at(tx.now))
+  }
+
+  @remove_interpreter(tx.user_id, tx.now)
 }
 
 pub State is saved_state.Stored {
