@@ -34,10 +34,28 @@ data Page {
   path: Text,
   people: List<Participant>,
   minutes: Int,
+  title: Text = "Claim",
   plan: SentPlan? = none,
 }
 
-data Diary { now: Int, workers: List<Worker>, pages: List<Page> }
+data SentNotice is json.Json {
+  number: Int = 0,
+  at: Timestamp,
+  kind: Text,
+  title: Text,
+  start: Timestamp,
+  end: Timestamp,
+  old_start: Timestamp? = none,
+  meeting: Text? = none,
+}
+
+data Diary {
+  now: Int,
+  workers: List<Worker>,
+  pages: List<Page>,
+  told: Map<Text, List<SentNotice>> = Map(),  // what each member has been sent so far
+  outcomes: List<(Size, Text)> = [],          // each page that was dropped out of in this step
+}
 
 fn is_in(plan: SentPlan, worker: Worker) -> Bool {
   plan.team.any(member => member.name == worker.name)
@@ -116,8 +134,8 @@ fn nameless(people: [Participant]) -> List<Participant> {
 
 fn Diary.edit_meeting(edit self, which: Size, people: [Participant], minutes: Int) {
   earlier = copy @pages[which]
-  page = Page { ..earlier, people, minutes }
-  saved = page.organizer.put(page.path, meeting_json(minutes, json.encode(people), "At {@now}"))
+  page = Page { ..earlier, people, minutes, title: "At {@now}" }
+  saved = page.organizer.put(page.path, meeting_json(minutes, json.encode(people), page.title))
   if page.plan is some(held)
       and (minutes != earlier.minutes or nameless(people) != nameless(earlier.people)) {
     from = minute(held.start)
@@ -178,13 +196,14 @@ fn Diary.misfits(self, worker: Worker) -> List<Size> {
   found
 }
 
-// Checks what has become of a booking that this interpreter has just dropped out of.
-fn Diary.drop_out(edit self, which: Size, leaver: Str) {
+// Checks what has become of a booking that this interpreter has just dropped out of, and returns
+// what its organizer should be told.
+fn Diary.repair(edit self, which: Size, leaver: Str) -> Text {
   page = copy @pages[which]
   held = page.plan else panic("it was booked")
   from = minute(held.start)
   @pages[which].plan = none
-  if from < @now { return }
+  if from < @now { return "called_off" }
 
   part = readback.part_of(held, leaver) else panic("they were in it")
   able = @workers.filter(worker => {
@@ -201,11 +220,12 @@ fn Diary.drop_out(edit self, which: Size, leaver: Str) {
       expect readback.part_of(plan, member.name) == readback.part_of(held, member.name)
     }
 
-    return @enter(which, page, from, sent)
+    @enter(which, page, from, sent)
+    return "stand_in"
   }
 
   others = @workers.filter(worker => worker.name != leaver)
-  if not @can_staff(page, from, others) { return }
+  if not @can_staff(page, from, others) { return "called_off" }
   rest = others.filter(worker => is_in(held, worker))
   allowed = if @can_staff(page, from, rest) { rest } else { others }
   sent = page.organizer.get(page.path).json_at("booking")
@@ -214,6 +234,12 @@ fn Diary.drop_out(edit self, which: Size, leaver: Str) {
   }
 
   @enter(which, page, from, sent)
+  "replanned"
+}
+
+fn Diary.drop_out(edit self, which: Size, leaver: Str) {
+  outcome = @repair(which, leaver)
+  @outcomes.push((which, outcome))
 }
 
 fn Diary.edit_profile(edit self, who: Size, edit rng: random.Rng, withdraw: Bool) {
@@ -260,7 +286,71 @@ fn Diary.pass(edit self, minutes: Int) {
   }
 }
 
-fn Diary.compare(self) {
+fn Diary.notice(self, kind: Str, title: Str, start: Timestamp, end: Timestamp) -> SentNotice {
+  SentNotice { at: Timestamp.of(Moment.from_seconds(@now * 60)), kind, title, start, end }
+}
+
+// The title and the entry of each meeting in the interpreter's agenda, by its path.
+fn agenda_of(name: Str, pages: [Page], now: Int) -> Map<Text, (Text, readback.Entry)> {
+  var found = Map<Text, (Text, readback.Entry)>()
+  for page in pages {
+    entry = readback.part_of(page.plan else continue, name) else continue
+    if minute(entry.end) > now { found[page.path] = (page.title, entry) }
+  }
+
+  found
+}
+
+fn Diary.due_to_worker(self, name: Str, earlier: [Page]) -> List<SentNotice> {
+  (before, after) = (agenda_of(name, earlier, @now), agenda_of(name, @pages, @now))
+  var due = List<SentNotice>()
+  for path, (title, entry) in before {
+    if not after.has(path) { due.push(@notice("released", title, entry.start, entry.end)) }
+  }
+
+  for path, (title, entry) in after {
+    booked = @notice("booked", title, entry.start, entry.end)
+    if before.get(path) is some((_, held)) {
+      if held != entry {
+        due.push(SentNotice { ..booked, kind: "changed", old_start: held.start })
+      }
+    } else {
+      due.push(booked)
+    }
+  }
+
+  due
+}
+
+// The member has their old notices as they were, and then just those that are due, in any order.
+fn Diary.check_notices(edit self, name: Str, client: TestClient, due: [SentNotice]) {
+  sent = json.decode<List<SentNotice>>(client.get("/notices?limit=200").json_at("notices"))
+  known = @told.get(name) else []
+  expect sent.size == due.size + known.size and sent[due.size..] == known
+  for i, notice in sent { expect notice.number == sent.size - i }
+  expect sent[..due.size].map(notice => json.encode(SentNotice { ..notice, number: 0 })).sorted()
+    == due.map(notice => json.encode(notice)).sorted()
+  @told[name] = sent
+}
+
+// `earlier` is the pages as they were before the last step.
+fn Diary.compare(edit self, earlier: [Page]) {
+  for worker in copy @workers {
+    @check_notices(worker.name, worker.client, @due_to_worker(worker.name, earlier))
+  }
+
+  // The two organizers have every other page.
+  for first in 0..2 {
+    due = @outcomes.filter(((which, _)) => which % 2 == first).map(((which, kind)) => {
+      (page, held) = (earlier[which], earlier[which].plan else panic("it was booked"))
+      id = page.path.trim_prefix("/meetings/")
+      SentNotice { ..@notice(kind, page.title, held.start, held.end), meeting: id }
+    })
+
+    @check_notices("organizer {first}", earlier[first].organizer, due)
+  }
+
+  @outcomes.clear()
   for page in @pages {
     shown = page.organizer.get(page.path)
     expect (shown.text_at("status") == "booked") == (page.plan is not none)
@@ -339,10 +429,17 @@ test "the server agrees with a diary of several interpreters and organizers" (se
   with_server(() => {
     var rng = random.new(seed), diary = Diary()
     for _ in 0..30 {
+      earlier = copy diary.pages
       diary.take_step(edit rng)
-      diary.compare()
+      diary.compare(earlier)
     }
   })
+}
+
+fn Diary.book_all(edit self, minutes_apart: Int) {
+  earlier = copy @pages
+  for which in 0..@pages.size { @book(which, evening + 60 + minutes_apart * which) }
+  @compare(earlier)
 }
 
 // The meetings lie close together and their interpreters' profiles change, so an edit often finds
@@ -352,15 +449,37 @@ test "the server agrees with the diary through many edits of booked meetings" (s
   set_time_limit(5m)
   with_server(() => {
     var rng = random.new(seed), diary = Diary()
-    for which in 0..diary.pages.size { diary.book(which, evening + 60 + 30 * which) }
+    diary.book_all(minutes_apart: 30)
     for _ in 0..80 {
+      earlier = copy diary.pages
       match rng.below(8) {
         0..=4 => diary.draw_edit(rng.below(diary.pages.size), edit rng)
         5..=6 => diary.edit_profile(rng.below(diary.workers.size), edit rng, withdraw: false)
         else => diary.pass(5 + 5 * rng.below(4))
       }
 
-      diary.compare()
+      diary.compare(earlier)
+    }
+  })
+}
+
+test "the server agrees with the diary as interpreters keep dropping out" (seed: Int)
+    with scenarios {
+  set_time_limit(5m)
+  with_server(() => {
+    var rng = random.new(seed), diary = Diary()
+    diary.book_all(minutes_apart: 45)
+    for _ in 0..30 {
+      earlier = copy diary.pages
+      who = rng.below(diary.workers.size)
+      match rng.below(8) {
+        0..=2 => diary.edit_profile(who, edit rng, withdraw: true)
+        3 => diary.lose_role(who, edit rng)
+        4..=6 => diary.book(rng.below(diary.pages.size), diary.now + 5 * rng.below(24))
+        else => diary.pass(5 + 5 * rng.below(4))
+      }
+
+      diary.compare(earlier)
     }
   })
 }

@@ -1,3 +1,4 @@
+import tasks
 import server/scenarios { TestClient, becomes_true, move_clock }
 import ./clients {
   at, book_at, give_roles, kinds_for, logged_in, never_available, new_interpreter, new_meeting,
@@ -192,5 +193,41 @@ test "an organizer who drops out of their own meeting is told once in each role"
       expect kinds_for(ida).sorted() == ["booked", "called_off", "released"]
       expect kinds_for(kim).is_empty()
     }
+  })
+}
+
+test "when two withdrawals and a booking race, just one gets the last colleague" {
+  with_server(() => {
+    team = ["ida", "jon"].map(name => new_interpreter(name, both_ways))
+    ann = new_organizer("ann")
+    meetings = [booked_at(ann, "09:00"), booked_at(ann, "09:00"), new_meeting(ann, 60)]
+    kim = new_interpreter("kim", both_ways)
+    _ = simulate(only: [], () => tasks.map_index(3, i => {
+      if i < 2 { withdraw(team[i]) } else { _ = book_at(ann, meetings[2], at("09:00")) }
+    }))
+
+    statuses = meetings.map(meeting => ann.get(meeting).text_at("status"))
+    expect statuses.count(status => status == "booked") == 1 and kinds_for(kim) == ["booked"]
+    expect kinds_for(ann).sorted()
+      == statuses[..2].map(status => status.replace("booked", "stand_in")).sorted()
+    for member in team { expect kinds_for(member) == ["released", "booked"] }
+  })
+}
+
+test "whatever fails, a repair is saved with all of its notices or not at all" {
+  set_time_limit(5m)
+  with_server(() => {
+    (ida, ann) = (new_interpreter("ida", both_ways), new_organizer("ann"))
+    (meeting, kim) = (booked_at(ann, "09:00"), new_interpreter("kim", both_ways))
+    reply = simulate(() => ida.put("/interpreter?withdraw=true", never_available))
+    if team_of(ann.get(meeting)) == ["ida"] {
+      expect reply.end is not :status(200) and kinds_for(ida) == ["booked"]
+      expect kinds_for(ann).is_empty() and kinds_for(kim).is_empty()
+    }
+
+    // A retry tells nobody twice.
+    withdraw(ida)
+    expect team_of(ann.get(meeting)) == ["kim"] and kinds_for(ida) == ["released", "booked"]
+    expect kinds_for(ann) == ["stand_in"] and kinds_for(kim) == ["booked"]
   })
 }
