@@ -5,11 +5,12 @@ import server/account
 import server/http { Anyone, NoLimit, Request, Response, SignedIn, Staff }
 import server/members
 import server/verbs { Verbs }
-import ./state { cpu_to_call_off, database, Roles, State }
+import ./repairs
+import ./state { database, Roles, State }
 
 pub fn add_routes(edit router: http.Router<Text>) {
   router.write("POST /logout", log_out)
-  router.with(http.Options { cpu: cpu_to_call_off }, group => {
+  router.with(repairs.many_bookings, group => {
     group.write("PUT /members/:name/roles", set_roles)
   })
 

@@ -8,12 +8,10 @@ import ./calendar { Span, Time }
 import ./languages { Directions, Name }
 import ./plans { TurnLimit }
 import ./repairs
-import ./state { cpu_to_call_off, database, Profile }
+import ./state { database, Profile }
 
 pub fn add_routes(edit router: http.Router<Text>) {
-  router.with(http.Options { cpu: cpu_to_call_off }, group => {
-    group.write("PUT /interpreter", save_profile)
-  })
+  router.with(repairs.many_bookings, group => { group.write("PUT /interpreter", save_profile) })
 
   router.read("GET /interpreter", show_profile)
 }

@@ -17,6 +17,7 @@ import ./inbox
 import ./interpreters
 import ./meetings
 import ./privacy
+import ./repairs
 import ./state { admin_role, database }
 
 // A saved meeting or notice can only be opened by the store's rules, and by functions that say
@@ -64,7 +65,8 @@ fn main() {
 
   // Check the settings first, since opening the data may upgrade it, and that can't be undone.
   http_config.validate(host)
-  with saved_state.Store = database.open() {
+  store_options = saved_state.Options { max_change_bytes: repairs.max_change_bytes }
+  with saved_state.Store = database.open(store_options) {
     members.add_admin_from_env("ADMIN_NAME", "ADMIN_PASSWORD", database, admin_role)
     cores.each(config.core_count(port), _ => {
       http.serve(

@@ -1,10 +1,17 @@
 // Keeps a booking going when one of its interpreters drops out.
+import server/http
 import ./access
 import ./calendar { Minute }
 import ./notices
 import ./plans { Interpreter, Plan }
 import ./scheduling
 import ./state { Booking, MeetingKey, State }
+
+// For a route that may repair or call off many bookings, which has to be done in one change. With a
+// time limit, `cpu` no longer limits the total. Planning 5,000 of the largest teams again takes 8 s
+// or more, and their notices take up to 250,000 rows.
+pub const many_bookings = http.Options { cpu: 10s, time_limit: 10m, memory: 1 << 30 }
+pub const max_change_bytes = 256 << 20
 
 // Takes the interpreter out of these bookings of theirs, and calls off those that can't be
 // repaired. They're a break apart, so no repair takes anyone whom another needs.

@@ -311,10 +311,6 @@ spec fn is_called_off_at(keys: [MeetingKey], before: State, after: State) -> Boo
   }
 }
 
-// The CPU time for a route that may call off many bookings, which has to be done in one change. An
-// organizer's 5,000, with the largest teams, take about 1.5 s.
-pub const cpu_to_call_off = 10s
-
 // Frees each whole team, since the rest of it couldn't serve the meeting alone.
 pub fn State.call_off(edit self, keys: [MeetingKey]) {
   claim identical(self, State { ..old self, bookings: @bookings })

@@ -32,7 +32,7 @@ pub fn start() -> exec.Child {
 }
 
 pub fn signed_in(url: Url, route: Url, name: Str) -> web.Client {
-  var api = web.Client { site: web.site(url) }
+  var api = web.Client { site: web.site(url), timeout: 2m }
   token = api.post_json<Joined>(route, json.encode(Login { name, password })).token
   api.auth = web.bearer_from_secret(copy token, url)
   api
