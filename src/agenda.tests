@@ -75,8 +75,7 @@ test "two parts are equal exactly when the agenda shows the same turns for them"
   bookings = small_bookings()
   for a in bookings {
     for b in bookings {
-      expect (a.plan.part_of("ida") == b.plan.part_of("ida"))
-        == (own_turns(a, "ida") == own_turns(b, "ida"))
+      expect a.plan.has_same_part(b.plan, "ida") == (own_turns(a, "ida") == own_turns(b, "ida"))
     }
   }
 }

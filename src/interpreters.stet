@@ -78,7 +78,7 @@ fn save_profile(
       )
     }
 
-    repairs.drop_out(edit state, tx.user_id, conflicts, tx.now)
+    repairs.drop_out(edit state, tx.user_id, conflicts, calendar.minute_at(tx.now))
     http.json_of(200, view(profile))
   })
 }

@@ -5,6 +5,7 @@ import server/store
 import ./access
 import ./calendar { Minute, Span }
 import ./state { Booking, MeetingKey, State }
+import ./plans
 
 pub type Kind = booked | changed | released | called_off | stand_in | replanned
 
@@ -73,28 +74,55 @@ fn listed(state: State, key: MeetingKey, now: Minute) -> Booking? {
 
 fn for_team(before: State, after: State, key: MeetingKey, now: Minute) -> List<(Text, Notice)> {
   (earlier, later) = (listed(before, key, now), listed(after, key, now))
+  affected = who_is_affected(earlier, later)
   var found = List<(Text, Notice)>()
   if earlier is some(held) {
-    (title, staying) = (access.title_for_notice(before, key), later?.plan.team() else [])
-    for id in held.plan.team() {
-      if staying.has(id) { continue }
-      found.push((id, Notice { at: now, kind: :released, title, span: held.span }))
-    }
+    title = access.title_for_notice(before, key)
+    released = Notice { at: now, kind: :released, title, span: held.span }
+    for id in affected.released { found.push((id, released)) }
   }
 
   if later is some(saved) {
     title = access.title_for_notice(after, key)
     booked = Notice { at: now, kind: :booked, title, span: saved.span }
-    old_team = earlier?.plan.team() else []
-    for id in saved.plan.team() {
-      if earlier is some(held) and old_team.has(id) {
-        if held.span == saved.span and held.plan.part_of(id) == saved.plan.part_of(id) { continue }
-        found.push((id, Notice { ..booked, kind: :changed, old_start: held.span.start }))
-      } else {
-        found.push((id, booked))
+    changed = Notice { ..booked, kind: :changed, old_start: earlier?.span.start }
+    for id in affected.booked { found.push((id, booked)) }
+    for id in affected.changed { found.push((id, changed)) }
+  }
+
+  found
+}
+
+data Affected { booked: List<Text>, changed: List<Text>, released: List<Text> }
+
+spec fn is_in(booking: Booking?, id: Str) -> Bool { booking is some(held) and held.plan.books(id) }
+
+fn who_is_affected(earlier: Booking?, later: Booking?) -> Affected {
+  claim every id: Text {
+    result.booked.has(id) == (is_in(later, id) and not is_in(earlier, id))
+      and result.released.has(id) == (is_in(earlier, id) and not is_in(later, id))
+  }
+
+  claim every id in result.changed { is_in(earlier, id) and is_in(later, id) }
+
+  // Whoever stays and isn't told has the same time, and the same job in each minute of it.
+  claim if earlier is some(held) and later is some(saved) {
+    every id: Text {
+      if held.plan.books(id) and saved.plan.books(id) and not result.changed.has(id) {
+        held.span == saved.span and plans.is_same_work(held.plan, saved.plan, id)
       }
     }
   }
 
-  found
+  (old_team, new_team) = (earlier?.plan.team() else [], later?.plan.team() else [])
+  Affected {
+    booked: new_team.filter(id => not old_team.has(id)),
+    changed: new_team.filter(id => {
+      old_team.has(id)
+        and earlier is some(held)
+        and later is some(saved)
+        and not (held.span == saved.span and held.plan.has_same_part(saved.plan, id))
+    }),
+    released: old_team.filter(id => not new_team.has(id)),
+  }
 }

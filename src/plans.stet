@@ -45,8 +45,30 @@ pub fn Plan.team(self) -> List<Text> {
   team
 }
 
+pub spec fn is_handed_over(before: Plan, after: Plan, from: Str, to: Str) -> Bool {
+  after.minutes == before.minutes
+    and after.spoken == before.spoken
+    and after.turn_minutes == before.turn_minutes
+    and after.crews.size == before.crews.size
+    and every i, crew in before.crews { is_crew_handed_over(crew, after.crews[i], from, to) }
+}
+
+pub spec fn is_crew_handed_over(before: [Channel], after: [Channel], from: Str, to: Str) -> Bool {
+  after.size == before.size and every i, channel in before {
+    after[i].floor == channel.floor
+      and after[i].direction == channel.direction
+      and if channel.interpreter == from {
+        after[i].interpreter == to
+      } else {
+        after[i].interpreter == channel.interpreter
+      }
+  }
+}
+
 // The same plan, with one interpreter's channels given to another.
 pub fn Plan.handed_over(self, from: Str, to: Str) -> Plan {
+  claim is_handed_over(self, result, from, to)
+
   crews = @crews.map(crew => crew.map(channel => {
     if channel.interpreter == from { Channel { ..channel, interpreter: to } } else { channel }
   }))
@@ -184,14 +206,31 @@ pub fn is_in(crew: [Channel], id: Str) -> Bool { crew.any(channel => channel.int
 
 // What one interpreter does in the first turn and in the second, which the later turns repeat. It's
 // quicker to compare than their turns, of which there can be 1,440.
-pub data Part { turn_minutes: Int, first: Crew, second: Crew }
+data Part { turn_minutes: Int, first: Crew, second: Crew }
 
-pub fn Plan.part_of(self, id: Str) -> Part {
+fn Plan.part_of(self, id: Str) -> Part {
   own = @crews.map(crew => crew.filter(channel => channel.interpreter == id))
   Part {
     turn_minutes: min(@turn_minutes, @minutes),
     first: own[0],
     second: if @turn_minutes < @minutes { own[1 % own.size] } else { [] },
+  }
+}
+
+// Whether the interpreter's agenda would show the same turns and channels for both plans.
+pub fn Plan.has_same_part(self, other: Plan, id: Str) -> Bool {
+  claim if result { is_same_work(self, other, id) }
+
+  @minutes == other.minutes and @part_of(id) == other.part_of(id)
+}
+
+pub spec fn is_same_work(a: Plan, b: Plan, id: Str) -> Bool {
+  a.minutes == b.minutes and every minute in 0..a.minutes {
+    every channel: Channel {
+      if channel.interpreter == id {
+        a.crews[a.crew_at(minute)].has(channel) == b.crews[b.crew_at(minute)].has(channel)
+      }
+    }
   }
 }
 
@@ -214,11 +253,13 @@ pub spec fn asks_only_what_is_offered(plan: Plan, who: Interpreter) -> Bool {
   }
 }
 
+pub spec fn can_work(plan: Plan, who: Interpreter) -> Bool {
+  asks_only_what_is_offered(plan, who) and is_within_limit(plan, who)
+}
+
 // Whether the interpreter can do their part of the plan.
 pub fn Plan.suits(self, who: Interpreter) -> Bool {
-  claim if result {
-    asks_only_what_is_offered(self, who) and is_within_limit(self, who)
-  }
+  claim result == can_work(self, who)
 
   @longest_stretch(who.id) <= who.max_turn_minutes and @crews.all(crew => {
     crew.all(channel => channel.interpreter != who.id or who.directions.has(channel.direction))
@@ -229,6 +270,9 @@ fn Plan.longest_stretch(self, id: Str) -> Int {
   claim every start in 0..@minutes {
     any minute in start..start + result + 1 { not @works(id, minute) }
   }
+
+  claim (every minute in 0..result { @works(id, minute) })
+    or every minute in @turn_minutes..@turn_minutes + result { @works(id, minute) }
 
   if @crews.all(crew => is_in(crew, id)) { return @minutes }
   first_turn = min(@turn_minutes, @minutes)

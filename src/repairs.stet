@@ -3,9 +3,10 @@ import server/http
 import ./access
 import ./calendar { Minute }
 import ./notices
-import ./plans { Interpreter, Plan }
 import ./scheduling
+import ./stand_ins
 import ./state { Booking, MeetingKey, State }
+import ./valid
 
 // For a route that may repair or call off many bookings, which has to be done in one change. With a
 // time limit, `cpu` no longer limits the total. Planning 5,000 of the largest teams again takes 8 s
@@ -15,35 +16,115 @@ pub const max_change_bytes = 256 << 20
 
 // Takes the interpreter out of these bookings of theirs, and calls off those that can't be
 // repaired. They're a break apart, so no repair takes anyone whom another needs.
-pub fn drop_out(edit state: State, leaver: Str, keys: [MeetingKey], now: Moment) {
-  minute = calendar.minute_at(now)
-  for key in keys {
-    held = state.bookings.get(key) else panic("it's one of their bookings")
-    if repair(state, key, held, leaver, minute) is some(found) {
-      state.bookings.put(key, Booking { ..held, plan: found.plan })
-      notices.tell_organizer(edit state, key, found.kind, minute)
+pub fn drop_out(edit state: State, leaver: Str, keys: [MeetingKey], now: Minute) {
+  claim identical(state, State { ..old state, bookings: state.bookings, notices: state.notices })
+  claim has_dropped_out(old state, state, leaver, keys, now)
+  claim if valid.nobody_is_booked_twice(old state) { valid.nobody_is_booked_twice(state) }
+
+  for done, key in keys {
+    invariant identical(state, State {
+      ..old state,
+      bookings: state.bookings,
+      notices: state.notices,
+    })
+
+    invariant has_dropped_out(old state, state, leaver, keys[..done], now)
+    invariant if valid.nobody_is_booked_twice(old state) { valid.nobody_is_booked_twice(state) }
+
+    drop_out_of(edit state, leaver, key, now)
+  }
+}
+
+fn drop_out_of(edit state: State, leaver: Str, key: MeetingKey, now: Minute) {
+  claim identical(state, State { ..old state, bookings: state.bookings, notices: state.notices })
+  claim state.bookings.differs_only_at((old state).bookings, key)
+  claim has_left(old state, state, leaver, key, now)
+  claim if valid.nobody_is_booked_twice(old state) { valid.nobody_is_booked_twice(state) }
+
+  held = state.live_booking(key) else panic("it's one of their bookings")
+  if not held.plan.team().has(leaver) { panic("it's one of their bookings") }
+  if repair(state, key, held, leaver, now) is some(found) {
+    state.bookings.put(key, found.booking)
+    notices.tell_organizer(edit state, key, found.kind, now)
+  } else {
+    state.call_off([key])
+  }
+}
+
+spec fn has_dropped_out(
+  before: State,
+  after: State,
+  leaver: Str,
+  keys: [MeetingKey],
+  now: Minute,
+) -> Bool {
+  every key: MeetingKey {
+    if keys.has(key) {
+      has_left(before, after, leaver, key, now)
     } else {
-      state.call_off([key])
+      after.bookings.row(key) == before.bookings.row(key)
     }
   }
 }
 
-data Repair { plan: Plan, kind: notices.Kind }
-
-fn repair(state: State, key: MeetingKey, held: Booking, leaver: Str, now: Minute) -> Repair? {
-  if held.span.start < now { return none }
-  pool = scheduling.free_interpreters(state, key, held.span, now).filter(who => who.id != leaver)
-  if stand_in(held.plan, leaver, pool) is some(who) {
-    return Repair { plan: held.plan.handed_over(leaver, who.id), kind: :stand_in }
-  }
-
-  plan = try scheduling.plan_keeping(held.plan.team(), access.meeting_to_repair(state, key), pool)
-  Repair { plan, kind: :replanned }
+// The booking held the leaver, and has been called off or repaired.
+spec fn has_left(before: State, after: State, leaver: Str, key: MeetingKey, now: Minute) -> Bool {
+  held = before.bookings.row(key) else return false
+  saved = after.bookings.row(key) else return false
+  held.holds(leaver)
+    and (saved == Booking { ..held, is_called_off: true }
+      or (now <= held.span.start and is_sound(before, key, held, saved, leaver)))
 }
 
-// Of equal limits, the earliest in the pool wins.
-fn stand_in(plan: Plan, leaver: Str, pool: [Interpreter]) -> Interpreter? {
-  team = plan.team()
-  able = pool.filter(who => not team.has(who.id) and plan.suits(Interpreter { ..who, id: leaver }))
-  able.max_by(who => who.max_turn_minutes)
+// What `State.rules` needs to know of a repair, apart from the other bookings.
+spec fn is_sound(
+  state: State,
+  key: MeetingKey,
+  held: Booking,
+  saved: Booking,
+  leaver: Str,
+) -> Bool {
+  saved.span == held.span
+    and not saved.is_called_off
+    and not saved.plan.books(leaver)
+    and (if valid.serves_meeting(state, key, held.plan) {
+      valid.serves_meeting(state, key, saved.plan)
+    })
+    and every id: Text {
+      if saved.plan.books(id) {
+        (if state.stopped.row(id) is some(minute) { minute + 15 <= saved.span.start })
+          and if not held.plan.books(id) or valid.fits_profile(state, id, held) {
+            valid.fits_profile(state, id, saved)
+          }
+      }
+    }
+}
+
+spec fn is_team_clear(state: State, key: MeetingKey, booking: Booking) -> Bool {
+  every id: Text {
+    if booking.plan.books(id) { valid.is_clear(state, id, booking.span, key) }
+  }
+}
+
+data Repair { booking: Booking, kind: notices.Kind }
+
+fn repair(state: State, key: MeetingKey, held: Booking, leaver: Str, now: Minute) -> Repair? {
+  claim if result is some(found) {
+    now <= held.span.start
+      and is_sound(state, key, held, found.booking, leaver)
+      and is_team_clear(state, key, found.booking)
+  }
+
+  (span, team) = (held.span, held.plan.team())
+  if span.start < now { return none }
+  pool = scheduling.free_interpreters(state, key, span, now).filter(who => who.id != leaver)
+
+  // The rest of the team is free, unless the clock has been set back.
+  can_stay = team.all(id => id == leaver or pool.any(who => who.id == id))
+  if can_stay and stand_ins.bring_in(held.plan, leaver, pool) is some(plan) {
+    return Repair { booking: Booking { span, plan }, kind: :stand_in }
+  }
+
+  plan = try scheduling.plan_keeping(team, access.meeting_to_repair(state, key), pool)
+  Repair { booking: Booking { span, plan }, kind: :replanned }
 }

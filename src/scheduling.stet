@@ -54,6 +54,14 @@ pub fn propose(
 
 // Plans from those of the pool who are in `team`, or else from all of it.
 pub fn plan_keeping(team: [Text], meeting: Meeting, pool: [Interpreter]) -> Plan? {
+  claim if result is some(made) {
+    valid.serves(made, meeting) and every id: Text {
+      if made.books(id) {
+        any who in pool { who.id == id and plans.can_work(made, who) }
+      }
+    }
+  }
+
   own = pool.filter(who => team.has(who.id))
   if not own.is_empty() and planner.plan(meeting.participants, meeting.minutes, own) is some(plan) {
     return plan

@@ -253,6 +253,17 @@ fn State.note_stop(edit self, booking: Booking, now: Minute) {
   }
 }
 
+fn State.note_stops(edit self, given_up: [Booking], now: Moment) {
+  claim identical(self, State { ..old self, stopped: @stopped })
+  claim every id: Text {
+    if (old @stopped).row(id) is some(minute) {
+      @stopped.row(id) is some(later) and later >= minute
+    }
+  }
+
+  for booking in given_up { @note_stop(booking, calendar.minute_at(now)) }
+}
+
 // Whether the interpreter is free for the meeting, and can do their part of it.
 pub fn State.can_keep(self, interpreter: Str, key: MeetingKey, booking: Booking) -> Bool {
   claim if result {
@@ -325,7 +336,7 @@ pub fn State.call_off(edit self, keys: [MeetingKey]) {
 // Those interpreters can then stand in, once they've had their break.
 fn State.remove_interpreter(edit self, member: Str, now: Moment) {
   @profiles.remove(member)
-  repairs.drop_out(edit self, member, @upcoming(member, now), now)
+  repairs.drop_out(edit self, member, @upcoming(member, now), calendar.minute_at(now))
 }
 
 pub fn State.set_roles(edit self, member: Str, roles: Roles, now: Moment) {
@@ -336,7 +347,7 @@ pub fn State.set_roles(edit self, member: Str, roles: Roles, now: Moment) {
     held = @bookings.all().under(member).to_list()
     upcoming = held.filter(((_, booking)) => booking.span.end > calendar.minute_at(now))
     @call_off(upcoming.map(((key, _)) => key))
-    for (_, booking) in upcoming { @note_stop(booking, calendar.minute_at(now)) }
+    @note_stops(upcoming.map(((_, booking)) => booking), now)
   }
 
   if not roles.interpreter { @remove_interpreter(member, now) }
@@ -350,10 +361,8 @@ pub fn State.remove_member(edit self, edit tx: Tx, _member_id: Str) {
   @stopped.remove(tx.user_id)
   _ = @notices.remove_range(:under(tx.user_id))
   _ = @meetings.remove_range(:under(tx.user_id))
-  for (_, booking) in @bookings.remove_range(:under(tx.user_id)) {
-    @note_stop(booking, calendar.minute_at(tx.now))
-  }
-
+  @note_stops(@bookings.all().under(tx.user_id).values(), tx.now)
+  _ = @bookings.remove_range(:under(tx.user_id))
   @remove_interpreter(tx.user_id, tx.now)
 }
 
@@ -367,7 +376,7 @@ pub State is saved_state.Stored {
       true
     })
 
-    for booking in given_up { after.note_stop(booking, calendar.minute_at(tx.now)) }
+    after.note_stops(given_up, tx.now)
     notices.tell_of_changes(before, edit after, calendar.minute_at(tx.now))
   }
 

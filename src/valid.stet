@@ -16,12 +16,16 @@ pub spec fn serves(plan: Plan, meeting: Meeting) -> Bool {
     }
 }
 
+pub spec fn serves_meeting(state: State, key: MeetingKey, plan: Plan) -> Bool {
+  state.meetings.row(key) is some(stored)
+    and stored.read(private_rows.read_as(key.0)) is some(meeting)
+    and serves(plan, meeting)
+}
+
 pub spec fn every_meeting_is_served(state: State) -> Bool {
   every key: MeetingKey {
     if state.bookings.row(key) is some(booking) and not booking.is_called_off {
-      state.meetings.row(key) is some(stored)
-        and stored.read(private_rows.read_as(key.0)) is some(meeting)
-        and serves(booking.plan, meeting)
+      serves_meeting(state, key, booking.plan)
     }
   }
 }
