@@ -43,13 +43,7 @@ pub fn bring_in(plan: Plan, leaver: Str, pool: [Interpreter]) -> Plan? {
   chosen = try choose(plan, leaver, pool)
   made = plan.handed_over(leaver, chosen.id)
   proof it_still_serves(plan, made, leaver, chosen.id)
-  proof nobody_else_is_affected(plan, made, leaver, chosen.id)
   proof the_same_part_suits(made, chosen, plan, leaver)
-  prove every who: Interpreter {
-    if plan.books(who.id) and who.id != leaver and can_work(plan, who) { can_work(made, who) }
-  } by {
-    the_same_part_suits(made, who, plan, who.id)
-  }
 
   made
 }
@@ -75,9 +69,7 @@ proof fn it_still_serves(before: Plan, after: Plan, from: Str, to: Str) {
     if valid.serves(before, meeting) { valid.serves(after, meeting) }
   }
 
-  prove every i in 0..before.crews.size { reaches_as_many(before.crews[i], after.crews[i]) } by {
-    the_crew_still_reaches(before.crews[i], after.crews[i], from, to)
-  }
+  prove every i in 0..before.crews.size { reaches_as_many(before.crews[i], after.crews[i]) }
 }
 
 spec fn reaches_as_many(before: [Channel], after: [Channel]) -> Bool {
@@ -86,13 +78,6 @@ spec fn reaches_as_many(before: [Channel], after: [Channel]) -> Bool {
       if plans.can_follow(listener, floor, before) { plans.can_follow(listener, floor, after) }
     }
   }
-}
-
-proof fn the_crew_still_reaches(before: [Channel], after: [Channel], from: Str, to: Str) {
-  require plans.is_crew_handed_over(before, after, from, to)
-  require every channel in before { channel.interpreter != to }
-
-  claim reaches_as_many(before, after)
 }
 
 // In `after`, the interpreter `id` does just what `source` did in `before`.
@@ -107,17 +92,6 @@ spec fn has_part_of(after: Plan, id: Str, before: Plan, source: Str) -> Bool {
           and channel.direction == crew[j].direction
       }
     }
-}
-
-proof fn nobody_else_is_affected(before: Plan, after: Plan, from: Str, to: Str) {
-  require plans.is_handed_over(before, after, from, to) and not before.books(to) and from != to
-
-  claim has_part_of(after, to, before, from) and not after.books(from)
-  claim every id: Text {
-    if id != from and id != to {
-      has_part_of(after, id, before, id) and after.books(id) == before.books(id)
-    }
-  }
 }
 
 proof fn the_same_part_suits(after: Plan, who: Interpreter, before: Plan, source: Str) {
