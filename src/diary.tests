@@ -411,7 +411,7 @@ fn Diary.take_step(edit self, edit rng: random.Rng) {
     9 => {
       expect page.organizer.delete(page.path).status() == 204
       path = new_meeting(page.organizer, page.minutes, json.encode(page.people))
-      @pages[which] = Page { ..page, path, plan: none }
+      @pages[which] = Page { ..page, path, title: "Claim", plan: none }
     }
     10 => @edit_profile(who, edit rng, withdraw: rng.below(2) == 0)
     11 => @lose_role(who, edit rng)
