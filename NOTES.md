@@ -86,7 +86,8 @@ None.
   it gives its new team `booked`.
 - An organizer who drops out of their own meeting is told in both roles.
 - A member's newest 1,000 notices are kept, also after they lose a role, and go with their account.
-  Those that others were given stay.
+  Those that others were given stay. One request can make more, and then only a gap in the numbers
+  shows that some are gone.
 - An interpreter's profile is deleted with their role, and an organizer's meetings with their
   account.
 - An interpreter sees a meeting's title, its time and their own turns, but not who takes part.

@@ -3,7 +3,8 @@
 An HTTP service that books interpreters for meetings in German, French, Italian and Romansh (`de`,
 `fr`, `it`, `rm`). Organizers list who speaks and understands what, and interpreters enter their
 directions and availability. The service finds the missing links, lists possible times, and books a
-small team, with a language plan and alternating turns.
+small team, with a language plan and alternating turns. When an interpreter drops out, it repairs the
+booking if it can, and gives a notice to everyone concerned.
 
 ## Running it
 
@@ -55,8 +56,9 @@ limit has two *crews*, which take `turns`. Whoever's limit covers the whole meet
 | Anyone | `POST /join`, `POST /login` | Takes `name` and `password`, and returns a `token` |
 | Member | `POST /logout`, `DELETE /me` | Ends the session, or deletes the account |
 | Member | `PUT /me/password` | Takes `old_password` and `new_password` in JSON, ends all of their sessions, and returns a new `token` |
+| Member | `GET /notices` | Their own `notices`, newest first |
 | Administrator | `PUT /members/:name/roles` | Sets `organizer` and `interpreter` |
-| Interpreter | `PUT`, `GET /interpreter` | Their whole profile. With `?withdraw=true`, a `PUT` calls off the bookings that no longer fit |
+| Interpreter | `PUT`, `GET /interpreter` | Their whole profile. With `?withdraw=true`, a `PUT` drops out of the bookings that no longer fit |
 | Interpreter | `GET /interpreter/bookings` | Their upcoming meetings and turns |
 | Organizer | `POST`, `GET /meetings` | Adds a meeting, or lists theirs |
 | Organizer | `GET`, `PUT`, `DELETE /meetings/:id` | A meeting, with its `missing_links`, `booking` and `status` (`open`, `booked` or `called_off`) |
@@ -73,6 +75,31 @@ A new password has to be one that joining would accept, and a wrong old one gets
 **A forgotten password can't be reset,** even by an administrator, since whoever could reset it
 could read that member's meetings.
 
+## Stand-ins and notices
+
+An interpreter drops out by withdrawing, deleting their account or losing the role. A booking that
+hasn't begun then gets a stand-in for exactly their part, or else is planned again at the same time.
+If neither works, or it has begun, it's called off. For a deleted account, that happens just after
+the reply.
+
+**No mail is sent, so clients have to ask** for `GET /notices`. Each notice has a `number`, the
+minute `at` which it was made, a `kind`, and the meeting's `title`, `start` and `end`. A member's
+newest 1,000 are kept, so a client that finds a gap in the numbers should read its lists again.
+
+| For | `kind` | What it means |
+|-|-|-|
+| Interpreter | `booked` | The entry in their agenda is new |
+| Interpreter | `changed` | Its time, or their own turns or channels, differ. It also has `old_start` |
+| Interpreter | `released` | It's gone. The title and the time are those that it had |
+| Organizer | `stand_in` | Only the person differs |
+| Organizer | `replanned` | The plan is new, and has to be handed out again |
+| Organizer | `called_off` | It needs booking again |
+
+An organizer's notice also has the meeting's id, as `meeting`.
+
+All of a drop-out is saved at once, and other writes wait for it. For 5,000 bookings with teams of
+24, stand-ins took 3 s and new plans 9 s, or 19 s with 500 participants and 245 interpreters.
+
 ## How sure it is
 
 **Proved of what's saved, for every route** (src/valid.stet). A new server starts out this way, and
@@ -87,20 +114,23 @@ no change can make it otherwise:
   the end of a meeting that was over.
 
 It's also proved that only its organizer changes or books a meeting, though its team or an
-administrator can call it off. Only an administrator gives a role, and only its owner writes a
-profile, though an administrator can remove one. No meeting is added or edited so that two of its
+administrator can call it off. The one exception is a repair. That keeps the time of a booking that
+hasn't begun, and leaves out a member of its team: the caller, or for an administrator, someone who
+is left with no profile. Only an administrator gives a role, and only its owner writes a profile,
+though an administrator can remove one. No meeting is added or edited so that two of its
 participants have the same name. The store still checks all of this at each change, and tests show
 that it refuses a bad one. The proofs trust the store and sign-in, and say nothing of rows that an
 earlier version saved.
 
-A new booking is proved to start at least 15 minutes after its team's noted stop, and after the work
-that they did in the booking that it replaces. Noting the stop, when a booking that has begun is
-given up, is only tested.
+A new or repaired booking is proved to start at least 15 minutes after its team's noted stop, and
+after the work that they did in the booking that it replaces. Noting the stop, when a booking that
+has begun is given up, is only tested, and so is the break after one that the same request gives up.
 
 **Checked on every booking:** the search for a team isn't proved. Its plan goes through a proved
 check, and the request fails if it doesn't pass. The proofs above rest on that check, so they don't
 say that a meeting which needs interpreters is ever accepted. Tests do. The limit of 5,000 meetings
-is checked at each change, and isn't proved.
+is checked at each change, and isn't proved. So is the rule that a notice never alters, and stays
+until it's too old or its member leaves.
 
 **Proved of a plan as it's shown:**
 - The team, the speakers' languages, the channels and the turns are those of the booking, and the
@@ -118,14 +148,22 @@ meeting and booking, and that an agenda lists all of an interpreter's bookings, 
 no difference to the reply or the refusal from an agenda, a meeting, its times or its plan. That's
 for the same booking, so it doesn't hide which interpreters are busy, or which directions they're
 asked for. It says nothing of timing. Apart from the store's own checks, a saved meeting is opened
-only for its organizer, or to give its title to an interpreter who's booked for it. The list of
-meetings and the routes that write are only tested, by comparing two servers whose participants
-differ.
+only for its organizer, to give its title to an interpreter who's booked for it or to a notice, or
+by the code that repairs bookings. A notice is opened only for the member it was saved for. That
+nobody else learns who takes part from the list of meetings, from notices or from the routes that
+write is only tested, by comparing two servers whose participants differ.
 
 **Also proved:**
 - The planner never books someone whose limit is shorter than the meeting while it leaves out a
   colleague who has a longer limit and offers all that's asked of them. That it's given everyone who
   is free to choose from is only tested.
+- If anyone among those it's given can stand in, the search finds one with the longest limit, and
+  no colleague's turns or channels change. That a repair tries this first, with everyone who is
+  free, is only tested.
+- Dropping out changes no booking that the interpreter wasn't in.
+- Comparing a booking before and after finds exactly who joined it and who left it. Anyone who stays
+  and isn't found to have a change has the same time, and the same job in each minute. Making the
+  notices from that is only tested.
 - Joining an interpreter's windows adds no minute that they didn't enter.
 
 **Only tested:**
@@ -140,8 +178,11 @@ differ.
   back from the replies.
 - That an edit of names keeps the booking, and that no edit brings in a new interpreter while the
   team can still serve. The same diary checks that.
-- That a withdrawal calls off only the bookings that no longer fit, that 5,000 can be called off at
-  once, and that joining an interpreter's windows loses none of their time.
+- That a booking isn't called off while the others who are free can serve it, and that each member
+  gets just the notices that are due. The diary checks both, after every step.
+- That a withdrawal touches only the bookings that no longer fit, that 5,000 can be repaired or
+  called off at once, and that joining an interpreter's windows loses none of their time.
+- That a repair and its notices are saved together or not at all, through crashes and disk faults.
 - That a change of password shuts out the old one and every old token, also in a race or after a
   crash.
 - The missing links, which role each route needs, requests that race, and that a confirmed booking
