@@ -23,14 +23,17 @@ None.
     is free.
 12. I never gain or lose a booking, or have its time or my turns changed, without a notice that only
     I can read, and I'm never told of a change that didn't happen.
+13. Running over never changes who interprets what in any minute that was already booked. Rules 1 to
+    5 hold afterward.
+14. If I'm refused more time, my meeting and its booking are as they were, and nobody gets a notice.
 
 ## Other rules
 - Anyone can make an account, which can do nothing until an administrator makes it an organizer or
   an interpreter. No name is verified, not even an email address, so the administrator has to ask
   the person which account is theirs.
 - Adding or editing a meeting in which two names are the same, byte for byte, gets 400. One that an
-  earlier version saved with a repeated name can still be shown, searched, booked, canceled and
-  deleted, but an edit of it has to make the names differ.
+  earlier version saved with a repeated name can still be shown, searched, booked, run over,
+  canceled and deleted, but an edit of it has to make the names differ.
 - Whoever speaks a language also understands it. Someone with an empty `speaks` only listens.
 - A speaker keeps to one language for the whole meeting. It's the first in their `speaks` that
   everyone understands, or else the first that's interpreted, and the planner chooses which are.
@@ -46,8 +49,8 @@ None.
   colleagues whom that plan may choose from count, so on an edit that may be just the team.
 - Two crews alternate. Three people don't rotate through two seats, and nobody is booked for only a
   part of a meeting.
-- The two crews take turns of the same length, apart from a shorter last one. They're as few as the
-  team's shortest limit allows.
+- The two crews take turns of the same length, apart from a shorter last one. In a new plan, they're
+  as few as the team's shortest limit allows.
 - Participants have no calendars. The organizer chooses the window to search.
 - Work isn't spread evenly. Of two equal interpreters, the same one is chosen whenever they're free,
   unless an edit keeps the other.
@@ -56,8 +59,15 @@ None.
 - A meeting that has begun counts as worked, even if it's only running late. If its booking is
   moved, canceled, deleted or called off after its first minute, none of its team can start again
   until 15 minutes after that, or after its end if that came first.
-- Once a booked meeting has begun, only its title and names can be edited. It can't be extended or
-  given a latecomer.
+- Once a booked meeting has begun, only its title and names can be edited. It can run over, but
+  can't be given a latecomer.
+- Until its booked end, a meeting can run over, to 24 hours at most. Its `minutes` grow, so a later
+  move or repair is for the new length. A single crew's turn runs to the new end, and two crews go
+  on alternating at the length of their first turn.
+- Running over gets `no_team` if anyone in the team would pass their limit, be unavailable, or lose
+  the 15 minutes before their next meeting. Nobody is brought in and no turn is redrawn to avoid it.
+- Asking for the end that's booked changes nothing. Once the clock has reached it, that too gets
+  `in_the_past`.
 - Booking the same start again keeps the team. A move, a preview, or a booking after a cancellation
   is planned from everyone who's free. A move that's refused keeps the old booking.
 - An edit of just the title or participants' names keeps the whole booking, even once the meeting
@@ -84,7 +94,8 @@ None.
   each role. It's saved with its change, and never alters.
 - A booking that has ended is in no agenda. So canceling or deleting it makes no notice, and moving
   it gives its new team `booked`.
-- An organizer who drops out of their own meeting is told in both roles.
+- An organizer who drops out of their own meeting is told in both roles. One who interprets it and
+  lets it run over is told only as its interpreter.
 - A member's newest 1,000 notices are kept, also after they lose a role, and go with their account.
   Those that others were given stay. One request can make more, and then only a gap in the numbers
   shows that some are gone.
