@@ -202,6 +202,11 @@ pub fn Plan.turns(self) -> List<Turn> {
   })
 }
 
+// The same plan for a longer meeting. A single crew has one turn, and two go on alternating.
+pub fn Plan.extended_to(self, minutes: MeetingMinutes) -> Plan {
+  Plan { ..self, minutes, turn_minutes: if @crews.size == 1 { minutes } else { @turn_minutes } }
+}
+
 pub fn is_in(crew: [Channel], id: Str) -> Bool { crew.any(channel => channel.interpreter == id) }
 
 // What one interpreter does in the first turn and in the second, which the later turns repeat. It's

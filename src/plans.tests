@@ -66,6 +66,21 @@ test "the crews alternate until the meeting ends" {
   ]
 }
 
+test "a single crew's turn runs to the new end" {
+  plan = Plan { ..plan_of([[rm_de]]), turn_minutes: 70 }
+  expect plan.extended_to(150).turns() == [Turn { start: 0, end: 150, crew: 0 }]
+}
+
+test "two crews fill up a shorter last turn, and then go on alternating" {
+  expect two_crews.extended_to(90).turns()[2..] == [Turn { start: 60, end: 90, crew: 0 }]
+  expect two_crews.extended_to(91).turns() == [
+    Turn { start: 0, end: 30, crew: 0 },
+    Turn { start: 30, end: 60, crew: 1 },
+    Turn { start: 60, end: 90, crew: 0 },
+    Turn { start: 90, end: 91, crew: 1 },
+  ]
+}
+
 fn worker(job: Channel, limit: TurnLimit) -> Interpreter {
   Interpreter { id: job.interpreter, directions: [job.direction], max_turn_minutes: limit }
 }
