@@ -51,6 +51,17 @@ pub fn Booking.goes_on_without(self, interpreter: Str, earlier: Booking, now: Mi
     and not @plan.team().has(interpreter)
 }
 
+// Whether the change just carries a booking that hasn't ended on to a later end.
+fn runs_over(held: Booking?, saved: Booking?, now: Moment) -> Bool {
+  earlier = held else return false
+  later = saved else return false
+  not earlier.is_called_off
+    and not later.is_called_off
+    and later.span.start == earlier.span.start
+    and calendar.minute_at(now) < earlier.span.end < later.span.end
+    and later.plan == earlier.plan.extended_to(later.plan.minutes)
+}
+
 // Each key starts with an interpreter whom the booking holds. A proof can't follow a range of these
 // keys, so the rules rest on the two that are looked up one key at a time.
 pub data BookingIndexes {
@@ -371,8 +382,9 @@ pub State is saved_state.Stored {
 
   fn add_to_change(before: State, edit after: State, edit tx: Tx) {
     var given_up = List<Booking>()
-    _ = after.bookings.all_changes(before.bookings, (_, held, _) => {
-      if held is some(booking) { given_up.push(booking) }
+    _ = after.bookings.all_changes(before.bookings, (_, held, saved) => {
+      if held is some(booking) and not runs_over(held, saved, tx.now) { given_up.push(booking) }
+
       true
     })
 
@@ -406,10 +418,14 @@ pub State is saved_state.Stored {
     kept_true_owner = tx.keeps_rule("a meeting belongs to the member who made it", true_owner)
     proved require kept_true_owner
 
-    // A meeting that an earlier version saved may repeat a name, until it's edited.
-    told_apart = meetings.all_changes(before.meetings, ((owner, _), _, saved) => {
-      meeting = saved?.read(private_rows.read_as(owner)) else return true
-      languages.have_distinct_names(meeting.participants)
+    // A meeting that an earlier version saved may repeat a name, until it's edited. Running over
+    // isn't an edit.
+    told_apart = meetings.all_changes(before.meetings, (key, held, saved) => {
+      meeting = saved?.read(private_rows.read_as(key.0)) else return true
+      if languages.have_distinct_names(meeting.participants) { return true }
+      earlier = held?.read(private_rows.read_as(key.0)) else return false
+      meeting == Meeting { ..earlier, minutes: meeting.minutes }
+        and runs_over(before.bookings.get(key), bookings.get(key), tx.now)
     })
 
     kept_told_apart = tx.keeps_rule("no two participants have the same name", told_apart)
@@ -456,8 +472,11 @@ pub State is saved_state.Stored {
 
     tx.guard_rule("interpreters are booked only for what they can do", can_work)
 
-    is_rested = bookings.all_changes(before.bookings, (key, _, saved) => {
+    is_rested = bookings.all_changes(before.bookings, (key, held, saved) => {
       booking = saved else return true
+
+      // The team stays on, and `can_work` counts its turns from the meeting's start.
+      if runs_over(held, saved, tx.now) { return true }
       booking.is_called_off or booking.plan.team().all(id => {
         before.rested_from(id, key, calendar.minute_at(tx.now)) <= booking.span.start
       })

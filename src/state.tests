@@ -159,6 +159,50 @@ test "an interpreter gets a break after a booking that was given up" {
   }
 }
 
+fn with_limit_of_90() -> State {
+  var state = example()
+  state.profiles.put("ida", Profile { ..ida, max_turn_minutes: 90 })
+  state
+}
+
+fn save_booked(edit state: State, meeting: Meeting, start: Minute) {
+  plan = booking_at(start).plan.extended_to(meeting.minutes)
+  span = Span { start, end: start + meeting.minutes }
+  state.meetings.put(("ann", "0"), Private("ann", meeting))
+  state.bookings.put(("ann", "0"), Booking { span, plan })
+}
+
+test "a team that's at work goes on without a break only if its booking just runs over" {
+  way = each("runs over", "ended", "moved", "shorter", "past her limit", "new turns")
+  now = Moment.from_seconds(60 * if way == "ended" { 160 } else { 159 })
+  before = with_limit_of_90()
+  var after = copy before, tx = saved_state.fake_tx("ann", now)
+  minutes = if way == "shorter" { 59 } else if way == "past her limit" { 91 } else { 90 }
+  save_booked(edit after, Meeting { ..review, minutes }, if way == "moved" { 101 } else { 100 })
+  if way == "new turns" {
+    _ = after.bookings.update(("ann", "0"), booking => { booking.plan.turn_minutes = 45 })
+  }
+
+  saved_state.run_rules(before, after, edit tx)
+  expect (tx.broken_rule is none) == (way == "runs over")
+}
+
+test "a meeting can run over with a repeated name that it had, but can't be edited on the way" {
+  twins = review.participants.map(person => Participant { ..person, name: "Urs" })
+  way = each("runs over", "retitled", "moved", "newly repeated")
+  var before = with_limit_of_90()
+  if way != "newly repeated" {
+    before.meetings.put(("ann", "0"), with_two_named_urs("Review"))
+  }
+
+  var after = copy before, tx = saved_state.fake_tx("ann", Moment.epoch())
+  title: Name = if way == "retitled" { "Appeal" } else { "Review" }
+  longer = Meeting { title, minutes: 90, participants: twins }
+  save_booked(edit after, longer, if way == "moved" { 101 } else { 100 })
+  saved_state.run_rules(before, after, edit tx)
+  expect (tx.broken_rule is none) == (way == "runs over")
+}
+
 test "a member of the team can call a booking off, but not move or cancel it" {
   expect is_allowed("ida", state => state.call_off([("ann", "0")]))
   expect not is_allowed("bo", state => state.call_off([("ann", "0")]))
