@@ -3,18 +3,20 @@ import error
 import json { Json }
 import time { Timestamp }
 import server/http { Request, Response, SignedIn }
+import server/private_rows { Private }
 import server/verbs { Verbs }
 import ./access
 import ./calendar { Minute, Span, Time }
 import ./plan_view { PlanView }
 import ./scheduling
-import ./state { database, State }
+import ./state { database, Meeting, State }
 
 pub fn add_routes(edit router: http.Router<Text>) {
   // A month of 500 interpreters who come and go every few minutes takes half a second.
   router.with(http.Options { cpu: 10s }, group => group.read("GET /meetings/:id/times", list_times))
   router.read("GET /meetings/:id/plan", preview)
   router.write("PUT /meetings/:id/booking", book)
+  router.write("PUT /meetings/:id/booking/end", run_over)
   router.write("DELETE /meetings/:id/booking", cancel)
 }
 
@@ -91,6 +93,24 @@ fn book(caller: SignedIn<Text>, request: Request, id: Str, form: BookingForm) ->
       held
     } else {
       scheduling.book(edit state, key, meeting, start, tx.now)
+    }
+
+    http.json_of(200, plan_view.of(state, meeting.participants, booking))
+  })
+}
+
+data EndForm is Json { end: Time }
+
+fn run_over(caller: SignedIn<Text>, request: Request, id: Str, form: EndForm) -> Response {
+  end = calendar.minute_of(form.end)
+  database.write(request, caller, (state, tx) => {
+    organizer = access.organizer_writing(state, tx)
+    (key, meeting) = (organizer.key(id), organizer.meeting(state, id))
+    booking = scheduling.propose_end(state, key, end, calendar.minute_at(tx.now))
+    if state.live_booking(key) != booking {
+      longer = Meeting { ..meeting, minutes: booking.plan.minutes }
+      state.meetings.put(key, Private(organizer.id(), longer))
+      state.bookings.put(key, booking)
     }
 
     http.json_of(200, plan_view.of(state, meeting.participants, booking))

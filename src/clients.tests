@@ -81,6 +81,22 @@ pub fn book_at(organizer: TestClient, meeting: Str, start: Str) -> Reply {
   organizer.put("{meeting}/booking", json.object().put("start", start).finish())
 }
 
+// Returns the meeting's path.
+pub fn booked_at(
+  organizer: TestClient,
+  start: Str,
+  minutes: Int = 60,
+  people: Str = urs_and_zoe,
+) -> Text {
+  meeting = new_meeting(organizer, minutes, people)
+  expect book_at(organizer, meeting, at(start)).status() == 200
+  meeting
+}
+
+pub fn end_at(organizer: TestClient, meeting: Str, end: Str) -> Reply {
+  organizer.put("{meeting}/booking/end", json.object().put("end", end).finish())
+}
+
 // The names of a meeting's interpreters, in the order of the alphabet.
 pub fn team_of(meeting: Reply) -> List<Text> {
   size = meeting.int_at("booking.team.size")

@@ -5,7 +5,7 @@ import server/request_search
 import server/scenarios { anonymous }
 import server/two_worlds
 import ./clients {
-  at, book_at, give_roles, sign_up, logged_in, meeting_json, new_interpreter, new_organizer,
+  at, book_at, end_at, give_roles, sign_up, logged_in, meeting_json, new_interpreter, new_organizer,
   profile_json, with_server, withdraw,
 }
 
@@ -24,7 +24,7 @@ fn set_up_customer(name: Str) -> Customer {
   expect new_organizer(name).put("/me/password", change.finish()).status() == 200
 
   (owner, spare) = (logged_in(name), logged_in(name))
-  id = owner.post("/meetings", meeting_json(60, title: "{name}'s claim")).text_at("id")
+  id = owner.post("/meetings", meeting_json(45, title: "{name}'s claim")).text_at("id")
   (start, end) = if name == access_test.names[0] {
     (at("09:00"), at("10:00"))
   } else {
@@ -50,6 +50,7 @@ fn set_up_customer(name: Str) -> Customer {
   expect owner.get("/meetings/{id}/plan?start={start}").status() == 200
   expect owner.get("/meetings/{id}/times?from={at("08:00")}&until={at("18:00")}").status() == 200
   expect book_at(owner, "/meetings/{id}", start).status() == 200
+  expect end_at(owner, "/meetings/{id}", end).status() == 200
   Customer {
     people: [owner, interpreter],
     staff: [logged_in("boss"), logged_in("eva")],

@@ -1,25 +1,13 @@
 import tasks
 import server/scenarios { TestClient, becomes_true, move_clock }
 import ./clients {
-  at, book_at, give_roles, kinds_for, logged_in, never_available, new_interpreter, new_meeting,
-  new_organizer, profile_json, team_of, urs_and_zoe, with_server, withdraw,
+  at, book_at, booked_at, give_roles, kinds_for, logged_in, never_available, new_interpreter,
+  new_meeting, new_organizer, profile_json, team_of, urs_and_zoe, with_server, withdraw,
 }
 
 with scenarios
 
 const both_ways = "de>fr fr>de"
-
-// Returns the meeting's path.
-fn booked_at(
-  organizer: TestClient,
-  start: Str,
-  minutes: Int = 60,
-  people: Str = urs_and_zoe,
-) -> Text {
-  meeting = new_meeting(organizer, minutes, people)
-  expect book_at(organizer, meeting, at(start)).status() == 200
-  meeting
-}
 
 // The booking as its organizer sees it, without this interpreter's name and id.
 fn booking_around(name: Str, organizer: TestClient, meeting: Str) -> Text {

@@ -84,6 +84,30 @@ pub fn book(
   booking
 }
 
+// The meeting's booking as it would be with this end, for the same team.
+pub fn propose_end(state: State, key: MeetingKey, end: Minute, now: Minute) -> Booking {
+  held = state.live_booking(key)
+    else fail error.conflict("This meeting isn't booked.", code: "not_booked")
+  if held.span.end <= now {
+    fail error.conflict("This meeting has ended.", code: "in_the_past")
+  }
+
+  if end == held.span.end { return held }
+
+  start = held.span.start
+  if end < held.span.end or end - start > plans.max_minutes {
+    refusal = error.bad_request("must be from the booked end to 24 hours after the start")
+    fail error.with_field(refusal, "end")
+  }
+
+  booking = Booking { span: Span { start, end }, plan: held.plan.extended_to(end - start) }
+  if not booking.plan.team().all(id => state.can_keep(id, key, booking)) {
+    fail error.conflict("The team can't stay on until then.", code: "no_team")
+  }
+
+  booking
+}
+
 pub fn free_interpreters(
   state: State,
   key: MeetingKey,
