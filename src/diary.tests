@@ -6,8 +6,8 @@ import random
 import time { Timestamp }
 import server/scenarios { Reply, TestClient, kill, move_clock, start }
 import ./clients {
-  book_at, give_roles, meeting_json, new_interpreter, new_meeting, new_organizer, profile_json,
-  with_server,
+  book_at, end_at, give_roles, meeting_json, new_interpreter, new_meeting, new_organizer,
+  profile_json, with_server,
 }
 import ./examples { pool_of, room }
 import ./languages { Participant }
@@ -182,6 +182,65 @@ fn Diary.draw_edit(edit self, which: Size, edit rng: random.Rng) {
   }
 }
 
+// The plan with its turns carried on, a minute at a time.
+fn carried_on(take plan: SentPlan, end: Int) -> SentPlan {
+  while minute(plan.end) < end {
+    plan.end = Timestamp.of(Moment.from_seconds((minute(plan.end) + 1) * 60))
+    last = plan.turns.last() else continue
+    is_full =
+      minute(last.end) - minute(last.start) == minute(plan.turns[0].end) - minute(plan.start)
+    if plan.crews.size == 2 and is_full {
+      plan.turns.push(readback.Turn { start: last.end, end: plan.end, crew: 1 - last.crew })
+    } else {
+      plan.turns[plan.turns.size - 1].end = plan.end
+    }
+  }
+
+  plan
+}
+
+fn Diary.can_stay_on(self, page: Page, plan: SentPlan) -> Bool {
+  @workers.all(worker => {
+    part = readback.part_of(plan, worker.name) else return true
+
+    // They need no break from the meeting that they're in.
+    @is_free(Worker { ..worker, stopped: 0 }, page, minute(plan.start))
+      and readback.can_work(part, worker.offer)
+  })
+}
+
+// Asks for this many more minutes, which may be none or fewer.
+fn Diary.run_over(edit self, which: Size, more: Int) {
+  page = Page { ..@pages[which], minutes: @pages[which].minutes + more }
+  end = (page.plan.map(held => minute(held.end)) else @now) + more
+  reply = end_at(page.organizer, page.path, time_of(end))
+  held = page.plan else {
+    expect reply.status() == 409 and reply.text_at("error") == "not_booked"
+    return
+  }
+
+  plan = carried_on(held, end)
+  if minute(held.end) <= @now {
+    expect reply.status() == 409 and reply.text_at("error") == "in_the_past"
+  } else if more < 0 or page.minutes > 1_440 {
+    expect reply.status() == 400
+  } else if more > 0 and not @can_stay_on(page, plan) {
+    expect reply.status() == 409 and reply.text_at("error") == "no_team"
+  } else {
+    expect reply.status() == 200 and json.decode<SentPlan>(reply.body) == plan
+    readback.check_listeners(plan, page.people, page.minutes)
+    @pages[which] = Page { ..page, plan }
+  }
+}
+
+fn draw_more_minutes(edit rng: random.Rng) -> Int {
+  match rng.below(4) {
+    0 => [-1, 0, 1_440][rng.below(3)]
+    1 => 1 + rng.below(60)
+    else => 5 + 5 * rng.below(4)
+  }
+}
+
 // The pages whose bookings this interpreter is still to work in, and couldn't.
 fn Diary.misfits(self, worker: Worker) -> List<Size> {
   var found = List<Size>()
@@ -353,6 +412,7 @@ fn Diary.compare(edit self, earlier: [Page]) {
   @outcomes.clear()
   for page in @pages {
     shown = page.organizer.get(page.path)
+    expect shown.int_at("minutes") == page.minutes
     expect (shown.text_at("status") == "booked") == (page.plan is not none)
     if page.plan is some(held) {
       expect json.decode<SentPlan>(shown.json_at("booking")) == held
@@ -401,7 +461,7 @@ fn Diary.new() -> Diary {
 fn Diary.take_step(edit self, edit rng: random.Rng) {
   (which, who) = (rng.below(@pages.size), rng.below(@workers.size))
   page = copy @pages[which]
-  match rng.below(16) {
+  match rng.below(18) {
     0..=6 => @book(which, @now - 5 + 5 * rng.below([5, 24][rng.below(2)]))
     7 => @draw_edit(which, edit rng)
     8 => {
@@ -419,6 +479,7 @@ fn Diary.take_step(edit self, edit rng: random.Rng) {
       kill()
       start([])
     }
+    13..=14 => @run_over(which, draw_more_minutes(edit rng))
     else => @pass(5 + 5 * rng.below(8))
   }
 }
@@ -476,6 +537,28 @@ test "the server agrees with the diary as interpreters keep dropping out" (seed:
         0..=2 => diary.edit_profile(who, edit rng, withdraw: true)
         3 => diary.lose_role(who, edit rng)
         4..=6 => diary.book(rng.below(diary.pages.size), diary.now + 5 * rng.below(24))
+        else => diary.pass(5 + 5 * rng.below(4))
+      }
+
+      diary.compare(earlier)
+    }
+  })
+}
+
+test "the server agrees with the diary as meetings keep running over" (seed: Int) with scenarios {
+  set_time_limit(5m)
+  with_server(() => {
+    var rng = random.new(seed), diary = Diary()
+    diary.book_all(minutes_apart: 50)
+    diary.pass(40)
+    for _ in 0..60 {
+      earlier = copy diary.pages
+      which = rng.below(diary.pages.size)
+      match rng.below(12) {
+        0..=5 => diary.run_over(which, draw_more_minutes(edit rng))
+        6 => diary.draw_edit(which, edit rng)
+        7 => diary.book(which, diary.now + 5 * rng.below(12))
+        8..=9 => diary.edit_profile(rng.below(diary.workers.size), edit rng, rng.below(2) == 0)
         else => diary.pass(5 + 5 * rng.below(4))
       }
 
