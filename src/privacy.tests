@@ -1,7 +1,7 @@
 import server/scenarios
 import server/two_worlds
 import ./clients {
-  at, book_at, kinds_for, meeting_json, never_available, new_interpreter, new_meeting,
+  at, book_at, end_at, kinds_for, meeting_json, never_available, new_interpreter, new_meeting,
   new_organizer, profile_json, urs_and_zoe, with_server,
 }
 
@@ -33,6 +33,7 @@ test "neither its interpreter nor another organizer can tell who is in a booked 
       expect bo.get("{meeting}/times?from={at("10:00")}&until={at("13:00")}").status() == status
       expect bo.get("{meeting}/plan?start={at("13:00")}").status() == status
       expect book_at(bo, meeting, at("13:00")).status() == status
+      expect end_at(bo, meeting, at("14:00")).status() == status
     }
 
     expect book_at(bo, his, at("10:00")).status() == 409

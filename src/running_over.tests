@@ -1,5 +1,6 @@
 // What moving a meeting's end does to its booking.
 import json
+import tasks
 import server/scenarios { Reply, TestClient, anonymous, kill, move_clock, start }
 import ./clients {
   at, book_at, booked_at, end_at, kinds_for, meeting_json, new_interpreter, new_meeting,
@@ -217,5 +218,43 @@ test "an interpreter gets their break if a meeting is canceled in its extra time
     expect ann.delete("{meeting}/booking").status() == 204
     expect book_at(ann, meeting, at("10:24")).text_at("error") == "no_team"
     expect turns_in(book_at(ann, meeting, at("10:25"))) == "A90"
+  })
+}
+
+test "of running over and another request for the same time, just one succeeds" {
+  with_server(() => {
+    ida = new_interpreter("ida", both_ways, 90)
+    (ann, bea) = (new_organizer("ann"), new_organizer("bea"))
+    (first, second) = (booked_at(ann, "09:00"), new_meeting(bea, 60))
+    until_ten = profile_json("ida", both_ways, 90, [(at("08:00"), at("10:00"))])
+    move_clock(24h + 50m)
+    statuses = simulate(only: [], () => tasks.map_index(3, i => match i {
+      0 => end_at(ann, first, at("10:15")).status()
+      1 => book_at(bea, second, at("10:15")).status()
+      else => ida.put("/interpreter", until_ten).status()
+    }))
+
+    expect statuses.sorted() == [200, 409, 409]
+    expect ann.get(first).int_at("minutes") == if statuses[0] == 200 { 75 } else { 60 }
+  })
+}
+
+test "whatever fails, a new end is saved with its minutes and its notice, or not at all" {
+  set_time_limit(5m)
+  with_server(() => {
+    (ida, ann) = (new_interpreter("ida", both_ways, 90), new_organizer("ann"))
+    meeting = booked_at(ann, "09:00")
+    before = ann.get(meeting).body
+    reply = simulate(() => end_at(ann, meeting, at("10:15")))
+    shown = ann.get(meeting)
+    if shown.body == before {
+      expect reply.end is not :status(200) and kinds_for(ida) == ["booked"]
+    } else {
+      expect shown.int_at("minutes") == 75 and shown.text_at("booking.end") == at("10:15")
+      expect kinds_for(ida) == ["changed", "booked"]
+    }
+
+    expect turns_in(end_at(ann, meeting, at("10:15"))) == "A75"
+    expect kinds_for(ida) == ["changed", "booked"]
   })
 }

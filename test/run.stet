@@ -4,6 +4,7 @@ import exec
 import json { Json }
 import settings
 import unix
+import web
 import ./built { Direction, Participant, Saved, Window, codes, put, signed_in, start, time_after }
 
 data Booking is Json { team: List<json.RawJson>, turns: List<json.RawJson> }
@@ -40,6 +41,11 @@ fn meeting(minutes: Int, letter: Str = "é") -> Text {
     .finish()
 }
 
+fn check_whole_day(organizer: web.Client, id: Str) {
+  booking = organizer.get_json<Booked>("/meetings/{id}").booking
+  if booking.team.size != 24 or booking.turns.size != 1_440 { panic("the booking is wrong") }
+}
+
 fn main() {
   url = settings.url("URL") else panic("URL isn't set")
   var server = start()
@@ -63,12 +69,17 @@ fn main() {
 
   // An edit of every name, and then two that plan the meeting again from its team.
   for minutes in [1_440, 1_439, 1_440] { put(boss, "/meetings/{long}", meeting(minutes, "ü")) }
+  check_whole_day(boss, long)
+
+  // It's cut to two turns, and then runs over by all that it can.
+  put(boss, "/meetings/{long}", meeting(2, "ü"))
+  end = json.object().put("end", time_after(origin, 1_440)).finish()
+  put(boss, "/meetings/{long}/booking/end", end)
 
   // The booking is really on the disk.
   _ = exec.stop(server, :kill, 0s)
   server = start()
-  booking = boss.get_json<Booked>("/meetings/{long}").booking
-  if booking.team.size != 24 or booking.turns.size != 1_440 { panic("the booking is wrong") }
+  check_whole_day(boss, long)
 
   // On Windows, :term is a kill.
   stopped = exec.stop(server, :term, 10s)
