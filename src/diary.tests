@@ -545,17 +545,26 @@ test "the server agrees with the diary as interpreters keep dropping out" (seed:
   })
 }
 
+fn Diary.under_way(self) -> Size? {
+  @pages.find_where(
+    page => page.plan is some(held) and minute(held.start) < @now < minute(held.end)
+  )
+}
+
+// The first meeting needs two crews, and whichever is under way gets more of the requests.
 test "the server agrees with the diary as meetings keep running over" (seed: Int) with scenarios {
   set_time_limit(5m)
   with_server(() => {
     var rng = random.new(seed), diary = Diary()
-    diary.book_all(minutes_apart: 50)
-    diary.pass(40)
+    diary.edit_meeting(0, room(rooms[0]), 61 + rng.below(40))
+    diary.book_all(minutes_apart: 60)
+    diary.pass(55)
     for _ in 0..60 {
       earlier = copy diary.pages
       which = rng.below(diary.pages.size)
       match rng.below(12) {
-        0..=5 => diary.run_over(which, draw_more_minutes(edit rng))
+        0..=2 => diary.run_over(which, draw_more_minutes(edit rng))
+        3..=5 => diary.run_over(diary.under_way() else which, draw_more_minutes(edit rng))
         6 => diary.draw_edit(which, edit rng)
         7 => diary.book(which, diary.now + 5 * rng.below(12))
         8..=9 => diary.edit_profile(rng.below(diary.workers.size), edit rng, rng.below(2) == 0)
