@@ -204,8 +204,19 @@ pub fn Plan.turns(self) -> List<Turn> {
   })
 }
 
+// In each minute of `earlier`, the same people speak and interpret the same languages.
+pub spec fn begins_with(plan: Plan, earlier: Plan) -> Bool {
+  plan.minutes >= earlier.minutes
+    and plan.spoken == earlier.spoken
+    and every minute in 0..earlier.minutes {
+      plan.crews[plan.crew_at(minute)] == earlier.crews[earlier.crew_at(minute)]
+    }
+}
+
 // The same plan for a longer meeting. A single crew has one turn, and two go on alternating.
 pub fn Plan.extended_to(self, minutes: MeetingMinutes) -> Plan {
+  claim if minutes >= @minutes { begins_with(result, self) }
+
   Plan { ..self, minutes, turn_minutes: if @crews.size == 1 { minutes } else { @turn_minutes } }
 }
 

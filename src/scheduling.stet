@@ -86,6 +86,15 @@ pub fn book(
 
 // The meeting's booking as it would be with this end, for the same team.
 pub fn propose_end(state: State, key: MeetingKey, end: Minute, now: Minute) -> Booking {
+  claim if succeeds {
+    state.bookings.row(key) is some(earlier)
+      and not earlier.is_called_off
+      and result.span.start == earlier.span.start
+      and result.span.end == end
+      and plans.begins_with(result.plan, earlier.plan)
+      and every id: Text { result.plan.books(id) == earlier.plan.books(id) }
+  }
+
   held = state.live_booking(key)
     else fail error.conflict("This meeting isn't booked.", code: "not_booked")
   if held.span.end <= now {
