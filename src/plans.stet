@@ -2,9 +2,7 @@
 // teams.stet only proposes, so it can change without putting these rules at risk.
 import ./languages { Direction, Directions, Language, Participant }
 
-pub const max_minutes = 24 * 60
-
-pub type MeetingMinutes = Int where 1 <= it <= max_minutes
+pub type MeetingMinutes = Int where 1 <= it <= 24 * 60
 pub type TurnLimit = Int where it >= 1
 
 pub data Interpreter { id: Text, directions: Directions, max_turn_minutes: TurnLimit }

@@ -2,7 +2,7 @@
 import error
 import ./calendar { Minute, Span }
 import ./planner
-import ./plans { Interpreter, Plan }
+import ./plans { Interpreter, MeetingMinutes, Plan }
 import ./state { Booking, Meeting, MeetingKey, State }
 import ./times { Offer }
 import ./valid
@@ -104,7 +104,7 @@ pub fn propose_end(state: State, key: MeetingKey, end: Minute, now: Minute) -> B
   if end == held.span.end { return held }
 
   start = held.span.start
-  if end < held.span.end or end - start > plans.max_minutes {
+  if end < held.span.end or MeetingMinutes.of(end - start) is none {
     refusal = error.bad_request("must be from the booked end to 24 hours after the start")
     fail error.with_field(refusal, "end")
   }
