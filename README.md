@@ -65,6 +65,7 @@ limit has two *crews*, which take `turns`. Whoever's limit covers the whole meet
 | Organizer | `GET /meetings/:id/times?from=&until=` | The ranges of minutes at which it could start |
 | Organizer | `GET /meetings/:id/plan?start=` | The plan that it would have, without booking it |
 | Organizer | `PUT`, `DELETE /meetings/:id/booking` | Books it or moves it to `start`, or cancels |
+| Organizer | `PUT /meetings/:id/booking/end` | Lets it run over to `end`, with the same team |
 
 Times are RFC 3339 in whole minutes (in a query, write `+` as `%2B`), and come back in UTC. A list
 takes `limit`, and `from` with the `next` of the page before. An error has an `error` code and a
@@ -74,6 +75,23 @@ NOTES.md has the finer rules and the limits.
 A new password has to be one that joining would accept, and a wrong old one gets 403 `bad_password`.
 **A forgotten password can't be reset,** even by an administrator, since whoever could reset it
 could read that member's meetings.
+
+## Running over
+
+Before a booked meeting or while it's under way, its organizer can move its end, as often as needed:
+
+    call $ann PUT /meetings/$id/booking/end '{"end": "2030-03-04T10:00:00Z"}'
+
+The reply is the booking. The meeting's `minutes` grow to match, its turns carry on without being
+redrawn, and everyone in the team gets a `changed` notice. Asking for the end that it already has
+changes nothing. Of these refusals, the first that applies is given:
+
+| Refusal | Why |
+|-|-|
+| 409 `not_booked` | The meeting is `open` or `called_off` |
+| 409 `in_the_past` | The clock has reached the end that's booked |
+| 400 | `end` is before the booked one, or more than 24 hours after the start |
+| 409 `no_team` | Someone in the team is unavailable or due elsewhere, or would pass their limit, as Ida would pass her 45 minutes here |
 
 ## Stand-ins and notices
 
@@ -118,13 +136,14 @@ administrator can call it off. The one exception is a repair. That keeps the tim
 hasn't begun, and leaves out a member of its team: the caller, or for an administrator, someone who
 is left with no profile. Only an administrator gives a role, and only its owner writes a profile,
 though an administrator can remove one. No meeting is added or edited so that two of its
-participants have the same name. The store still checks all of this at each change, and tests show
-that it refuses a bad one. The proofs trust the store and sign-in, and say nothing of rows that an
-earlier version saved.
+participants have the same name, though one that was saved that way can run over. The store still
+checks all of this at each change, and tests show that it refuses a bad one. The proofs trust the
+store and sign-in, and say nothing of rows that an earlier version saved.
 
 A new or repaired booking is proved to start at least 15 minutes after its team's noted stop, and
 after the work that they did in the booking that it replaces. Noting the stop, when a booking that
 has begun is given up, is only tested, and so is the break after one that the same request gives up.
+A booking that runs over isn't a new one: its team stays on, and their limits count from its start.
 
 **Checked on every booking:** the search for a team isn't proved. Its plan goes through a proved
 check, and the request fails if it doesn't pass. The proofs above rest on that check, so they don't
@@ -160,7 +179,10 @@ write is only tested, by comparing two servers whose participants differ.
 - If anyone among those it's given can stand in, the search finds one with the longest limit, and
   no colleague's turns or channels change. That a repair tries this first, with everyone who is
   free, is only tested.
-- Dropping out changes no booking that the interpreter wasn't in.
+- The booking that's worked out for a new end has that end, the same start, team and speakers'
+  languages, and the same channels in each minute that was booked. That the route saves and shows
+  that booking is only tested.
+ booking that the interpreter wasn't in.
 - Comparing a booking before and after finds exactly who joined it and who left it. Anyone who stays
   and isn't found to have a change has the same time, and the same job in each minute. Making the
   notices from that is only tested.
@@ -178,11 +200,13 @@ write is only tested, by comparing two servers whose participants differ.
   back from the replies.
 - That an edit of names keeps the booking, and that no edit brings in a new interpreter while the
   team can still serve. The same diary checks that.
+- That a meeting may run over exactly when its team can stay on, how its turns carry on, the order of
+  the refusals, and that a refusal changes nothing and makes no notice. The diary checks those too.
 - That a booking isn't called off while the others who are free can serve it, and that each member
   gets just the notices that are due. The diary checks both, after every step.
 - That a withdrawal touches only the bookings that no longer fit, that 5,000 can be repaired or
   called off at once, and that joining an interpreter's windows loses none of their time.
-- That a repair and its notices are saved together or not at all, through crashes and disk faults.
+- That a repair or a new end is saved with its notices or not at all, through crashes and disk faults.
 - That a change of password shuts out the old one and every old token, also in a race or after a
   crash.
 - The missing links, which role each route needs, requests that race, and that a confirmed booking
