@@ -120,6 +120,9 @@ All of a drop-out is saved at once, and other writes wait for it. For 5,000 book
 
 ## How sure it is
 
+The proofs trust the store and sign-in, and say nothing of rows that an earlier version saved. That
+the meetings and profiles that are saved are the ones that were sent is only tested.
+
 **Proved of what's saved, for every route** (src/valid.stet). A new server starts out this way, and
 no change can make it otherwise:
 - In a booked meeting, every participant can follow every speaker in every turn, through at most two
@@ -128,64 +131,72 @@ no change can make it otherwise:
 - Any two of an interpreter's bookings are at least 15 minutes apart.
 - Until a meeting ends, each of its interpreters is available throughout, is asked only for
   directions that they entered, and never works in it for longer than their limit without a break.
-  The proof takes any minute off as a break. It also assumes that the clock isn't set back to before
-  the end of a meeting that was over.
+  Any minute off counts as a break. The proof assumes that the clock isn't set back to before the
+  end of a meeting that was over.
 
-It's also proved that only its organizer changes or books a meeting, though its team or an
-administrator can call it off. The one exception is a repair. That keeps the time of a booking that
-hasn't begun, and leaves out a member of its team: the caller, or for an administrator, someone who
-is left with no profile. Only an administrator gives a role, and only its owner writes a profile,
-though an administrator can remove one. No meeting is added or edited so that two of its
-participants have the same name, though one that was saved that way can run over. The store still
-checks all of this at each change, and tests show that it refuses a bad one. The proofs trust the
-store and sign-in, and say nothing of rows that an earlier version saved.
+**Proved of each change, for every route** (src/state.stet):
+- Only its organizer changes or books a meeting. Its team or an administrator can call it off, or
+  cause a repair.
+- Such a repair is of a booking that hasn't begun. It keeps the time, and leaves out the interpreter
+  who dropped out.
+- Only an administrator gives a role. Only its owner writes a profile, though an administrator can
+  remove one.
+- No meeting is added or edited so that two of its participants have the same name. One that an
+  earlier version saved that way can still run over.
+- If a meeting is moved after it has begun, its interpreters get 15 minutes before they start it
+  again. Every new or repaired booking also starts at least 15 minutes after the last time that its
+  interpreters are recorded as stopping work. That this time is recorded when a booking is given up,
+  and counts for repairs in the same request, is only tested. Running over needs no such break: the
+  team stays on, and the minutes that they've worked count toward their limits.
 
-A new or repaired booking is proved to start at least 15 minutes after its team's noted stop, and
-after the work that they did in the booking that it replaces. Noting the stop, when a booking that
-has begun is given up, is only tested, and so is the break after one that the same request gives up.
-A booking that runs over isn't a new one: its team stays on, and their limits count from its start.
+The store also checks both of these lists at each change, and tests show that it refuses a bad one.
 
-**Checked on every booking:** the search for a team isn't proved. Its plan goes through a proved
-check, and the request fails if it doesn't pass. The proofs above rest on that check, so they don't
-say that a meeting which needs interpreters is ever accepted. Tests do. The limit of 5,000 meetings
-is checked at each change, and isn't proved. So is the rule that a notice never alters, and stays
-until it's too old or its member leaves.
+**Checked each time, and not proved:**
+- The search for a team. Its plan goes through a proved check, and the request fails if it doesn't
+  pass. The proofs above rest on that check, so they don't say that a meeting which needs
+  interpreters is ever accepted. Tests do.
+- An organizer has at most 5,000 meetings.
+- A notice never alters, and stays until it's too old or its member leaves.
 
 **Proved of a plan as it's shown:**
-- The team, the speakers' languages, the channels and the turns are those of the booking, and the
-  turns fill the meeting with no gap.
+- The team's ids, the speakers' languages, the channels and the turns are those of the booking. If
+  anyone is booked, the turns fill the meeting with no gap.
 - In each crew, whoever doesn't understand a spoken language is listed on a channel for it, in a
   language that they understand, and on no second one. If an earlier version saved two participants
   with the same name, they can't be told apart there.
 - For a booking, its interpreter is shown just the turns and directions that its organizer is shown
   for them.
 
-Those proofs stop at the records that are then written as JSON. That the routes pass them the right
-meeting and booking, and that an agenda lists all of an interpreter's bookings, is only tested.
+The rest of a reply is only tested: that it's for the right meeting and booking, that each
+interpreter has the right name, that an agenda lists all of their bookings, and the JSON itself.
 
-**Proved of privacy** (src/privacy.stet): for anyone but a meeting's organizer, who takes part makes
-no difference to the reply or the refusal from an agenda, a meeting, its times or its plan. That's
-for the same booking, so it doesn't hide which interpreters are busy, or which directions they're
-asked for. It says nothing of timing. Apart from the store's own checks, a saved meeting is opened
-only for its organizer, to give its title to an interpreter who's booked for it or to a notice, or
-by the code that repairs bookings. A notice is opened only for the member it was saved for. That
-nobody else learns who takes part from the list of meetings, from notices or from the routes that
-write is only tested, by comparing two servers whose participants differ.
+**Proved of privacy** (src/privacy.stet and src/access.stet):
+- For anyone but a meeting's organizer, who takes part makes no difference to the reply or the
+  refusal from an agenda, a meeting, its times or its plan. That's for the same booking, so it
+  doesn't hide which interpreters are busy, or which directions they're asked for. It says nothing
+  of how long a reply takes.
+- Apart from the store's own checks, a saved meeting is opened only for its organizer, to repair its
+  booking, or to put its title in a notice or in the agenda of an interpreter who's booked for it.
+- A notice is opened only for the member it was saved for.
+
+That nobody else learns who takes part from the list of meetings, from notices or from the routes
+that write is only tested, by comparing two servers whose participants differ.
 
 **Also proved:**
-- The planner never books someone whose limit is shorter than the meeting while it leaves out a
-  colleague who has a longer limit and offers all that's asked of them. That it's given everyone who
-  is free to choose from is only tested.
-- If anyone among those it's given can stand in, the search finds one with the longest limit, and
-  no colleague's turns or channels change. That a repair tries this first, with everyone who is
+- A new plan never books someone whose limit is shorter than the meeting while it leaves out a
+  colleague who has a longer limit and offers all that's asked of them. That holds among those it
+  may choose from, and finding them is only tested. An edit or a repair tries the booked team first,
+  and running over keeps it, so those can leave out such a colleague who is free.
+- If anyone who was found to be free can stand in, the search picks one with the longest limit, and
+  no colleague's turns or channels change. That a repair tries this first, and finds everyone who is
   free, is only tested.
+- Repairing or calling off the bookings that an interpreter drops out of changes no other booking.
 - The booking that's worked out for a new end has that end, the same start, team and speakers'
   languages, and the same channels in each minute that was booked. That the route saves and shows
   that booking is only tested.
- booking that the interpreter wasn't in.
-- Comparing a booking before and after finds exactly who joined it and who left it. Anyone who stays
-  and isn't found to have a change has the same time, and the same job in each minute. Making the
-  notices from that is only tested.
+- Comparing a booking before and after finds exactly who joined it and who left it. Of those who
+  stay, it misses nobody whose time or job has changed. That it finds no change where there was
+  none, and that the notices are then made, is only tested.
 - Joining an interpreter's windows adds no minute that they didn't enter.
 
 **Only tested:**
