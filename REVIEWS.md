@@ -42,3 +42,64 @@ Each of these was seen, and agrees with README.md and NOTES.md, but could hurt a
    read only 1,000 of their notices. No list shows which other plans have to be handed out again.
 7. **Names that look the same are accepted in one meeting,** such as "Zoë" with a combining accent,
    without one, and with a space after it. A reader of the plan can't tell those listeners apart.
+
+## 2027-01-07, of 2e27996
+
+**One small bug found.** This review looked where the one above didn't, all on the built server:
+- Data saved by five earlier versions, back to 330c901. Their bookings were shown unchanged, still
+  held their teams, and could run over and be repaired, also with a repeated name.
+- How good the plans are. For 60,000 random meetings, a separate model that tries every team checked
+  the missing links, the speakers' languages, the fewest relays and turns, that no member or channel
+  is spare, and the choice between equals. It disagreed once, which is the bug below.
+- A search for the pools that are slowest to plan, of 12 to 30 interpreters. The worst took 24 ms.
+- Accounts: 33 odd names, changed passwords, repeats with an `Idempotency-Key`, a role that's taken
+  away twice, and a stranger who joins with the name of an administrator who has left.
+- Data files that are cut short, emptied, altered or missing, a folder that's replaced while in use
+  or reached through a link, and a second server on the same data.
+- Several limits at once: 5,000 meetings of 500 participants with 200-byte names and 1,440 turns,
+  whose interpreter and then organizer left, in 3 s each. A withdrawal from 30,000 bookings of six
+  organizers also took 3 s.
+- 40 races of leaving, losing a role and running over, on one booking.
+
+### Bugs
+
+1. **Of two equal interpreters, the same one isn't always chosen.** The plan is sound, so all that's
+   wrong is who gets the job.
+
+   On a fresh server, these join in this order, all available from 08:00 to 17:00 UTC on 2030-03-04:
+
+   | Name | Limit | Directions |
+   |-|-|-|
+   | Ida | 60 | fr→it, rm→fr, rm→it |
+   | Jon | 60 | fr→it, rm→fr, rm→it |
+   | Kim | 30 | fr→de, rm→de |
+   | Lea | 30 | fr→rm |
+   | Max | 30 | it→de |
+   | Nia | 30 | it→rm, rm→de |
+
+   Book 60 minutes at 09:00 for Urs, who only listens and understands de, Zoe, who speaks fr, and
+   Gian, who speaks rm. Then book 60 minutes at 14:00 for Zoe and Gian, who now understands fr too.
+
+   **Right answer:** the same one of Ida and Jon has both meetings, since both are free for both.
+   NOTES.md says "Of two equal interpreters, the same one is chosen whenever they're free, unless an
+   edit keeps the other."
+
+   **What it did:** the first meeting got Kim, Lea, **Jon**, Max and Nia, and the second got **Ida**.
+   If Jon never joins, Ida has his place in the first.
+
+### For the owner to decide
+Each of these was seen, and breaks no rule in README.md or NOTES.md, but could hurt a user.
+
+1. **Listing the same participants in another order can swap turns that were handed out.** Ida and
+   Jon, with limits of 30, share an hour. Ida withdraws, and Kim stands in for the first turn. The
+   organizer then saves the meeting with Zoe before Urs. Jon's turn moves from 09:30 to 09:00, with a
+   `changed` notice that he has to ask for. Should an edit keep a plan that still works?
+2. **A team can have five people where three would do.** It's settled that a team only has to have
+   nobody spare. Of 31,094 teams from pools of up to nine, 96 were one larger than the smallest with
+   as few relays, and three were two larger.
+3. **The only administrator can delete their own account.** `DELETE /me` gets 204, and then nobody
+   can give or take a role, even after a restart with the same settings. Starting with a new
+   `ADMIN_NAME` mends it, but README.md doesn't say so.
+4. **A data file that's cut short loses confirmed bookings, and the server still starts.** With half
+   of `state.1`, as after an unfinished copy, it served 94 of 200 bookings. The log said only that
+   34 bytes were removed. That's the store's own way, and README.md says nothing of backups.
