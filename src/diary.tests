@@ -203,8 +203,9 @@ fn Diary.can_stay_on(self, page: Page, plan: SentPlan) -> Bool {
   @workers.all(worker => {
     part = readback.part_of(plan, worker.name) else return true
 
-    // They need no break from the meeting that they're in.
-    @is_free(Worker { ..worker, stopped: 0 }, page, minute(plan.start))
+    // They need no break from the meeting that they're in, and what has passed doesn't count.
+    from = if worker.from <= @now { 0 } else { worker.from }
+    @is_free(Worker { ..worker, from, stopped: 0 }, page, minute(plan.start))
       and readback.can_work(part, worker.offer)
   })
 }
@@ -246,10 +247,10 @@ fn Diary.misfits(self, worker: Worker) -> List<Size> {
   var found = List<Size>()
   for which, page in @pages {
     part = readback.part_of(page.plan else continue, worker.name) else continue
-    fits = worker.from <= minute(part.start)
+    fits = worker.from <= max(minute(part.start), @now)
       and minute(part.end) <= worker.until
       and readback.can_work(part, worker.offer)
-    if minute(part.end) > @now and not fits { found.push(which) }
+    if part.turns.any(turn => minute(turn.end) > @now) and not fits { found.push(which) }
   }
 
   found
@@ -304,14 +305,18 @@ fn Diary.drop_out(edit self, which: Size, leaver: Str) {
 fn Diary.edit_profile(edit self, who: Size, edit rng: random.Rng, withdraw: Bool) {
   offer = offers[rng.below(offers.size)]
   (from, until) = (evening + 5 * rng.below(12), evening + 120 + 5 * rng.below(60))
-  worker = Worker {
+  @save_profile(who, withdraw, Worker {
     ..@workers[who],
     offer: Interpreter { ..pool_of([offer])[0], id: "{who}" },
     from,
     until,
-  }
+  })
+}
 
-  profile = profile_json(worker.name, offer.0, offer.1, [(time_of(from), time_of(until))])
+fn Diary.save_profile(edit self, who: Size, withdraw: Bool, worker: Worker) {
+  directions = worker.offer.directions.map(one => "{one.from.name}>{one.to.name}").join(" ")
+  window = (time_of(worker.from), time_of(worker.until))
+  profile = profile_json(worker.name, directions, worker.offer.max_turn_minutes, [window])
   misfits = @misfits(worker)
   is_taken = withdraw or misfits.is_empty()
   expect worker.client.put("/interpreter?withdraw={withdraw}", profile).status()
@@ -569,6 +574,43 @@ test "the server agrees with the diary as meetings keep running over" (seed: Int
         7 => diary.book(which, diary.now + 5 * rng.below(12))
         8..=9 => diary.edit_profile(rng.below(diary.workers.size), edit rng, rng.below(2) == 0)
         else => diary.pass(5 + 5 * rng.below(4))
+      }
+
+      diary.compare(earlier)
+    }
+  })
+}
+
+// Their availability starts at about the current minute, and may end in the middle of a meeting.
+fn Diary.move_window(edit self, who: Size, edit rng: random.Rng) {
+  from = @now + [-1, 0, 0, 0, 1][rng.below(5)]
+  until = from + if rng.below(3) == 0 { 1 + rng.below(60) } else { 400 }
+  @save_profile(who, rng.below(3) == 0, Worker { ..@workers[who], from, until })
+}
+
+// The first meeting has two crews. The clock often stops just before a turn ends, or as it does.
+test "the server agrees with the diary as interpreters change their plans during meetings" (
+  seed: Int,
+) with scenarios {
+  set_time_limit(5m)
+  with_server(() => {
+    var rng = random.new(seed), diary = Diary()
+    diary.edit_meeting(0, room(rooms[0]), 70 + 10 * rng.below(4))
+    diary.book_all(minutes_apart: 90)
+    diary.pass(60)
+    for _ in 0..40 {
+      earlier = copy diary.pages
+      (which, who) = (diary.under_way() else 0, rng.below(diary.workers.size))
+      match rng.below(12) {
+        0..=4 => diary.move_window(who, edit rng)
+        5 => diary.edit_profile(who, edit rng, rng.below(2) == 0)
+        6 => diary.lose_role(who, edit rng)
+        7 => diary.run_over(which, draw_more_minutes(edit rng))
+        else => {
+          turns = diary.pages.flat_map(page => page.plan?.turns else [])
+          waits = turns.map(turn => minute(turn.end) - diary.now).filter(wait => wait > 0)
+          diary.pass(max((waits.min() else 5) - rng.below(2), 1))
+        }
       }
 
       diary.compare(earlier)

@@ -17,6 +17,9 @@ pub const max_change_bytes = 256 << 20
 // Takes the interpreter out of these bookings of theirs, and calls off those that can't be
 // repaired. They're a break apart, so no repair takes anyone whom another needs.
 pub fn drop_out(edit state: State, leaver: Str, keys: [MeetingKey], now: Minute) {
+  // Rule 15: nobody is taken out of a booking that they could stay in.
+  proved require every key in keys { not valid.can_see_through(state, leaver, key, now) }
+
   claim identical(state, State { ..old state, bookings: state.bookings, notices: state.notices })
   claim has_dropped_out(old state, state, leaver, keys, now)
   claim if valid.nobody_is_booked_twice(old state) { valid.nobody_is_booked_twice(state) }

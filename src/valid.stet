@@ -60,6 +60,25 @@ pub spec fn fits_profile(state: State, id: Str, booking: Booking) -> Bool {
     }
 }
 
+// The meeting hasn't begun, or the interpreter has a turn in it still to finish.
+pub spec fn is_needed(booking: Booking, id: Str, now: Int) -> Bool {
+  now <= booking.span.start or any minute in now..booking.span.end {
+    booking.plan.works(id, minute - booking.span.start)
+  }
+}
+
+// The interpreter has done their part of the meeting, or can do what's left of it.
+pub spec fn can_see_through(state: State, id: Str, key: MeetingKey, now: Int) -> Bool {
+  booking = state.bookings.row(key) else return false
+  if not is_needed(booking, id, now) { return true }
+  profile = state.profiles.row(id) else return false
+  plans.can_work(booking.plan, profile.interpreter(id))
+    and is_clear(state, id, booking.span, key)
+    and any window in profile.availability {
+      window.start <= max(booking.span.start, now) and booking.span.end <= window.end
+    }
+}
+
 // A profile is free to change once a meeting has ended.
 pub spec fn every_team_can_work(state: State, now: Moment) -> Bool {
   every id: Text {
