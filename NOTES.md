@@ -10,7 +10,8 @@ None.
    direction at a time.
 3. Nobody is booked when we already understand each other.
 4. I never interpret for longer than my limit without a break.
-5. I'm never booked for two meetings at once, or for a time when I'm not available.
+5. I'm never booked for two meetings at once. While I have a turn to finish, I'm available for all
+   that's left of its meeting.
 6. Only I can see who takes part in my meetings, and only I can edit or book them. The one exception
    is the repair of a booking that an interpreter drops out of, and they can't choose its team.
 7. A booking that was confirmed to me isn't lost in a crash.
@@ -26,6 +27,8 @@ None.
 13. Running over never changes who interprets what in any minute that was already booked. Rules 1 to
     5 hold afterward.
 14. If I'm refused more time, my meeting and its booking are as they were, and nobody gets a notice.
+15. My meeting is never called off over availability that has passed, or because an interpreter
+    drops out after their last turn.
 
 ## Other rules
 - Anyone can make an account, which can do nothing until an administrator makes it an organizer or
@@ -64,8 +67,10 @@ None.
 - Until its booked end, a meeting can run over, to 24 hours at most. Its `minutes` grow, so a later
   move or repair is for the new length. A single crew's turn runs to the new end, and two crews go
   on alternating at the length of their first turn.
-- Running over gets `no_team` if anyone in the team would pass their limit, be unavailable, or lose
-  the 15 minutes before their next meeting. Nobody is brought in and no turn is redrawn to avoid it.
+- Running over gets `no_team` if anyone in the team would pass their limit, be unavailable between
+  the current minute and the new end, or lose the 15 minutes before their next meeting. Whoever's
+  last turn has ended counts too, even if they'd get no other, so they need a profile that still
+  fits their whole part. Nobody is brought in and no turn is redrawn to avoid it.
 - Asking for the end that's booked changes nothing. Once the clock has reached it, that too gets
   `in_the_past`.
 - Booking the same start again keeps the team. A move, a preview, or a booking after a cancellation
@@ -77,6 +82,11 @@ None.
   are free, even if others would need fewer people or no relay. Whoever is then spare is let go. If
   they can't serve it, it's planned from everyone who's free, or else the edit is refused.
 - A profile that no longer fits an upcoming booking is refused, unless the interpreter withdraws.
+  Once the meeting has begun, whoever has a turn to finish has to be available from the current
+  minute to its end, and their directions and limit have to fit their whole part.
+- Whoever's last turn has ended may save any profile, lose the role or leave. The booking stays as
+  it is, with no notice, and holds them until it ends. If their profile is gone, it shows no name.
+  One who has only lost the role still gets `released` if it's then given up.
 - An interpreter drops out of a booking by withdrawing, leaving or losing their role. If it hasn't
   begun, a stand-in takes exactly their channels and turns. Failing that, it's planned again as an
   edit is. Either way it keeps its time, and no other booking is disturbed.
@@ -85,9 +95,9 @@ None.
   Nobody is then let go as spare, or gives way to a longer limit.
 - Whoever withdraws is left out of the repair, even if their new profile would allow a smaller part.
 - A booking can still be repaired in its first minute, as it can still be made or edited then.
-- A booking that hasn't ended is called off if it can't be repaired, if someone drops out once it
-  has begun, or if its organizer loses their role. Its whole team is freed, and it stays
-  `called_off` until it's booked again.
+- A booking that hasn't ended is called off if it can't be repaired, if someone with a turn to
+  finish drops out once it has begun, or if its organizer loses their role. Its whole team is freed,
+  and it stays `called_off` until it's booked again.
 - If a member leaves, or loses both roles at once, the teams of their own meetings are freed first,
   and so can stand in for them elsewhere.
 - A notice tells only the outcome of a request, so a member gets at most one for each meeting in

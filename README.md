@@ -91,7 +91,7 @@ changes nothing. Of these refusals, the first that applies is given:
 | 409 `not_booked` | The meeting is `open` or `called_off` |
 | 409 `in_the_past` | The clock has reached the end that's booked |
 | 400 | `end` is before the booked one, or more than 24 hours after the start |
-| 409 `no_team` | Someone in the team is unavailable or due elsewhere, or would pass their limit, as Ida would pass her 45 minutes here |
+| 409 `no_team` | Someone in the team is unavailable for the time that's left, is due elsewhere, or would pass their limit, as Ida would pass her 45 minutes here |
 
 ## Stand-ins and notices
 
@@ -99,6 +99,10 @@ An interpreter drops out by withdrawing, deleting their account or losing the ro
 hasn't begun then gets a stand-in for exactly their part, or else is planned again at the same time.
 If neither works, or it has begun, it's called off. For a deleted account, that happens just after
 the reply.
+
+Once a meeting has begun, its interpreters need only be available from the current minute on. Whoever
+has finished their last turn may save any profile or leave, and the booking stays as it is. If their
+profile is gone, the team has their `id` with no `name`.
 
 **No mail is sent, so clients have to ask** for `GET /notices`. Each notice has a `number`, the
 minute `at` which it was made, a `kind`, and the meeting's `title`, `start` and `end`. A member's
@@ -129,10 +133,10 @@ no change can make it otherwise:
   interpreters, who each work in one direction at a time.
 - Nobody is booked for participants who already understand each other.
 - Any two of an interpreter's bookings are at least 15 minutes apart.
-- Until a meeting ends, each of its interpreters is available throughout, is asked only for
-  directions that they entered, and never works in it for longer than their limit without a break.
-  Any minute off counts as a break. The proof assumes that the clock isn't set back to before the
-  end of a meeting that was over.
+- Until their last turn ends, each of a meeting's interpreters is available for all that's left of
+  it, is asked only for directions that they entered, and never works in it for longer than their
+  limit without a break. Any minute off counts as a break. The proof assumes that the clock isn't
+  set back.
 
 **Proved of each change, for every route** (src/state.stet):
 - Only its organizer changes or books a meeting. Its team or an administrator can call it off, or
@@ -190,6 +194,9 @@ that write is only tested, by comparing two servers whose participants differ.
 - If anyone who was found to be free can stand in, the search picks one with the longest limit, and
   no colleague's turns or channels change. That a repair tries this first, and finds everyone who is
   free, is only tested.
+- Withdrawing, leaving or losing the interpreter's role never takes anyone out of a booking after
+  their last turn. Nor does it if their directions and limit fit their part, and one of their saved
+  windows covers what's left of the meeting, unless another booking of theirs is too close.
 - Repairing or calling off the bookings that an interpreter drops out of changes no other booking.
 - The booking that's worked out for a new end has that end, the same start, team and speakers'
   languages, and the same channels in each minute that was booked. That the route saves and shows
@@ -215,8 +222,8 @@ that write is only tested, by comparing two servers whose participants differ.
   the refusals, and that a refusal changes nothing and makes no notice. The diary checks those too.
 - That a booking isn't called off while the others who are free can serve it, and that each member
   gets just the notices that are due. The diary checks both, after every step.
-- That a withdrawal touches only the bookings that no longer fit, that 5,000 can be repaired or
-  called off at once, and that joining an interpreter's windows loses none of their time.
+- That 5,000 bookings can be repaired or called off at once, and that joining an interpreter's
+  windows loses none of their time and leaves no two that touch.
 - That a repair or a new end is saved with its notices or not at all, through crashes and disk faults.
 - That a change of password shuts out the old one and every old token, also in a race or after a
   crash.

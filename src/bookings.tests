@@ -222,15 +222,15 @@ test "an interpreter gets their break even if the meeting that they worked in is
     expect book_at(ann, first, at("10:00")).status() == 200
 
     // It's the meeting's last minutes, or it has just ended.
-    (minutes, now, too_soon, rested) =
-      each((55, "10:55", "11:09", "11:10"), (65, "11:05", "11:14", "11:15"))
+    (minutes, next_minute, too_soon, rested) =
+      each((55, "10:56", "11:09", "11:10"), (65, "11:06", "11:14", "11:15"))
     move_clock(25h + 1m * minutes)
     way = each("move", "cancel", "delete", "withdraw")
     if way == "cancel" { expect ann.delete("{first}/booking").status() == 204 }
     if way == "delete" { expect ann.delete(first).status() == 204 }
     if way == "withdraw" {
-      from_now = profile_json("ida", "de>fr fr>de", 60, [(at(now), at("18:00"))])
-      expect ida.put("/interpreter?withdraw=true", from_now).status() == 200
+      later = profile_json("ida", "de>fr fr>de", 60, [(at(next_minute), at("18:00"))])
+      expect ida.put("/interpreter?withdraw=true", later).status() == 200
     }
 
     next = if way == "move" { first } else { second }

@@ -64,16 +64,17 @@ pub const break_minutes = 15
 pub spec fn are_apart(a: Span, b: Span) -> Bool { a.end + 15 <= b.start or b.end + 15 <= a.start }
 
 // Whether someone can take the span, given their merged availability and their other meetings.
-pub fn is_free(available: [Span], booked: [Span], wanted: Span) -> Bool {
+// They needn't be available for any of it that's before `now`.
+pub fn is_free(available: [Span], booked: [Span], wanted: Span, now: Minute = 0) -> Bool {
   claim if result {
-    every minute in wanted.start..wanted.end { covers(available, minute) }
+    every minute in max(wanted.start, now)..wanted.end { covers(available, minute) }
   }
 
   claim if result {
     every minute in wanted.start - 15..wanted.end + 15 { not covers(booked, minute) }
   }
 
-  available.any(span => span.start <= wanted.start and wanted.end <= span.end)
+  available.any(span => span.start <= max(wanted.start, now) and wanted.end <= span.end)
     and booked.all(other => {
       other.end + break_minutes <= wanted.start or wanted.end + break_minutes <= other.start
     })

@@ -109,7 +109,7 @@ pub fn kinds_for(member: TestClient) -> List<Text> {
   List.filled_by(page.int_at("notices.size"), i => page.text_at("notices.{i}.kind"))
 }
 
-// Saves an empty availability, and drops out of every booking that hasn't ended.
+// Saves an empty availability, and drops out of every booking that still needs them.
 pub fn withdraw(interpreter: TestClient) {
   expect interpreter.put("/interpreter?withdraw=true", never_available).status() == 200
 }

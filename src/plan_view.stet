@@ -6,7 +6,7 @@ import ./languages { Language, Participant }
 import ./plans { Channel }
 import ./state { Booking, State }
 
-// `name` is left out once an interpreter of a past meeting has left.
+// `name` is left out if the interpreter has left or lost the role since their last turn.
 pub data Member { id: Text, name: Text? }
 pub data Speaker { name: Text, language: Language }
 

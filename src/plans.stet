@@ -220,6 +220,17 @@ pub fn Plan.extended_to(self, minutes: MeetingMinutes) -> Plan {
 
 pub fn is_in(crew: [Channel], id: Str) -> Bool { crew.any(channel => channel.interpreter == id) }
 
+// Whether one of the interpreter's turns ends more than this many minutes after the start.
+pub fn Plan.has_turn_after(self, id: Str, minutes: Size) -> Bool {
+  claim result == any minute in minutes..@minutes { @works(id, minute) }
+
+  for minute in minutes..@minutes {
+    if is_in(@crews[minute / @turn_minutes % @crews.size], id) { return true }
+  }
+
+  false
+}
+
 // What one interpreter does in the first turn and in the second, which the later turns repeat. It's
 // quicker to compare than their turns, of which there can be 1,440.
 data Part { turn_minutes: Int, first: Crew, second: Crew }

@@ -96,8 +96,8 @@ spec fn is_sound(
     and every id: Text {
       if saved.plan.books(id) {
         (if state.stopped.row(id) is some(minute) { minute + 15 <= saved.span.start })
-          and if not held.plan.books(id) or valid.fits_profile(state, id, held) {
-            valid.fits_profile(state, id, saved)
+          and if not held.plan.books(id) or valid.fits_profile(state, id, held, held.span.start) {
+            valid.fits_profile(state, id, saved, held.span.start)
           }
       }
     }

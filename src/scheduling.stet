@@ -25,7 +25,7 @@ pub fn propose(
   claim if succeeds {
     every id: Text {
       if result.plan.books(id) {
-        valid.is_clear(state, id, result.span, key) and valid.fits_profile(state, id, result)
+        valid.is_clear(state, id, result.span, key) and valid.fits_profile(state, id, result, start)
       }
     }
   }
@@ -110,7 +110,7 @@ pub fn propose_end(state: State, key: MeetingKey, end: Minute, now: Minute) -> B
   }
 
   booking = Booking { span: Span { start, end }, plan: held.plan.extended_to(end - start) }
-  if not booking.plan.team().all(id => state.can_keep(id, key, booking)) {
+  if not booking.plan.team().all(id => state.can_keep(id, key, booking, now)) {
     fail error.conflict("The team can't stay on until then.", code: "no_team")
   }
 

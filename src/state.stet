@@ -42,6 +42,13 @@ fn Booking.worked_until(self, now: Minute) -> Minute? {
   if @is_called_off or now <= @span.start { none } else { min(@span.end, now) }
 }
 
+// Whether it hasn't begun, or this member of its team has a turn still to finish.
+fn Booking.needs(self, interpreter: Str, now: Minute) -> Bool {
+  claim result == valid.is_needed(self, interpreter, now)
+
+  now <= @span.start or @plan.has_turn_after(interpreter, now - @span.start)
+}
+
 // Whether this could be the repair of `earlier`, once that interpreter has dropped out.
 pub fn Booking.goes_on_without(self, interpreter: Str, earlier: Booking, now: Minute) -> Bool {
   not earlier.is_called_off
@@ -275,41 +282,55 @@ fn State.note_stops(edit self, given_up: [Booking], now: Moment) {
   for booking in given_up { @note_stop(booking, calendar.minute_at(now)) }
 }
 
-// Whether the interpreter is free for the meeting, and can do their part of it.
-pub fn State.can_keep(self, interpreter: Str, key: MeetingKey, booking: Booking) -> Bool {
+// Whether the interpreter is free for what's left of the meeting, and can do their whole part.
+pub fn State.can_keep(
+  self,
+  interpreter: Str,
+  key: MeetingKey,
+  booking: Booking,
+  now: Minute,
+) -> Bool {
   claim if result {
-    valid.fits_profile(self, interpreter, booking)
+    valid.fits_profile(self, interpreter, booking, now)
       and valid.is_clear(self, interpreter, booking.span, key)
   }
 
   booked = @booked_near(interpreter, booking.span, except: key)
   true == @profiles.read(interpreter, profile => {
-    calendar.is_free(profile.availability, booked, booking.span)
+    calendar.is_free(profile.availability, booked, booking.span, now)
       and booking.plan.suits(profile.interpreter(interpreter))
   })
 }
 
-// The interpreter's upcoming bookings that don't fit their profile, or all if they have none.
+// The bookings that still need the interpreter and don't fit their profile, or all that still need
+// them if they have none.
 pub fn State.conflicts(self, interpreter: Str, now: Moment) -> List<MeetingKey> {
   claim every key in result { @held(interpreter, key) is not none }
+  claim every key in result {
+    not valid.can_see_through(self, interpreter, key, now.seconds() / 60)
+  }
+
   claim every key: MeetingKey {
     if @bookings.row(key) is some(booking)
         and booking.holds(interpreter)
-        and booking.span.end > now.seconds() / 60 {
-      result.has(key) or valid.fits_profile(self, interpreter, booking)
+        and valid.is_needed(booking, interpreter, now.seconds() / 60) {
+      result.has(key) or valid.fits_profile(self, interpreter, booking, now.seconds() / 60)
     }
   }
 
-  keys = @upcoming(interpreter, now)
+  (keys, minute) = (@upcoming(interpreter, now), calendar.minute_at(now))
   var found = List<MeetingKey>()
   for done, key in keys {
     invariant every seen in keys[..done] {
-      found.has(seen)
-        or (@bookings.row(seen) is some(kept) and valid.fits_profile(self, interpreter, kept))
+      if @bookings.row(seen) is some(kept) and valid.is_needed(kept, interpreter, minute) {
+        found.has(seen) or valid.fits_profile(self, interpreter, kept, minute)
+      }
     }
 
     booking = @bookings.get(key) else panic("it's in the index")
-    if not @can_keep(interpreter, key, booking) { found.push(key) }
+    if booking.needs(interpreter, minute) and not @can_keep(interpreter, key, booking, minute) {
+      found.push(key)
+    }
   }
 
   found
@@ -347,7 +368,7 @@ pub fn State.call_off(edit self, keys: [MeetingKey]) {
 // Those interpreters can then stand in, once they've had their break.
 fn State.remove_interpreter(edit self, member: Str, now: Moment) {
   @profiles.remove(member)
-  repairs.drop_out(edit self, member, @upcoming(member, now), calendar.minute_at(now))
+  repairs.drop_out(edit self, member, @conflicts(member, now), calendar.minute_at(now))
 }
 
 pub fn State.set_roles(edit self, member: Str, roles: Roles, now: Moment) {
@@ -463,7 +484,8 @@ pub State is saved_state.Stored {
 
     can_work = bookings.all_changes(before.bookings, (key, _, saved) => {
       booking = saved else return true
-      booking.is_called_off or booking.plan.team().all(id => after.can_keep(id, key, booking))
+      now = calendar.minute_at(tx.now)
+      booking.is_called_off or booking.plan.team().all(id => after.can_keep(id, key, booking, now))
     })
       and profiles.all_changes(
         before.profiles,

@@ -77,15 +77,12 @@ test "whoever's last turn has ended may save any profile, and the meeting goes o
 
 test "whoever's last turn has ended may lose the role or leave, and just their name goes" {
   with_server(() => {
-    Shared { ann, ida: _, jon, meeting } = shared_meeting()
+    Shared { ann, ida, jon, meeting } = shared_meeting()
     nameless = ann.get(meeting).body.replace(`,"name":"ida"`, "")
     agenda = jon.get("/interpreter/bookings").body
     move_clock(24h + 30m)
-    if each(true, false) {
-      give_roles("ida")
-    } else {
-      expect logged_in("ida").delete("/me").status() == 204
-    }
+    leaves = each(true, false)
+    if leaves { expect logged_in("ida").delete("/me").status() == 204 } else { give_roles("ida") }
 
     expect becomes_true(10s, () => ann.get(meeting).body == nameless)
     expect jon.get("/interpreter/bookings").body == agenda
@@ -96,6 +93,7 @@ test "whoever's last turn has ended may lose the role or leave, and just their n
 
     expect ann.delete("{meeting}/booking").status() == 204
     expect kinds_for(jon) == ["released", "booked"]
+    if not leaves { expect kinds_for(ida) == ["released", "booked"] }
   })
 }
 

@@ -49,22 +49,21 @@ pub spec fn nobody_is_booked_twice(state: State) -> Bool {
 }
 
 // The rest of rule 2, rule 4 within a meeting, and the second half of rule 5.
-pub spec fn fits_profile(state: State, id: Str, booking: Booking) -> Bool {
+pub spec fn fits_profile(state: State, id: Str, booking: Booking, now: Int) -> Bool {
   Profile { directions, max_turn_minutes, availability, .. } =
     state.profiles.row(id) else return false
   who = Interpreter { id, directions, max_turn_minutes }
   plans.asks_only_what_is_offered(booking.plan, who)
     and plans.is_within_limit(booking.plan, who)
-    and every minute in booking.span.start..booking.span.end {
+    and every minute in max(booking.span.start, now)..booking.span.end {
       calendar.covers(availability, minute)
     }
 }
 
 // The meeting hasn't begun, or the interpreter has a turn in it still to finish.
 pub spec fn is_needed(booking: Booking, id: Str, now: Int) -> Bool {
-  now <= booking.span.start or any minute in now..booking.span.end {
-    booking.plan.works(id, minute - booking.span.start)
-  }
+  now <= booking.span.start
+    or any minute in now..booking.span.end { booking.plan.works(id, minute - booking.span.start) }
 }
 
 // The interpreter has done their part of the meeting, or can do what's left of it.
@@ -79,14 +78,14 @@ pub spec fn can_see_through(state: State, id: Str, key: MeetingKey, now: Int) ->
     }
 }
 
-// A profile is free to change once a meeting has ended.
+// A profile is free to change once its interpreter's last turn has ended.
 pub spec fn every_team_can_work(state: State, now: Moment) -> Bool {
   every id: Text {
     every key: MeetingKey {
       if state.bookings.row(key) is some(booking)
           and booking.holds(id)
-          and booking.span.end > now.seconds() / 60 {
-        fits_profile(state, id, booking)
+          and is_needed(booking, id, now.seconds() / 60) {
+        fits_profile(state, id, booking, now.seconds() / 60)
       }
     }
   }
