@@ -1,5 +1,5 @@
 import tasks
-import server/scenarios { TestClient, becomes_true, move_clock }
+import server/scenarios { Reply, TestClient, becomes_true, move_clock }
 import ./clients {
   at, book_at, booked_at, give_roles, kinds_for, logged_in, never_available, new_interpreter,
   new_meeting, new_organizer, profile_json, team_of, urs_and_zoe, with_server, withdraw,
@@ -139,12 +139,90 @@ test "a partner who can do it alone does, and no outsider is brought in" {
   })
 }
 
-test "whoever withdraws isn't given a smaller part" {
+fn lower_limit(ida: TestClient, limit: Int) {
+  profile = profile_json("ida", both_ways, limit)
+  expect ida.put("/interpreter?withdraw=true", profile).status() == 200
+}
+
+// When each turn ends, as in "09:30 10:00".
+fn turn_ends(meeting: Reply) -> Text {
+  count = meeting.int_at("booking.turns.size")
+  List.filled_by(count, i => copy meeting.text_at("booking.turns.{i}.end")[11..16]).join(" ")
+}
+
+test "whoever withdraws is given a smaller part if the meeting can't go on without them" {
   with_server(() => {
     (ida, ann) = (new_interpreter("ida", both_ways), new_organizer("ann"))
-    _ = (booked_at(ann, "09:00"), new_interpreter("jon", both_ways, 30))
-    expect ida.put("/interpreter?withdraw=true", profile_json("ida", both_ways, 30)).status() == 200
-    expect kinds_for(ann) == ["called_off"]
+    (meeting, jon) = (booked_at(ann, "09:00"), new_interpreter("jon", both_ways, 30))
+    refused = ida.put("/interpreter", profile_json("ida", both_ways, 30))
+    expect refused.status() == 409 and refused.text_at("error") == "booked"
+
+    lower_limit(ida, 30)
+    expect kinds_for(ann) == ["replanned"]
+    expect team_of(ann.get(meeting)) == ["ida", "jon"]
+    expect turn_ends(ann.get(meeting)) == "09:30 10:00"
+    expect kinds_for(ida) == ["changed", "booked"] and kinds_for(jon) == ["booked"]
+
+    // With no time, no role or no account, she isn't brought back.
+    match each("withdraws", "loses her role", "leaves") {
+      "withdraws" => withdraw(ida)
+      "loses her role" => give_roles("ida")
+      else => expect ida.delete("/me").status() == 204
+    }
+
+    expect becomes_true(10s, () => ann.get(meeting).text_at("status") == "called_off")
+  })
+}
+
+test "a lower limit shortens the team's turns, until someone can stand in" {
+  with_server(() => {
+    (ida, jon) = (new_interpreter("ida", both_ways, 30), new_interpreter("jon", both_ways, 30))
+    ann = new_organizer("ann")
+    meeting = booked_at(ann, "09:00")
+    lower_limit(ida, 20)
+    expect kinds_for(ann) == ["replanned"] and team_of(ann.get(meeting)) == ["ida", "jon"]
+    expect turn_ends(ann.get(meeting)) == "09:20 09:40 10:00"
+    for member in [ida, jon] { expect kinds_for(member) == ["changed", "booked"] }
+
+    (rest, kim) = (booking_around("ida", ann, meeting), new_interpreter("kim", both_ways, 30))
+    lower_limit(ida, 10)
+    expect booking_around("kim", ann, meeting) == rest
+    expect kinds_for(ida) == ["released", "changed", "booked"] and kinds_for(kim) == ["booked"]
+    expect kinds_for(ann) == ["stand_in", "replanned"] and kinds_for(jon) == ["changed", "booked"]
+  })
+}
+
+test "whoever withdraws is let go if the others can serve, even in shorter turns" {
+  with_server(() => {
+    (ida, _) = (new_interpreter("ida", both_ways, 30), new_interpreter("jon", both_ways, 30))
+    ann = new_organizer("ann")
+    (meeting, _) = (booked_at(ann, "09:00"), new_interpreter("kim", both_ways, 15))
+    lower_limit(ida, 20)
+    expect team_of(ann.get(meeting)) == ["jon", "kim"] and kinds_for(ida) == ["released", "booked"]
+    expect turn_ends(ann.get(meeting)) == "09:15 09:30 09:45 10:00"
+  })
+}
+
+test "whoever gives up one direction keeps the other, if nobody else has it" {
+  with_server(() => {
+    (ida, ann) = (new_interpreter("ida", both_ways), new_organizer("ann"))
+    (meeting, _) = (booked_at(ann, "09:00"), new_interpreter("jon", "fr>de"))
+    expect ida.put("/interpreter?withdraw=true", profile_json("ida", "de>fr")).status() == 200
+    expect kinds_for(ann) == ["replanned"] and kinds_for(ida) == ["changed", "booked"]
+    expect team_of(ann.get(meeting)) == ["ida", "jon"]
+  })
+}
+
+// A new booking would have Kim in place of Lea, whose limit is shorter.
+test "a repair that needs whoever withdrew tries the booked team first" {
+  with_server(() => {
+    (ida, _) = (new_interpreter("ida", "de>fr"), new_interpreter("lea", "fr>de", 30))
+    (_, ann) = (new_interpreter("jon", both_ways, 20), new_organizer("ann"))
+    (meeting, kim) = (booked_at(ann, "09:00"), new_interpreter("kim", "fr>de", 45))
+    expect team_of(ann.get(meeting)) == ["ida", "jon", "lea"]
+    expect ida.put("/interpreter?withdraw=true", profile_json("ida", "de>fr", 30)).status() == 200
+    expect kinds_for(ann) == ["replanned"] and kinds_for(kim).is_empty()
+    expect team_of(ann.get(meeting)) == ["ida", "jon", "lea"]
   })
 }
 
