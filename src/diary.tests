@@ -285,9 +285,10 @@ fn Diary.repair(edit self, which: Size, leaver: Str) -> Text {
   }
 
   others = @workers.filter(worker => worker.name != leaver)
-  if not @can_staff(page, from, others) { return "called_off" }
   rest = others.filter(worker => is_in(held, worker))
-  allowed = if @can_staff(page, from, rest) { rest } else { others }
+  team = @workers.filter(worker => is_in(held, worker))
+  choices = [rest, others, team, copy @workers]
+  allowed = choices.first_where(workers => @can_staff(page, from, workers)) else return "called_off"
   sent = page.organizer.get(page.path).json_at("booking")
   for member in json.decode<SentPlan>(sent).team {
     expect allowed.any(worker => worker.name == member.name)
@@ -298,6 +299,14 @@ fn Diary.repair(edit self, which: Size, leaver: Str) -> Text {
 }
 
 fn Diary.drop_out(edit self, which: Size, leaver: Str) {
+  page = copy @pages[which]
+  from = minute((page.plan else panic("it was booked")).start)
+
+  // Rule 10, by the server's own answers.
+  if from >= @now and page.organizer.get(page.path).text_at("status") == "called_off" {
+    expect book_at(page.organizer, page.path, time_of(from)).text_at("error") == "no_team"
+  }
+
   outcome = @repair(which, leaver)
   @outcomes.push((which, outcome))
 }
@@ -330,7 +339,8 @@ fn Diary.save_profile(edit self, who: Size, withdraw: Bool, worker: Worker) {
 fn Diary.lose_role(edit self, who: Size, edit rng: random.Rng) {
   worker = copy @workers[who]
   give_roles(worker.name)
-  for which in @misfits(Worker { ..worker, until: 0 }) { @drop_out(which, worker.name) }
+  @workers[who].until = 0
+  for which in @misfits(@workers[who]) { @drop_out(which, worker.name) }
 
   give_roles(worker.name, interpreter: true)
   @edit_profile(who, edit rng, withdraw: false)
@@ -543,6 +553,38 @@ test "the server agrees with the diary as interpreters keep dropping out" (seed:
         3 => diary.lose_role(who, edit rng)
         4..=6 => diary.book(rng.below(diary.pages.size), diary.now + 5 * rng.below(24))
         else => diary.pass(5 + 5 * rng.below(4))
+      }
+
+      diary.compare(earlier)
+    }
+  })
+}
+
+// They keep their availability, and withdraw with a shorter limit or one direction fewer.
+fn Diary.offer_less(edit self, who: Size, edit rng: random.Rng) {
+  var worker = copy @workers[who]
+  if rng.below(3) == 0 and worker.offer.directions.size > 1 {
+    _ = worker.offer.directions.remove(rng.below(worker.offer.directions.size))
+  } else {
+    worker.offer.max_turn_minutes = 1 + rng.below(worker.offer.max_turn_minutes)
+  }
+
+  @save_profile(who, true, worker)
+}
+
+test "the server agrees with the diary as interpreters offer less and less" (seed: Int)
+    with scenarios {
+  set_time_limit(5m)
+  with_server(() => {
+    var rng = random.new(seed), diary = Diary()
+    diary.book_all(minutes_apart: 45)
+    for _ in 0..20 {
+      earlier = copy diary.pages
+      who = rng.below(diary.workers.size)
+      match rng.below(8) {
+        0..=4 => diary.offer_less(who, edit rng)
+        5 => diary.edit_profile(who, edit rng, withdraw: true)
+        else => diary.book(rng.below(diary.pages.size), diary.now + 5 * rng.below(24))
       }
 
       diary.compare(earlier)
