@@ -18,8 +18,8 @@ None.
 8. An edit never brings in a new interpreter while the team that I booked can still serve my
    meeting. Rules 1 to 5 hold after any edit.
 9. Once I've changed my password, neither the old one nor an old token opens my account.
-10. If an interpreter drops out before my meeting begins, it isn't called off while the others who
-    are free can serve it. Rules 1 to 5 hold after a repair.
+10. If an interpreter drops out before my meeting begins and it's called off, booking it again at
+    once for the same start gets `no_team`. Rules 1 to 5 hold after a repair.
 11. A colleague's dropping out of a meeting that hasn't begun never changes my part while a stand-in
     is free.
 12. I never gain or lose a booking, or have its time or my turns changed, without a notice that only
@@ -88,12 +88,13 @@ None.
   it is, with no notice, and holds them until it ends. If their profile is gone, it shows no name.
   One who has only lost the role still gets `released` if it's then given up.
 - An interpreter drops out of a booking by withdrawing, leaving or losing their role. If it hasn't
-  begun, a stand-in takes exactly their channels and turns. Failing that, it's planned again as an
-  edit is. Either way it keeps its time, and no other booking is disturbed.
+  begun, a stand-in takes exactly their channels and turns. Failing that, it's planned again from
+  the others, as an edit is. Either way it keeps its time, and no other booking is disturbed.
 - A stand-in is outside the team, is free, offers every direction of the part, and has a limit that
   allows the turns of that part. The longest limit wins, and of equals the same one each time.
   Nobody is then let go as spare, or gives way to a longer limit.
-- Whoever withdraws is left out of the repair, even if their new profile would allow a smaller part.
+- If the others can't serve it, it's planned again as an edit is, with whoever withdrew counted under
+  their new profile. They then get `changed`. Someone who has left or lost the role never comes back.
 - A booking can still be repaired in its first minute, as it can still be made or edited then.
 - A booking that hasn't ended is called off if it can't be repaired, if someone with a turn to
   finish drops out once it has begun, or if its organizer loses their role. Its whole team is freed,

@@ -96,9 +96,10 @@ changes nothing. Of these refusals, the first that applies is given:
 ## Stand-ins and notices
 
 An interpreter drops out by withdrawing, deleting their account or losing the role. A booking that
-hasn't begun then gets a stand-in for exactly their part, or else is planned again at the same time.
-If neither works, or it has begun, it's called off. For a deleted account, that happens just after
-the reply.
+hasn't begun then gets a stand-in for exactly their part, or else is planned again at the same time
+from the others. Failing that, someone who withdrew can be given a part that fits their new profile.
+If none of that works, or it has begun, it's called off. For a deleted account, that happens just
+after the reply.
 
 Once a meeting has begun, its interpreters need only be available from the current minute on. Whoever
 has finished their last turn may save any profile or leave, and the booking stays as it is. If their
@@ -142,7 +143,7 @@ no change can make it otherwise:
 - Only its organizer changes or books a meeting. Its team or an administrator can call it off, or
   cause a repair.
 - Such a repair is of a booking that hasn't begun. It keeps the time, and leaves out the interpreter
-  who dropped out.
+  who dropped out, unless they have a profile whose limit or directions don't allow their old part.
 - Only an administrator gives a role. Only its owner writes a profile, though an administrator can
   remove one.
 - No meeting is added or edited so that two of its participants have the same name. One that an
@@ -220,8 +221,9 @@ that write is only tested, by comparing two servers whose participants differ.
   team can still serve. The same diary checks that.
 - That a meeting may run over exactly when its team can stay on, how its turns carry on, the order of
   the refusals, and that a refusal changes nothing and makes no notice. The diary checks those too.
-- That a booking isn't called off while the others who are free can serve it, and that each member
-  gets just the notices that are due. The diary checks both, after every step.
+- That a booking which is called off before it begins can't be booked again at once, that a repair
+  keeps whoever withdrew only as a last resort, and that each member gets just the notices that are
+  due. The diary checks those after every step.
 - That 5,000 bookings can be repaired or called off at once, and that joining an interpreter's
   windows loses none of their time and leaves no two that touch.
 - That a repair or a new end is saved with its notices or not at all, through crashes and disk faults.

@@ -3,6 +3,7 @@ import server/http
 import ./access
 import ./calendar { Minute }
 import ./notices
+import ./plans
 import ./scheduling
 import ./stand_ins
 import ./state { Booking, MeetingKey, State }
@@ -14,11 +15,12 @@ import ./valid
 pub const many_bookings = http.Options { cpu: 10s, time_limit: 10m, memory: 1 << 30 }
 pub const max_change_bytes = 256 << 20
 
-// Takes the interpreter out of these bookings of theirs, and calls off those that can't be
-// repaired. They're a break apart, so no repair takes anyone whom another needs.
+// Repairs these bookings of the interpreter's, and calls off those that can't be repaired.
+// They're a break apart, so no repair takes anyone whom another needs.
 pub fn drop_out(edit state: State, leaver: Str, keys: [MeetingKey], now: Minute) {
   // Rule 15: nobody is taken out of a booking that they could stay in.
   proved require every key in keys { not valid.can_see_through(state, leaver, key, now) }
+  proved require keys.all_distinct(key => key)
 
   claim identical(state, State { ..old state, bookings: state.bookings, notices: state.notices })
   claim has_dropped_out(old state, state, leaver, keys, now)
@@ -89,16 +91,21 @@ spec fn is_sound(
 ) -> Bool {
   saved.span == held.span
     and not saved.is_called_off
-    and not saved.plan.books(leaver)
+    and (if saved.plan.books(leaver) {
+      state.profiles.row(leaver) is some(profile)
+        and not plans.can_work(held.plan, profile.interpreter(leaver))
+    })
     and (if valid.serves_meeting(state, key, held.plan) {
       valid.serves_meeting(state, key, saved.plan)
     })
     and every id: Text {
       if saved.plan.books(id) {
         (if state.stopped.row(id) is some(minute) { minute + 15 <= saved.span.start })
-          and if not held.plan.books(id) or valid.fits_profile(state, id, held, held.span.start) {
-            valid.fits_profile(state, id, saved, held.span.start)
-          }
+          and if id == leaver
+              or not held.plan.books(id)
+              or valid.fits_profile(state, id, held, held.span.start) {
+                valid.fits_profile(state, id, saved, held.span.start)
+              }
       }
     }
 }
@@ -120,14 +127,22 @@ fn repair(state: State, key: MeetingKey, held: Booking, leaver: Str, now: Minute
 
   (span, team) = (held.span, held.plan.team())
   if span.start < now { return none }
-  pool = scheduling.free_interpreters(state, key, span, now).filter(who => who.id != leaver)
+  free = scheduling.free_interpreters(state, key, span, now)
+  others = free.filter(who => who.id != leaver)
 
   // The rest of the team is free, unless the clock has been set back.
-  can_stay = team.all(id => id == leaver or pool.any(who => who.id == id))
-  if can_stay and stand_ins.bring_in(held.plan, leaver, pool) is some(plan) {
+  can_stay = team.all(id => id == leaver or others.any(who => who.id == id))
+  if can_stay and stand_ins.bring_in(held.plan, leaver, others) is some(plan) {
     return Repair { booking: Booking { span, plan }, kind: :stand_in }
   }
 
-  plan = try scheduling.plan_keeping(team, access.meeting_to_repair(state, key), pool)
-  Repair { booking: Booking { span, plan }, kind: :replanned }
+  meeting = access.meeting_to_repair(state, key)
+  var plan = scheduling.plan_keeping(team, meeting, others)
+
+  // Someone who still has the time, but not the limit or the directions, may do another part.
+  if plan is none and free.any(who => who.id == leaver and not held.plan.suits(who)) {
+    plan = scheduling.plan_keeping(team, meeting, free)
+  }
+
+  Repair { booking: Booking { span, plan: try plan }, kind: :replanned }
 }

@@ -49,13 +49,17 @@ fn Booking.needs(self, interpreter: Str, now: Minute) -> Bool {
   now <= @span.start or @plan.has_turn_after(interpreter, now - @span.start)
 }
 
-// Whether this could be the repair of `earlier`, once that interpreter has dropped out.
-pub fn Booking.goes_on_without(self, interpreter: Str, earlier: Booking, now: Minute) -> Bool {
+// Whether `later` could be the repair of `earlier`, once that interpreter has dropped out. They can
+// only stay in it if their old part no longer suits their profile.
+fn State.is_repair(self, earlier: Booking, later: Booking, interpreter: Str, now: Minute) -> Bool {
   not earlier.is_called_off
-    and not @is_called_off
+    and not later.is_called_off
     and now <= earlier.span.start
-    and @span == earlier.span
-    and not @plan.team().has(interpreter)
+    and later.span == earlier.span
+    and (not later.plan.team().has(interpreter)
+      or false == @profiles.read(interpreter, profile => {
+        earlier.plan.suits(profile.interpreter(interpreter))
+      }))
 }
 
 // Whether the change just carries a booking that hasn't ended on to a later end.
@@ -169,6 +173,8 @@ pub fn State.upcoming(self, interpreter: Str, now: Moment) -> List<MeetingKey> {
     result.has(key) == (@held(interpreter, key) is some(span) and span.end > now.seconds() / 60)
   }
 
+  claim result.all_distinct(key => key)
+
   minute = calendar.minute_at(now)
   var keys = List<MeetingKey>()
   for year in year_of(minute)..last_year + 1 {
@@ -176,6 +182,8 @@ pub fn State.upcoming(self, interpreter: Str, now: Moment) -> List<MeetingKey> {
       keys.has(key)
         == (@held(interpreter, key) is some(span) and year_of(minute) <= year_of(span.end) < year)
     }
+
+    invariant keys.all_distinct(key => key)
 
     keys += @ending_in(interpreter, year)
   }
@@ -187,6 +195,8 @@ fn State.ending_in(self, interpreter: Str, year: Int) -> List<MeetingKey> {
   claim every key: MeetingKey {
     result.has(key) == (@held(interpreter, key) is some(span) and year_of(span.end) == year)
   }
+
+  claim result.all_distinct(key => key)
 
   @bookings.all_with_key(it => it.year, (interpreter, year)).keys()
 }
@@ -305,6 +315,7 @@ pub fn State.can_keep(
 // The bookings that still need the interpreter and don't fit their profile, or all that still need
 // them if they have none.
 pub fn State.conflicts(self, interpreter: Str, now: Moment) -> List<MeetingKey> {
+  claim result.all_distinct(key => key)
   claim every key in result { @held(interpreter, key) is not none }
   claim every key in result {
     not valid.can_see_through(self, interpreter, key, now.seconds() / 60)
@@ -462,7 +473,7 @@ pub State is saved_state.Stored {
 
       earlier.plan.team().any(id => {
         (id == tx.user_id or (tx.role >= admin_role and not profiles.has(id)))
-          and later.goes_on_without(id, earlier, calendar.minute_at(tx.now))
+          and after.is_repair(earlier, later, id, calendar.minute_at(tx.now))
       })
     })
 

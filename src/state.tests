@@ -227,6 +227,20 @@ test "a booking is repaired only for whoever drops out, at its own time and befo
   expect (tx.broken_rule is none) == ["withdrawn", "role taken"].has(way)
 }
 
+test "a repair can keep whoever withdrew only if their old part no longer suits them" {
+  var before = example()
+  before.profiles.put("eva", ida)
+  limit = each(59, 60)
+  var after = copy before, tx = saved_state.fake_tx("ida", Moment.epoch())
+  after.profiles.put("ida", Profile { ..ida, max_turn_minutes: limit })
+  held = booking_at(100)
+  crews = held.plan.crews + held.plan.handed_over("ida", "eva").crews
+  plan = Plan { ..held.plan, crews, turn_minutes: 30 }
+  after.bookings.put(("ann", "0"), Booking { ..held, plan })
+  saved_state.run_rules(before, after, edit tx)
+  expect (tx.broken_rule is none) == (limit == 59)
+}
+
 test "an interpreter can't leave a booking behind" {
   expect not is_allowed("ida", state => state.profiles.remove("ida"))
   expect is_allowed("ida", state => state.remove_interpreter("ida", Moment.epoch()))
