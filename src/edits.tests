@@ -1,8 +1,8 @@
 // What an edit of a meeting does to its booking.
 import server/scenarios { TestClient, move_clock }
 import ./clients {
-  at, book_at, meeting_json, new_interpreter, new_meeting, new_organizer, team_of, urs_and_zoe,
-  with_server,
+  at, book_at, booked_at, end_at, kinds_for, meeting_json, new_interpreter, new_meeting,
+  new_organizer, profile_json, team_of, urs_and_zoe, with_server, withdraw,
 }
 
 with scenarios
@@ -95,5 +95,59 @@ test "once a meeting has begun, its length and its languages can't be edited" {
     ] {
       expect ann.put(meeting, body).text_at("error") == "in_the_past"
     }
+  })
+}
+
+fn agenda_of(interpreter: TestClient) -> Text { interpreter.get("/interpreter/bookings").body }
+
+test "an edit that needs the same channels leaves a stand-in's turn and their partner's alone" {
+  with_server(() => {
+    ida = new_interpreter("ida", "de>fr fr>de", 30)
+    jon = new_interpreter("jon", "de>fr fr>de", 30)
+    ann = new_organizer("ann")
+    (meeting, kim) = (booked_at(ann, "09:00"), new_interpreter("kim", "de>fr fr>de", 30))
+    withdraw(ida)
+    for (member, start) in [(kim, "09:00"), (jon, "09:30")] {
+      expect member.get("/interpreter/bookings").text_at("bookings.0.turns.0.start") == at(start)
+    }
+
+    // It can still be edited in its first minute.
+    move_clock(each(0h, 24h))
+    agendas = [kim, jon].map(member => agenda_of(member))
+    bilingual = `{"name":"Eva","speaks":["de"],"understands":["fr"]}`
+    for people in ["[{zoe},{urs}]", "[{zoe},{urs},{bilingual}]"] {
+      edited = ann.put(meeting, meeting_json(60, people))
+      expect [kim, jon].map(member => agenda_of(member)) == agendas
+      expect edited.json_at("booking.speakers.0") == `{"name":"Zoé","language":"fr"}`
+      for member in [kim, jon] { expect kinds_for(member) == ["booked"] }
+      expect kinds_for(ann) == ["stand_in"] and kinds_for(ida) == ["released", "booked"]
+    }
+
+    listener = `{"name":"Zoé","speaks":[],"understands":["fr"]}`
+    edited = ann.put(meeting, meeting_json(60, "[{listener},{urs},{bilingual}]"))
+    expect team_of(edited) == ["jon", "kim"] and edited.int_at("booking.crews.size") == 2
+    for crew in 0..2 {
+      channels = "booking.crews.{crew}.channels"
+      expect edited.int_at("{channels}.size") == 1 and edited.text_at("{channels}.0.from") == "de"
+      expect edited.text_at("{channels}.0.to") == "fr"
+      expect edited.json_at("{channels}.0.listeners") == `["Zoé"]`
+    }
+  })
+}
+
+test "an edit keeps turns that ran over, and a team that one of them could now replace" {
+  with_server(() => {
+    pair = ["ida", "jon"].map(name => new_interpreter(name, "de>fr fr>de", 30))
+    ann = new_organizer("ann")
+    meeting = booked_at(ann, "09:00", 40)
+    longer = end_at(ann, meeting, at("10:00"))
+    if each(false, true) {
+      expect pair[0].put("/interpreter", profile_json("ida", "de>fr fr>de", 90)).status() == 200
+    }
+
+    edited = ann.put(meeting, meeting_json(60, "[{urs},{zoe},{eva}]"))
+    expect edited.json_at("booking.turns") == longer.json_at("turns")
+    expect edited.json_at("booking.crews.0.channels.1.listeners") == `["Urs","Eva"]`
+    for member in pair { expect kinds_for(member) == ["changed", "booked"] }
   })
 }
