@@ -10,7 +10,8 @@ import ./clients {
   profile_json, with_server,
 }
 import ./examples { pool_of, room }
-import ./languages { Participant }
+import ./languages { Direction, Participant }
+import ./model
 import ./planner
 import ./plans { Interpreter }
 import ./readback { SentAgenda, SentPlan, minute }
@@ -84,11 +85,21 @@ fn Diary.can_book(self, page: Page, from: Int) -> Bool {
   from >= @now and @can_staff(page, from, @workers)
 }
 
+fn crews_of(plan: SentPlan) -> List<plans.Crew> {
+  if plan.crews.is_empty() { return [[]] }
+  plan.crews.map(crew => crew.channels.map(one => plans.Channel {
+    floor: one.floor,
+    direction: Direction { from: one.from, to: one.to },
+    interpreter: one.interpreter,
+  }))
+}
+
 // Checks a plan that has just been confirmed against rules 1 to 5, and writes it down.
 fn Diary.enter(edit self, which: Size, take page: Page, from: Int, sent: Str) {
   plan = json.decode<SentPlan>(sent)
   expect minute(plan.start) == from
   readback.check_listeners(plan, page.people, page.minutes)
+  expect model.are_just_enough(crews_of(plan), page.people)
   for worker in @workers {
     part = readback.part_of(plan, worker.name) else continue
     expect @is_free(worker, page, from) and readback.can_work(part, worker.offer)
@@ -143,10 +154,13 @@ fn Diary.edit_meeting(edit self, which: Size, people: [Participant], minutes: In
     expect saved.status() == if fits { 200 } else { 409 }
     if not fits { return }
 
-    // While its team can serve it, nobody else is booked. Otherwise it's planned like any other.
+    // Channels that are just enough stay as they are. While its team can serve it, nobody else is
+    // booked. Otherwise it's planned like any other.
+    plan = json.decode<SentPlan>(saved.json_at("booking"))
     team = @workers.filter(worker => is_in(held, worker))
-    if @can_staff(page, from, team) {
-      plan = json.decode<SentPlan>(saved.json_at("booking"))
+    if minutes == earlier.minutes and model.are_just_enough(crews_of(held), people) {
+      expect crews_of(plan) == crews_of(held) and plan.turns == held.turns
+    } else if @can_staff(page, from, team) {
       expect plan.team.all(member => held.team.has(member))
     } else {
       expect saved.json_at("booking")
@@ -180,6 +194,17 @@ fn Diary.draw_edit(edit self, which: Size, edit rng: random.Rng) {
     2 => @edit_meeting(which, people, page.minutes)
     else => @edit_meeting(which, people, minutes)
   }
+}
+
+// Keeps the length, swaps the first two people, and may add a third.
+fn Diary.draw_guest(edit self, which: Size, edit rng: random.Rng) {
+  page = copy @pages[which]
+  guests = room(["de", "fr", "/fr", "de/fr", "fr de", "/it", "/it fr", "it de"])
+  var people = page.people[..2].reversed()
+  if rng.below(3) > 0 { people.push(guests[rng.below(guests.size)]) }
+  for i in 0..people.size { people[i].name = "P{i}" }
+
+  @edit_meeting(which, people, page.minutes)
 }
 
 // The plan with its turns carried on, a minute at a time.
@@ -585,6 +610,28 @@ test "the server agrees with the diary as interpreters offer less and less" (see
         0..=4 => diary.offer_less(who, edit rng)
         5 => diary.edit_profile(who, edit rng, withdraw: true)
         else => diary.book(rng.below(diary.pages.size), diary.now + 5 * rng.below(24))
+      }
+
+      diary.compare(earlier)
+    }
+  })
+}
+
+// Stand-ins, new ends and new profiles leave plans that wouldn't be drawn that way again.
+test "the server agrees with the diary as guests come and go" (seed: Int) with scenarios {
+  set_time_limit(5m)
+  with_server(() => {
+    var rng = random.new(seed), diary = Diary()
+    diary.edit_meeting(0, room(rooms[0]), 61 + rng.below(40))
+    diary.book_all(minutes_apart: 60)
+    for _ in 0..40 {
+      earlier = copy diary.pages
+      (which, who) = (rng.below(diary.pages.size), rng.below(diary.workers.size))
+      match rng.below(10) {
+        0..=5 => diary.draw_guest(which, edit rng)
+        6 => diary.run_over(which, draw_more_minutes(edit rng))
+        7..=8 => diary.edit_profile(who, edit rng, rng.below(2) == 0)
+        else => diary.book(which, diary.now + 5 * rng.below(24))
       }
 
       diary.compare(earlier)

@@ -3,7 +3,7 @@ import random
 import ./examples { pool_of, room }
 import ./languages { Direction, Language, Participant }
 import ./planner
-import ./plans { Interpreter, MeetingMinutes, Plan }
+import ./plans { Crew, Interpreter, MeetingMinutes, Plan }
 
 data Case { minutes: MeetingMinutes, people: List<Participant>, pool: List<Interpreter> }
 
@@ -117,14 +117,40 @@ fn check_turns(case: Case, plan: Plan) {
   expect (lengths.size - 1) * limit < case.minutes
 }
 
+fn relayed_by(crew: Crew, floor: Language, people: [Participant]) -> Int {
+  relayed(people, floor, crew.filter(one => one.floor == floor).map(one => one.direction))
+}
+
+// Each speaker has a language that every crew carries to the whole room.
+fn are_enough(crews: [Crew], people: [Participant]) -> Bool {
+  people.all(
+    p => p.speaks.is_empty() or p.speaks.any(floor => {
+      crews.all(crew => relayed_by(crew, floor, people) < unreached)
+    })
+  )
+}
+
+// The channels are enough, and without any one of them they wouldn't be, or someone who listens
+// directly would need a relay.
+pub fn are_just_enough(crews: [Crew], people: [Participant]) -> Bool {
+  for i, crew in crews {
+    for j, channel in crew {
+      var rest = copy crews
+      _ = rest[i].remove(j)
+      needs_relay = relayed_by(crew, channel.floor, people)
+        < relayed_by(rest[i], channel.floor, people)
+        < unreached
+      if are_enough(rest, people) and not needs_relay { return false }
+    }
+  }
+
+  are_enough(crews, people)
+}
+
 // The plan's relayed listeners, with each floor counted by its worse crew.
 fn cost_of(plan: Plan, people: [Participant]) -> Int {
   Language.all.filter(floor => plan.spoken.has(floor)).sum(floor => {
-    by_crew = plan.crews.map(crew => {
-      relayed(people, floor, crew.filter(one => one.floor == floor).map(one => one.direction))
-    })
-
-    by_crew.max() else panic("there's a crew")
+    plan.crews.map(crew => relayed_by(crew, floor, people)).max() else panic("there's a crew")
   })
 }
 
@@ -138,6 +164,7 @@ fn compare(case: Case) -> Verdict? {
   expect (planned is none) == (least == unreached)
   plan = try planned
   check_turns(case, plan)
+  expect are_just_enough(plan.crews, case.people)
 
   var team = 0
   for i, who in case.pool {
