@@ -29,6 +29,8 @@ None.
 14. If I'm refused more time, my meeting and its booking are as they were, and nobody gets a notice.
 15. My meeting is never called off over availability that has passed, or because an interpreter
     drops out after their last turn.
+16. An edit that keeps the length changes nobody's turns or channels while all of those channels are
+    needed and are enough.
 
 ## Other rules
 - Anyone can make an account, which can do nothing until an administrator makes it an organizer or
@@ -78,6 +80,11 @@ None.
 - An edit of just the title or participants' names keeps the whole booking, even once the meeting
   has begun or ended. Each participant's languages have to stay as they were listed, at the same
   place in the list.
+- An edit that keeps the length keeps every channel and turn, with no notice, if they serve the new
+  list and none could be dropped, even if a new plan would need fewer people. The speakers' languages
+  and the listeners follow the new list.
+- A channel could be dropped if everyone would still be served, if need be with a speaker using
+  another of their languages. One that spares a listener a relay is needed.
 - Any other edit of a booked meeting plans it again at the same start, from those of its team who
   are free, even if others would need fewer people or no relay. Whoever is then spare is let go. If
   they can't serve it, it's planned from everyone who's free, or else the edit is refused.

@@ -48,6 +48,7 @@ The last two calls answer:
 A *channel* is what one interpreter does while a participant speaks its `floor` language. If `from`
 is another language, it's the second half of a relay. A meeting that's longer than an interpreter's
 limit has two *crews*, which take `turns`. Whoever's limit covers the whole meeting may be in both.
+An edit that keeps the length leaves the channels and turns alone, while all are needed and enough.
 
 ## Routes
 
@@ -157,9 +158,9 @@ no change can make it otherwise:
 The store also checks both of these lists at each change, and tests show that it refuses a bad one.
 
 **Checked each time, and not proved:**
-- The search for a team. Its plan goes through a proved check, and the request fails if it doesn't
-  pass. The proofs above rest on that check, so they don't say that a meeting which needs
-  interpreters is ever accepted. Tests do.
+- The search for a team. Its plan goes through a proved check, as does one that an edit keeps, and
+  the request fails if it doesn't pass. The proofs above rest on that check, so they don't say that
+  a meeting which needs interpreters is ever accepted. Tests do.
 - An organizer has at most 5,000 meetings.
 - A notice never alters, and stays until it's too old or its member leaves.
 
@@ -217,8 +218,9 @@ that write is only tested, by comparing two servers whose participants differ.
 - That a booking or an edit is accepted exactly when a team is free, and that the possible times
   agree. A plain diary checks that for two organizers and four interpreters, and reads the rules
   back from the replies.
-- That an edit of names keeps the booking, and that no edit brings in a new interpreter while the
-  team can still serve. The same diary checks that.
+- That an edit of names keeps the booking, that one of the same length keeps the channels and turns
+  exactly when all are needed and are enough, and that no edit brings in a new interpreter while the
+  team can still serve. The same diary checks that, and a model tries dropping each channel.
 - That a meeting may run over exactly when its team can stay on, how its turns carry on, the order of
   the refusals, and that a refusal changes nothing and makes no notice. The diary checks those too.
 - That a booking which is called off before it begins can't be booked again at once, that a repair

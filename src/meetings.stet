@@ -131,10 +131,10 @@ fn update(caller: SignedIn<Text>, request: Request, id: Str, form: MeetingForm) 
     (key, earlier, meeting) = (organizer.key(id), organizer.meeting(state, id), form.meeting())
     state.meetings.put(key, Private(organizer.id(), meeting))
 
-    // A booked meeting keeps its start, and its team if they can serve it. If no team fits it any
+    // A booked meeting keeps its start, and as much of its plan as it can. If no team fits it any
     // more, the whole edit is refused.
     if needs_new_plan(earlier, meeting) and state.live_booking(key) is some(held) {
-      _ = scheduling.book(edit state, key, meeting, held.span.start, tx.now, held.plan.team())
+      _ = scheduling.book(edit state, key, meeting, held.span.start, tx.now, held.plan)
     }
 
     http.json_of(200, view(state, key, meeting))

@@ -206,6 +206,42 @@ test "in 2,000 small cases, no team is larger than it has to be" {
   expect relays >= 100
 }
 
+// Someone leaves, joins or learns a language, or nobody does. The order is always drawn again.
+fn draw_edit(edit rng: random.Rng, take people: List<Participant>) -> List<Participant> {
+  at = rng.below(people.size)
+  language = Language.all[rng.below(4)]
+  match rng.below(5) {
+    0 => _ = people.remove(at)
+    1 => people.push(draw_case(edit rng).people[0])
+    2 => people[at].understands.push_unique(language)
+    3 => people[at].speaks.push_unique(language)
+    else => {}
+  }
+
+  rng.shuffle(edit people)
+  people
+}
+
+test "a plan is kept for other participants exactly when its channels are just enough" (seed: Int) {
+  set_time_limit(120s)
+  var rng = random.new(seed)
+  for _ in 0..40 {
+    case = if rng.below(8) == 0 { draw_large_case(edit rng) } else { draw_case(edit rng) }
+    plan = planner.plan(case.people, case.minutes, case.pool) else continue
+    people = draw_edit(edit rng, case.people)
+    kept = planner.keep(plan, people, case.pool)
+    expect (kept is not none) == are_just_enough(plan.crews, people)
+
+    // Each speaker has their first language that needs nobody, or else the first that's carried.
+    spoken = people.map(p => {
+      p.speaks.first_where(floor => relayed(people, floor, []) == 0)
+        else p.speaks.first_where(floor => relayed_by(plan.crews[0], floor, people) < unreached)
+    })
+
+    expect kept is none or kept == Plan { ..plan, spoken }
+  }
+}
+
 // The first three can't be divided into two crews that each carry all three floors directly, so one
 // floor needs the relay. Drawn cases hardly ever have that.
 test "of the floors that could take the relay, it goes to the one with the fewest listeners" {

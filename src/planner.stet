@@ -19,9 +19,46 @@ pub fn plan(people: [Participant], minutes: MeetingMinutes, pool: [Interpreter])
     try best_plan(people, minutes, pool)
   }
 
-  is_staffed = made.team().all(id => pool.any(who => who.id == id and made.suits(who)))
-  if not (made.serves(people) and is_staffed) { panic("the search made a plan that breaks a rule") }
+  if not (made.serves(people) and is_staffed(made, pool)) {
+    panic("the search made a plan that breaks a rule")
+  }
+
   made
+}
+
+// The same channels and turns for a new list of participants. Returns none if they aren't enough,
+// if one of them could be dropped, or if the pool lacks one of their interpreters.
+pub fn keep(earlier: Plan, people: [Participant], pool: [Interpreter]) -> Plan? {
+  claim if result is some(made) {
+    made == Plan { ..earlier, spoken: made.spoken } and is_sound(made, people, pool)
+  }
+
+  is_just_enough =
+    demands(people).any(demand => earlier.crews.all(crew => meets_exactly(crew, demand)))
+  if not is_just_enough { return none }
+
+  floors = earlier.crews[0].map(channel => channel.floor)
+  made = Plan { ..earlier, spoken: choose_spoken(people, floors) }
+  if not made.serves(people) { panic("channels that meet a demand serve everyone") }
+  if is_staffed(made, pool) { made } else { none }
+}
+
+// The crew has one of the routings for each of the demand's floors, and nothing else.
+fn meets_exactly(crew: [Channel], demand: Demand) -> Bool {
+  var used = 0
+  for options in demand {
+    routing = options.first_where(option => option.directions.all(direction => {
+      crew.any(channel => channel.floor == option.floor and channel.direction == direction)
+    }))
+
+    used += (routing else return false).directions.size
+  }
+
+  used == crew.size
+}
+
+fn is_staffed(made: Plan, pool: [Interpreter]) -> Bool {
+  made.team().all(id => pool.any(who => who.id == id and made.suits(who)))
 }
 
 spec fn is_sound(made: Plan, people: [Participant], pool: [Interpreter]) -> Bool {

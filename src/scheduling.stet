@@ -8,15 +8,15 @@ import ./times { Offer }
 import ./valid
 
 // Fails with 409 if the start has passed, or no team is free then. A booking that the meeting
-// already has isn't in the way, so it can be moved by a few minutes. If those of `team` who are
-// free can serve the meeting, nobody else is considered.
+// already has isn't in the way, so it can be moved by a few minutes. For an edit, `earlier` is the
+// plan that's booked.
 pub fn propose(
   state: State,
   key: MeetingKey,
   meeting: Meeting,
   start: Minute,
   now: Moment,
-  team: [Text] = [],
+  earlier: Plan? = none,
 ) -> Booking {
   claim if succeeds {
     result.span.start == start and not result.is_called_off and valid.serves(result.plan, meeting)
@@ -44,12 +44,23 @@ pub fn propose(
 
   span = Span { start, end: start + meeting.minutes }
   pool = free_interpreters(state, key, span, calendar.minute_at(now))
-  plan = plan_keeping(team, meeting, pool) else fail error.conflict(
+  plan = choose_plan(earlier, meeting, pool) else fail error.conflict(
     "The interpreters who are free then can't cover this meeting.",
     code: "no_team",
   )
 
   Booking { span, plan }
+}
+
+// An edit keeps the channels and turns if it can, and failing that the team.
+fn choose_plan(earlier: Plan?, meeting: Meeting, pool: [Interpreter]) -> Plan? {
+  held = earlier else return planner.plan(meeting.participants, meeting.minutes, pool)
+  if held.minutes == meeting.minutes
+      and planner.keep(held, meeting.participants, pool) is some(kept) {
+    return kept
+  }
+
+  plan_keeping(held.team(), meeting, pool)
 }
 
 // Plans from those of the pool who are in `team`, or else from all of it.
@@ -77,9 +88,9 @@ pub fn book(
   meeting: Meeting,
   start: Minute,
   now: Moment,
-  team: [Text] = [],
+  earlier: Plan? = none,
 ) -> Booking {
-  booking = propose(state, key, meeting, start, now, team)
+  booking = propose(state, key, meeting, start, now, earlier)
   state.bookings.put(key, booking)
   booking
 }
