@@ -1,7 +1,7 @@
 import server/scenarios { TestClient, becomes_true, day, move_clock }
 import ./clients {
-  at, book_at, give_roles, meeting_json, new_interpreter, new_meeting, new_organizer, profile_json,
-  team_of, with_server,
+  at, book_at, booked_at, give_roles, meeting_json, new_interpreter, new_meeting, new_organizer,
+  profile_json, team_of, with_server,
 }
 
 with scenarios
@@ -267,5 +267,28 @@ test "an hour goes to the two with the longest limits, and the next to those who
     _ = new_interpreter("jon", "de>fr fr>de", 20)
     expect book_at(ann, second, at("09:00")).int_at("turns.size") == 12
     expect team_of(ann.get(second)) == ["ida", "jon"]
+  })
+}
+
+test "of two equal interpreters who are free, the same one gets a large meeting and a small one" {
+  with_server(() => {
+    for name in ["ida", "jon"] { _ = new_interpreter(name, "fr>it rm>fr rm>it", 60) }
+    for (name, directions) in [
+      ("kim", "fr>de rm>de"),
+      ("lea", "fr>rm"),
+      ("max", "it>de"),
+      ("nia", "it>rm rm>de"),
+    ] {
+      _ = new_interpreter(name, directions, 30)
+    }
+
+    ann = new_organizer("ann")
+    urs = `{"name":"Urs","speaks":[],"understands":["de"]}`
+    (zoe, gian) = (`{"name":"Zoe","speaks":["fr"]}`, `{"name":"Gian","speaks":["rm"]}`)
+    large = booked_at(ann, "09:00", 60, "[{urs},{zoe},{gian}]")
+    bilingual = `{"name":"Gian","speaks":["rm"],"understands":["fr"]}`
+    small = booked_at(ann, "14:00", 60, "[{zoe},{bilingual}]")
+    expect team_of(ann.get(small)) == ["ida"]
+    expect team_of(ann.get(large)) == ["ida", "kim", "lea", "max", "nia"]
   })
 }
