@@ -1,6 +1,6 @@
 // Makes a meeting's plan, from its participants and the interpreters who are free.
 import ./crews { Candidate, Demand, Seat }
-import ./languages { Language, Participant }
+import ./languages { Direction, Language, Participant }
 import ./plans { Channel, Crews, Interpreter, MeetingMinutes, Plan }
 import ./routings
 import ./teams { Team }
@@ -9,6 +9,7 @@ import ./teams { Team }
 pub fn plan(people: [Participant], minutes: MeetingMinutes, pool: [Interpreter]) -> Plan? {
   claim if result is some(made) { made.minutes == minutes and is_sound(made, people, pool) }
   claim if result is some(made) { passes_over_nobody(made, pool) }
+  claim if result is some(made) { takes_equals_in_order(made, pool) }
   claim if languages.understand_each_other(people) {
     result is some(made) and every crew in made.crews { crew.is_empty() }
   }
@@ -87,6 +88,19 @@ spec fn passes_over_nobody(made: Plan, pool: [Interpreter]) -> Bool {
           any channel in crew {
             channel.interpreter == member.id and not colleague.directions.has(channel.direction)
           }
+        }
+      }
+    }
+  }
+}
+
+// Of two with the same limit and directions, the later in the pool is never booked alone.
+spec fn takes_equals_in_order(made: Plan, pool: [Interpreter]) -> Bool {
+  every i, member in pool {
+    every colleague in pool[..i] {
+      if made.books(member.id) and not made.books(colleague.id) {
+        member.max_turn_minutes != colleague.max_turn_minutes or any direction: Direction {
+          member.directions.has(direction) != colleague.directions.has(direction)
         }
       }
     }

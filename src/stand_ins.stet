@@ -57,6 +57,14 @@ fn choose(plan: Plan, leaver: Str, pool: [Interpreter]) -> Interpreter? {
     }
   }
 
+  claim if result is some(chosen) {
+    any i, who in pool {
+      who == chosen and every earlier in pool[..i] {
+        if can_stand_in(plan, leaver, earlier) { earlier.max_turn_minutes < who.max_turn_minutes }
+      }
+    }
+  }
+
   team = plan.team()
   able = pool.filter(who => not team.has(who.id) and plan.suits(Interpreter { ..who, id: leaver }))
   able.max_by(who => who.max_turn_minutes)
