@@ -57,8 +57,8 @@ None.
 - The two crews take turns of the same length, apart from a shorter last one. In a new plan, they're
   as few as the team's shortest limit allows.
 - Participants have no calendars. The organizer chooses the window to search.
-- Work isn't spread evenly. Of two equal interpreters, the same one is chosen whenever they're free,
-  unless an edit keeps the other.
+- Work isn't spread evenly. Of two interpreters with the same limit and directions, the same one is
+  chosen whenever they're free, unless an edit or a repair keeps the other.
 - A meeting can't be booked to start before the current minute.
 - An interpreter gets 15 minutes between two meetings.
 - A meeting that has begun counts as worked, even if it's only running late. If its booking is

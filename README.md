@@ -193,9 +193,11 @@ that write is only tested, by comparing two servers whose participants differ.
   colleague who has a longer limit and offers all that's asked of them. That holds among those it
   may choose from, and finding them is only tested. An edit or a repair tries the booked team first,
   and running over keeps it, so those can leave out such a colleague who is free.
-- If anyone who was found to be free can stand in, the search picks one with the longest limit, and
-  no colleague's turns or channels change. That a repair tries this first, and finds everyone who is
-  free, is only tested.
+- Of two who have the same limit and directions, a new plan never books the later without the
+  earlier, among those it may choose from. That they're always listed in one order is only tested.
+- If anyone who was found to be free can stand in, the search picks the first with the longest
+  limit, and no colleague's turns or channels change. That a repair tries this first, and finds
+  everyone who is free, is only tested.
 - Withdrawing, leaving or losing the interpreter's role never takes anyone out of a booking after
   their last turn. Nor does it if their directions and limit fit their part, and one of their saved
   windows covers what's left of the meeting, unless another booking of theirs is too close.

@@ -126,16 +126,17 @@ pub fn demands(people: [Participant]) -> List<Demand> {
 }
 
 // The search only knows whether a limit covers the meeting, so longer limits are brought in
-// afterward. A newcomer may make someone spare, so that team is planned again. This ends, since
-// each round's team is smaller, or has longer limits.
+// afterward, as is the first of two equals. A newcomer may make someone spare, so that team is
+// planned again. This ends, since each round's team is smaller, has longer limits or comes earlier.
 fn best_plan(people: [Participant], minutes: MeetingMinutes, pool: [Interpreter]) -> Plan? {
   claim if result is some(made) { made.minutes == minutes and passes_over_nobody(made, pool) }
+  claim if result is some(made) { takes_equals_in_order(made, pool) }
 
   choices = demands(people)
   var made = write_plan(try best_team(choices, minutes, pool), people, minutes, pool)
-  while with_longer_limits(made, pool) is some(longer) {
-    team = best_team(choices, minutes, longer) else panic("they can take the same seats")
-    made = write_plan(team, people, minutes, longer)
+  while preferred_team(made, pool) is some(preferred) {
+    team = best_team(choices, minutes, preferred) else panic("they can take the same seats")
+    made = write_plan(team, people, minutes, preferred)
   }
 
   made
@@ -143,8 +144,10 @@ fn best_plan(people: [Participant], minutes: MeetingMinutes, pool: [Interpreter]
 
 // The plan's team, with a colleague in place of each member who should give way to one, or none if
 // nobody should. The shortest limit sets the turns, so it gets the first choice.
-fn with_longer_limits(made: Plan, pool: [Interpreter]) -> List<Interpreter>? {
-  claim if result is none { passes_over_nobody(made, pool) }
+fn preferred_team(made: Plan, pool: [Interpreter]) -> List<Interpreter>? {
+  claim if result is none {
+    passes_over_nobody(made, pool) and takes_equals_in_order(made, pool)
+  }
 
   booked = made.team()
   var team = List<Interpreter>(), others = pool.filter(who => not booked.has(who.id))
@@ -166,7 +169,12 @@ fn with_longer_limits(made: Plan, pool: [Interpreter]) -> List<Interpreter>? {
     }
   }
 
-  if is_changed { earliest_equals(team, pool) } else { none }
+  skips_an_equal = any i, member in pool {
+    booked.has(member.id)
+      and pool[..i].any(who => are_equal(who, member) and not booked.has(who.id))
+  }
+
+  if is_changed or skips_an_equal { earliest_equals(team, pool) } else { none }
 }
 
 fn gives_way(made: Plan, member: Interpreter, colleague: Interpreter) -> Bool {
@@ -176,7 +184,7 @@ fn gives_way(made: Plan, member: Interpreter, colleague: Interpreter) -> Bool {
     }))
 }
 
-// The team in the pool's order, with the first of any equal interpreters, as the search would have.
+// The team in the pool's order, with the first of any equal interpreters.
 fn earliest_equals(take team: List<Interpreter>, pool: [Interpreter]) -> List<Interpreter> {
   var chosen = List<Interpreter>()
   for who in pool {
