@@ -156,6 +156,9 @@ test "whoever withdraws is given a smaller part if the meeting can't go on witho
     (meeting, jon) = (booked_at(ann, "09:00"), new_interpreter("jon", both_ways, 30))
     refused = ida.put("/interpreter", profile_json("ida", both_ways, 30))
     expect refused.status() == 409 and refused.text_at("error") == "booked"
+    expect refused.text_at("message")
+      == "That doesn't fit a meeting that you're booked for. Add ?withdraw=true to save it anyway. "
+        + "The meeting is then repaired, or called off if it can't be."
 
     lower_limit(ida, 30)
     expect kinds_for(ann) == ["replanned"]
