@@ -73,7 +73,7 @@ fn save_profile(
     conflicts = state.conflicts(tx.user_id, tx.now)
     if not (conflicts.is_empty() or query.withdraw) {
       fail error.conflict(
-        "That doesn't fit a meeting that you're booked for. Add ?withdraw=true to call it off.",
+        "That doesn't fit a meeting that you're booked for. Add ?withdraw=true to save it anyway. The meeting is then repaired, or called off if it can't be.",
         code: "booked",
       )
     }
