@@ -16,8 +16,10 @@ data Inbox is Json { notices: List<Notice> }
 const meetings = 5_000
 const minutes_apart = 75
 
+pub const always = Window { start: "2000-01-01T00:00:00Z", end: "3000-01-01T00:00:00Z" }
+
 // Interpreter number `n` works out of one language.
-fn profile(n: Int, limit: Int, windows: [Window]) -> Text {
+pub fn profile(n: Int, limit: Int, windows: [Window]) -> Text {
   from = codes[n % 4]
   json.object()
     .put("name", "Interpreter {n}")
@@ -30,12 +32,11 @@ fn profile(n: Int, limit: Int, windows: [Window]) -> Text {
 pub fn add_interpreter(url: Url, boss: web.Client, n: Int, limit: Int) {
   interpreter = signed_in(url, "/join", "member{n}")
   put(boss, "/members/member{n}/roles", `{"organizer":false,"interpreter":true}`)
-  always = Window { start: "2000-01-01T00:00:00Z", end: "3000-01-01T00:00:00Z" }
   put(interpreter, "/interpreter", profile(n, limit, [always]))
 }
 
 // Ann books each of her meetings from these interpreters, each given by their number and limit. The
-// data is kept for `after_change`.
+// data is kept in the folder "booked", for `after_change`.
 pub fn book_everything(url: Url, interpreters: [(Int, Int)]) {
   server = start()
   (boss, ann) = (signed_in(url, "/login", "boss"), signed_in(url, "/join", "ann"))

@@ -29,9 +29,9 @@ fn profile(n: Int, origin: Moment) -> Text {
     .finish()
 }
 
-fn meeting(minutes: Int, letter: Str = "é") -> Text {
+fn meeting(minutes: Int, letter: Str = "é", shift: Int = 0) -> Text {
   people = List.filled_by(500, i => {
-    Participant { name: letter.repeat(98) + i.zero_pad(4), speaks: [codes[i % 4]] }
+    Participant { name: letter.repeat(98) + i.zero_pad(4), speaks: [codes[(i + shift) % 4]] }
   })
 
   json.object()
@@ -69,6 +69,10 @@ fn main() {
 
   // An edit of every name, and then two that plan the meeting again from its team.
   for minutes in [1_440, 1_439, 1_440] { put(boss, "/meetings/{long}", meeting(minutes, "ü")) }
+  check_whole_day(boss, long)
+
+  // Everyone changes language, and the same channels serve them.
+  put(boss, "/meetings/{long}", meeting(1_440, "ü", shift: 1))
   check_whole_day(boss, long)
 
   // It's cut to two turns, and then runs over by all that it can.
