@@ -1,4 +1,5 @@
 // What an interpreter's change of plans does to a meeting that has begun.
+import tasks
 import server/scenarios { TestClient, becomes_true, kill, move_clock, start }
 import ./clients {
   at, booked_at, end_at, give_roles, kinds_for, logged_in, meeting_json, never_available,
@@ -127,5 +128,35 @@ test "running over needs whoever has finished to be able to do their whole part"
     profile = profile_json("ida", directions, limit, [(at(from), at(until))])
     expect ida.put("/interpreter", profile).status() == 200
     expect end_at(ann, meeting, at("10:10")).status() == status
+  })
+}
+
+test "of running over and a finished interpreter's going home, just one succeeds" {
+  with_server(() => {
+    Shared { ann, ida, jon: _, meeting } = shared_meeting()
+    move_clock(24h + 45m)
+    statuses = simulate(only: [], () => tasks.map_index(2, i => {
+      if i == 0 { return end_at(ann, meeting, at("10:10")).status() }
+      ida.put("/interpreter", never_available).status()
+    }))
+
+    expect statuses.sorted() == [200, 409] and ann.get(meeting).text_at("status") == "booked"
+  })
+}
+
+// Her profile is deleted some time after the reply.
+test "a meeting can't run over just after someone who has finished deletes their account" {
+  with_server(() => {
+    Shared { ann, ida: _, jon: _, meeting } = shared_meeting()
+    move_clock(24h + 45m)
+    ida = logged_in("ida")
+    refused = simulate(only: [], () => {
+      expect ida.delete("/me").status() == 204
+      end_at(ann, meeting, at("10:10"))
+    })
+
+    expect becomes_true(10s, () => not ann.get(meeting).contains(`"ida"`))
+    expect ann.get(meeting).text_at("status") == "booked"
+    expect refused.status() == 409 and refused.text_at("error") == "no_team"
   })
 }
