@@ -108,6 +108,11 @@ fn run_over(caller: SignedIn<Text>, request: Request, id: Str, form: EndForm) ->
     (key, meeting) = (organizer.key(id), organizer.meeting(state, id))
     booking = scheduling.propose_end(state, key, end, calendar.minute_at(tx.now))
     if state.live_booking(key) != booking {
+      // A deleted account's profile goes a moment later, and a new turn would then call this off.
+      if booking.plan.team().any(member => tx.members.get(member) is none) {
+        fail scheduling.cannot_stay_on()
+      }
+
       longer = Meeting { ..meeting, minutes: booking.plan.minutes }
       state.meetings.put(key, Private(organizer.id(), longer))
       state.bookings.put(key, booking)

@@ -122,10 +122,14 @@ pub fn propose_end(state: State, key: MeetingKey, end: Minute, now: Minute) -> B
 
   booking = Booking { span: Span { start, end }, plan: held.plan.extended_to(end - start) }
   if not booking.plan.team().all(id => state.can_keep(id, key, booking, now)) {
-    fail error.conflict("The team can't stay on until then.", code: "no_team")
+    fail cannot_stay_on()
   }
 
   booking
+}
+
+pub fn cannot_stay_on() -> error.Error {
+  error.conflict("The team can't stay on until then.", code: "no_team")
 }
 
 pub fn free_interpreters(
