@@ -1,7 +1,8 @@
 # Notes
 
 ## Open questions about the spec
-None.
+- Could a channel "be dropped" in an edit if its listeners would then need a relay? For now it
+  counts as needed, since a relay is a last resort, and a new plan would have that channel too.
 
 ## Rules that must always hold
 1. In a booked meeting, I can understand every speaker, from start to end, through at most two
@@ -81,8 +82,8 @@ None.
   has begun or ended. Each participant's languages have to stay as they were listed, at the same
   place in the list.
 - An edit that keeps the length keeps every channel and turn, with no notice, if they serve the new
-  list and none could be dropped, even if a new plan would need fewer people. The speakers' languages
-  and the listeners follow the new list.
+  list and none could be dropped, even if a new plan would need fewer people. The speakers'
+  languages and the listeners follow the new list.
 - A channel could be dropped if everyone would still be served, if need be with a speaker using
   another of their languages. One that spares a listener a relay is needed.
 - Any other edit of a booked meeting plans it again at the same start, from those of its team who
@@ -100,8 +101,9 @@ None.
 - A stand-in is outside the team, is free, offers every direction of the part, and has a limit that
   allows the turns of that part. The longest limit wins, and of equals the same one each time.
   Nobody is then let go as spare, or gives way to a longer limit.
-- If the others can't serve it, it's planned again as an edit is, with whoever withdrew counted under
-  their new profile. They then get `changed`. Someone who has left or lost the role never comes back.
+- If the others can't serve a meeting, it's planned again as an edit is, with whoever withdrew
+  counted under their new profile. They get `changed`, and the organizer `replanned`. Someone who
+  has left or lost the role isn't brought back.
 - A booking can still be repaired in its first minute, as it can still be made or edited then.
 - A booking that hasn't ended is called off if it can't be repaired, if someone with a turn to
   finish drops out once it has begun, or if its organizer loses their role. Its whole team is freed,

@@ -102,9 +102,9 @@ from the others. Failing that, someone who withdrew can be given a part that fit
 If none of that works, or it has begun, it's called off. For a deleted account, that happens just
 after the reply.
 
-Once a meeting has begun, its interpreters need only be available from the current minute on. Whoever
-has finished their last turn may save any profile or leave, and the booking stays as it is. If their
-profile is gone, the team has their `id` with no `name`.
+Once a meeting has begun, its interpreters need only be available from the current minute on.
+Whoever has finished their last turn may save any profile or leave, and the booking stays as it is.
+If their profile is gone, the team has their `id` with no `name`.
 
 **No mail is sent, so clients have to ask** for `GET /notices`. Each notice has a `number`, the
 minute `at` which it was made, a `kind`, and the meeting's `title`, `start` and `end`. A member's
@@ -198,9 +198,10 @@ that write is only tested, by comparing two servers whose participants differ.
 - If anyone who was found to be free can stand in, the search picks the first with the longest
   limit, and no colleague's turns or channels change. That a repair tries this first, and finds
   everyone who is free, is only tested.
-- Withdrawing, leaving or losing the interpreter's role never takes anyone out of a booking after
-  their last turn. Nor does it if their directions and limit fit their part, and one of their saved
-  windows covers what's left of the meeting, unless another booking of theirs is too close.
+- An interpreter never drops out of a booking after their last turn. Nor do they while their
+  directions and limit fit their part, one of their saved windows covers what's left of the meeting,
+  and no other booking of theirs is too close. That nothing else calls a booking off, apart from its
+  organizer's losing the role, is only tested.
 - Repairing or calling off the bookings that an interpreter drops out of changes no other booking.
 - The booking that's worked out for a new end has that end, the same start, team and speakers'
   languages, and the same channels in each minute that was booked. That the route saves and shows
@@ -225,9 +226,9 @@ that write is only tested, by comparing two servers whose participants differ.
   team can still serve. The same diary checks that, and a model tries dropping each channel.
 - That a meeting may run over exactly when its team can stay on, how its turns carry on, the order of
   the refusals, and that a refusal changes nothing and makes no notice. The diary checks those too.
-- That a booking which is called off before it begins can't be booked again at once, that a repair
-  keeps whoever withdrew only as a last resort, and that each member gets just the notices that are
-  due. The diary checks those after every step.
+- That a drop-out never calls off a meeting which could be booked again at once, that a repair keeps
+  whoever withdrew only as a last resort, and that each member gets just the notices that are due.
+  The diary checks those after every step.
 - That 5,000 bookings can be repaired or called off at once, and that joining an interpreter's
   windows loses none of their time and leaves no two that touch.
 - That a repair or a new end is saved with its notices or not at all, through crashes and disk faults.
