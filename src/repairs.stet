@@ -18,7 +18,7 @@ pub const max_change_bytes = 256 << 20
 // Repairs these bookings of the interpreter's, and calls off those that can't be repaired.
 // They're a break apart, so no repair takes anyone whom another needs.
 pub fn drop_out(edit state: State, leaver: Str, keys: [MeetingKey], now: Minute) {
-  // Rule 15: nobody is taken out of a booking that they could stay in.
+  // Rule 10: nobody is taken out of a booking that they could stay in.
   proved require every key in keys { not valid.can_see_through(state, leaver, key, now) }
   proved require keys.all_distinct(key => key)
 
