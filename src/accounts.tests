@@ -1,8 +1,8 @@
 import tasks
 import server/scenarios { Reply, TestClient, anonymous, as_user, day, kill, start, wait }
 import ./clients {
-  at, book_at, give_roles, logged_in, meeting_json, new_interpreter, new_meeting, new_organizer,
-  sign_up, with_server,
+  at, book_at, booked_at, give_roles, logged_in, meeting_json, new_interpreter, new_meeting,
+  new_organizer, sign_up, team_of, with_server,
 }
 
 test "a member can only organize while an administrator lets them" with scenarios {
@@ -109,6 +109,22 @@ test "a restart doesn't bring back the administrator's first password" with scen
     expect try_login("boss", "boss password").status() == 401
     boss = as_user("boss").with_login(try_login("boss", "a better secret"))
     expect boss.put("/members/boss/roles", `{"organizer":true,"interpreter":false}`).status() == 200
+  })
+}
+
+test "starting with another ADMIN_NAME replaces an administrator who has left" with scenarios {
+  with_server(() => {
+    (_, ann) = (new_interpreter("ida", "de>fr fr>de"), new_organizer("ann"))
+    (meeting, jon) = (booked_at(ann, "09:00"), sign_up("jon"))
+    expect logged_in("boss").delete("/me").status() == 204
+    start([])
+    expect try_login("boss", "boss password").status() == 401
+
+    start(["ADMIN_NAME=chief", "ADMIN_PASSWORD=chief password"])
+    roles = `{"organizer":false,"interpreter":true}`
+    expect logged_in("chief").put("/members/jon/roles", roles).status() == 200
+    expect jon.get("/interpreter/bookings").status() == 200
+    expect ann.get(meeting).text_at("status") == "booked" and team_of(ann.get(meeting)) == ["ida"]
   })
 }
 

@@ -35,6 +35,24 @@ test "a plan names the speakers' languages, the relay, its listeners and the tur
   })
 }
 
+test "links are missing for each of a speaker's languages, and a booking closes those of one" {
+  with_server(() => {
+    (_, ann) = (new_interpreter("ida", "it>de de>rm"), new_organizer("ann"))
+    people = `[{"name":"Gian","speaks":["rm","it"]},{"name":"Urs","speaks":["de"]}]`
+    shown = ann.get(booked_at(ann, "09:00", 60, people))
+    expect shown.json_at("missing_links")
+      == `[{"from":"de","into":["it","rm"],"listeners":["Gian"]},`
+        + `{"from":"it","into":["de"],"listeners":["Urs"]},`
+        + `{"from":"rm","into":["de"],"listeners":["Urs"]}]`
+
+    expect shown.json_at("booking.speakers.0") == `{"name":"Gian","language":"it"}`
+    expect shown.json_at("booking.crews.0.channels")
+        .replace(shown.text_at("booking.team.0.id"), "ida")
+      == `[{"floor":"de","from":"de","to":"rm","interpreter":"ida","listeners":["Gian"]},`
+        + `{"floor":"it","from":"it","to":"de","interpreter":"ida","listeners":["Urs"]}]`
+  })
+}
+
 test "there's no plan for the past, or when the interpreter isn't available" {
   with_server(() => {
     _ = new_interpreter("ida", "de>fr fr>de")

@@ -151,3 +151,23 @@ test "an edit keeps turns that ran over, and a team that one of them could now r
     for member in pair { expect kinds_for(member) == ["changed", "booked"] }
   })
 }
+
+test "an edit keeps a channel for as long as it spares a listener a relay" {
+  with_server(() => {
+    (ida, jon) = (new_interpreter("ida", "de>fr"), new_interpreter("jon", "de>it"))
+    (kim, ann) = (new_interpreter("kim", "fr>rm"), new_organizer("ann"))
+    mia = `{"name":"Mia","speaks":[],"understands":["fr"]}`
+    gian = `{"name":"Gian","speaks":[],"understands":["rm"]}`
+    lia = `{"name":"Lia","speaks":[],"understands":["it","rm"]}`
+    meeting = booked_at(ann, "09:00", 60, "[{urs},{mia},{gian},{lia}]")
+    expect team_of(ann.get(meeting)) == ["ida", "jon", "kim"]
+
+    reversed = ann.put(meeting, meeting_json(60, "[{lia},{gian},{mia},{urs}]"))
+    expect team_of(reversed) == ["ida", "jon", "kim"] and kinds_for(ann).is_empty()
+    for member in [ida, jon, kim] { expect kinds_for(member) == ["booked"] }
+
+    expect team_of(ann.put(meeting, meeting_json(60, "[{gian},{mia},{urs}]"))) == ["ida", "kim"]
+    for member in [ida, kim] { expect kinds_for(member) == ["booked"] }
+    expect kinds_for(jon) == ["released", "booked"]
+  })
+}

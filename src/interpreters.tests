@@ -33,6 +33,18 @@ test "a profile that makes no sense is refused" {
   })
 }
 
+test "a profile has at most 2,000 windows" {
+  with_server(() => {
+    ida = new_interpreter("ida", "de>fr")
+    for (count, status) in [(2_000, 200), (2_001, 400)] {
+      windows =
+        List.filled_by(count, i => { ("{2030 + i}-03-04T08:00:00Z", "{2030 + i}-03-04T17:00:00Z") })
+
+      expect ida.put("/interpreter", profile_json("ida", "de>fr", 60, windows)).status() == status
+    }
+  })
+}
+
 test "only an interpreter has a profile, and it goes with the role" {
   with_server(() => {
     refused = new_organizer("ann").put("/interpreter", profile_json("ann", "de>fr"))

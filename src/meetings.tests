@@ -1,5 +1,6 @@
 import server/scenarios { anonymous }
 import ./clients { at, meeting_json, new_organizer, with_server }
+import ./examples { room }
 
 with scenarios
 
@@ -24,6 +25,20 @@ test "a meeting that makes no sense is refused" {
       meeting_json(60, `[{"name":"Urs","understands":["de"]}]`),
     ] {
       expect ann.post("/meetings", body).status() == 400
+    }
+  })
+}
+
+test "a meeting has at most 500 participants, and its title 200 bytes" {
+  with_server(() => {
+    ann = new_organizer("ann")
+    for (count, status) in [(500, 201), (501, 400)] {
+      people = json.encode(room(List.filled(count, "de"[..])))
+      expect ann.post("/meetings", meeting_json(60, people)).status() == status
+    }
+
+    for (title, status) in [("é".repeat(100), 201), ("é".repeat(100) + "e", 400)] {
+      expect ann.post("/meetings", meeting_json(60, title: title)).status() == status
     }
   })
 }

@@ -51,6 +51,24 @@ test "stand-ins take over one part, the longest limit first, until nobody is lef
   })
 }
 
+test "a booking that was called off can be canceled, and nobody is told" {
+  with_server(() => {
+    (ida, ann) = (new_interpreter("ida", both_ways), new_organizer("ann"))
+    meeting = booked_at(ann, "09:00")
+    withdraw(ida)
+    shown = ann.get(meeting)
+    expect shown.text_at("status") == "called_off" and shown.text_at("start") == at("09:00")
+    expect not shown.body.contains(`"booking"`)
+
+    for _ in 0..2 {
+      expect ann.delete("{meeting}/booking").status() == 204
+      canceled = ann.get(meeting)
+      expect canceled.text_at("status") == "open" and not canceled.body.contains(`"start"`)
+      expect kinds_for(ann) == ["called_off"] and kinds_for(ida) == ["released", "booked"]
+    }
+  })
+}
+
 test "a stand-in keeps their break and their other bookings" {
   with_server(() => {
     (ida, ann) = (new_interpreter("ida", both_ways), new_organizer("ann"))
