@@ -1,5 +1,6 @@
 // Plans and books a meeting with the interpreters who are stored.
 import error
+import ./booking_index
 import ./calendar { Minute, Span }
 import ./planner
 import ./plans { Interpreter, MeetingMinutes, Plan }
@@ -151,7 +152,11 @@ pub fn free_interpreters(
   for row in state.profiles.all() {
     (id, profile) = (row.key(), row.value())
     if span.start < state.rested_from(id, key, now) { continue }
-    if calendar.is_free(profile.availability, state.booked_near(id, span, except: key), span) {
+    if calendar.is_free(
+      profile.availability,
+      booking_index.booked_near(state, id, span, except: key),
+      span,
+    ) {
       pool.push(profile.interpreter(id))
     }
   }
@@ -174,7 +179,7 @@ pub fn possible_starts(
     start = max(first, state.rested_from(id, key, calendar.minute_at(now)))
     if start > last { return none }
     rested = Span { start, end: window.end }
-    booked = calendar.merge(state.booked_near(id, rested, except: key))
+    booked = calendar.merge(booking_index.booked_near(state, id, rested, except: key))
     Offer {
       who: profile.interpreter(id),
       starts: calendar.free_starts(profile.availability, booked, rested, meeting.minutes),

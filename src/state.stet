@@ -2,6 +2,7 @@
 import server/private_rows { Private }
 import server/saved_state { Tx }
 import server/store
+import ./booking_index { BookingIndexes }
 import ./calendar { Minute, Span }
 import ./languages { Directions, Name, Participant }
 import ./notices { Notices }
@@ -73,58 +74,6 @@ fn runs_over(held: Booking?, saved: Booking?, now: Moment) -> Bool {
     and later.plan == earlier.plan.extended_to(later.plan.minutes)
 }
 
-// Each key starts with an interpreter whom the booking holds. A proof can't follow a range of these
-// keys, so the rules rest on the two that are looked up one key at a time.
-pub data BookingIndexes {
-  interpreter: store.Index<(Text, Int)>,  // by its end, for the agenda
-  day: store.Index<(Text, Int)>,          // by the days of its first and last minutes
-  year: store.Index<(Text, Int)>,         // by the year of its end
-}
-
-fn day_of(minute: Int) -> Int { minute / (24 * 60) }
-
-// A rough count from 1970. The years from 2100 on count as one, so that there are few to look up.
-fn year_of(minute: Minute) -> Int { min(day_of(minute) / 365, last_year) }
-
-const last_year = 130
-
-spec fn is_on_day(span: Span, day: Int) -> Bool {
-  day == span.start / 1_440 or day == (span.end - 1) / 1_440
-}
-
-pub BookingIndexes is store.Indexes<MeetingKey, Booking> {
-  fn add_keys(edit self, _key: MeetingKey, booking: Booking) {
-    claim every key: (Text, Int) {
-      @day.has(key)
-        == ((old @day).has(key) or (booking.holds(key.0) and is_on_day(booking.span, key.1)))
-    }
-
-    claim every key: (Text, Int) {
-      @year.has(key)
-        == ((old @year).has(key) or (booking.holds(key.0) and key.1 == year_of(booking.span.end)))
-    }
-
-    if booking.is_called_off { return }
-    (team, span) = (booking.plan.team(), booking.span)
-    for done, id in team {
-      invariant every key: (Text, Int) {
-        @day.has(key)
-          == ((old @day).has(key) or (team[..done].has(key.0) and is_on_day(span, key.1)))
-      }
-
-      invariant every key: (Text, Int) {
-        @year.has(key)
-          == ((old @year).has(key) or (team[..done].has(key.0) and key.1 == year_of(span.end)))
-      }
-
-      @interpreter.add((id, span.end))
-      @day.add((id, day_of(span.start)))
-      @day.add((id, day_of(span.end - 1)))
-      @year.add((id, year_of(span.end)))
-    }
-  }
-}
-
 pub type Bookings = store.Table<MeetingKey, Booking, store.InMemory, BookingIndexes>
 
 pub data Roles { organizer: Bool, interpreter: Bool }
@@ -165,85 +114,6 @@ pub spec fn State.held(self, interpreter: Str, key: MeetingKey) -> Span? {
   } else {
     none
   }
-}
-
-// The keys of the interpreter's bookings that haven't ended.
-pub fn State.upcoming(self, interpreter: Str, now: Moment) -> List<MeetingKey> {
-  claim every key: MeetingKey {
-    result.has(key) == (@held(interpreter, key) is some(span) and span.end > now.seconds() / 60)
-  }
-
-  claim result.all_distinct(key => key)
-
-  minute = calendar.minute_at(now)
-  var keys = List<MeetingKey>()
-  for year in year_of(minute)..last_year + 1 {
-    invariant every key: MeetingKey {
-      keys.has(key)
-        == (@held(interpreter, key) is some(span) and year_of(minute) <= year_of(span.end) < year)
-    }
-
-    invariant keys.all_distinct(key => key)
-
-    keys += @ending_in(interpreter, year)
-  }
-
-  keys.filter(key => true == @bookings.read(key, booking => booking.span.end > minute))
-}
-
-fn State.ending_in(self, interpreter: Str, year: Int) -> List<MeetingKey> {
-  claim every key: MeetingKey {
-    result.has(key) == (@held(interpreter, key) is some(span) and year_of(span.end) == year)
-  }
-
-  claim result.all_distinct(key => key)
-
-  @bookings.all_with_key(it => it.year, (interpreter, year)).keys()
-}
-
-fn State.on_day(self, interpreter: Str, day: Int) -> List<MeetingKey> {
-  claim every key: MeetingKey {
-    result.has(key) == (@held(interpreter, key) is some(span) and is_on_day(span, day))
-  }
-
-  @bookings.all_with_key(it => it.day, (interpreter, day)).keys()
-}
-
-fn State.span_of(self, key: MeetingKey) -> Span {
-  @bookings.read(key, booking => booking.span) else panic("it's in the index")
-}
-
-// The interpreter's bookings on the days that are within a break of `span`, apart from one
-// meeting's. They're in no order, and one that runs past midnight may come twice.
-pub fn State.booked_near(self, interpreter: Str, span: Span, except: MeetingKey) -> List<Span> {
-  // None is missed, and none is made up.
-  claim every key: MeetingKey {
-    if key != except and @held(interpreter, key) is some(other) {
-      calendar.are_apart(other, span) or result.has(other)
-    }
-  }
-
-  claim every other in result {
-    any key: MeetingKey { key != except and @held(interpreter, key) == other }
-  }
-
-  (from, until) = (span.start - calendar.break_minutes, span.end + calendar.break_minutes)
-  var keys = List<MeetingKey>()
-  for day in day_of(from)..day_of(until) + 1 {
-    invariant every key in keys { @held(interpreter, key) is not none }
-    invariant every key: MeetingKey {
-      if @held(interpreter, key) is some(other)
-          and other.end > from
-          and day > day_of(from)
-          and other.start / 1_440 < day {
-        keys.has(key)
-      }
-    }
-
-    keys += @on_day(interpreter, day)
-  }
-
-  keys.filter(key => key != except).map(key => @span_of(key))
 }
 
 pub spec fn State.is_rested(self, interpreter: Str, key: MeetingKey, now: Int, start: Int) -> Bool {
@@ -305,7 +175,7 @@ pub fn State.can_keep(
       and valid.is_clear(self, interpreter, booking.span, key)
   }
 
-  booked = @booked_near(interpreter, booking.span, except: key)
+  booked = booking_index.booked_near(self, interpreter, booking.span, except: key)
   true == @profiles.read(interpreter, profile => {
     calendar.is_free(profile.availability, booked, booking.span, now)
       and booking.plan.suits(profile.interpreter(interpreter))
@@ -329,7 +199,7 @@ pub fn State.conflicts(self, interpreter: Str, now: Moment) -> List<MeetingKey> 
     }
   }
 
-  (keys, minute) = (@upcoming(interpreter, now), calendar.minute_at(now))
+  (keys, minute) = (booking_index.upcoming(self, interpreter, now), calendar.minute_at(now))
   var found = List<MeetingKey>()
   for done, key in keys {
     invariant every seen in keys[..done] {

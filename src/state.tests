@@ -1,41 +1,6 @@
 // These tests break each rule in `State.rules` on purpose. The routes never do, so nothing else
 // would notice if a rule were weakened or removed.
-
-const review = Meeting {
-  title: "Review",
-  minutes: 60,
-  participants: [
-    Participant { name: "Urs", speaks: [:de] },
-    Participant { name: "Zoé", speaks: [], understands: [:fr] },
-  ],
-}
-
-const ida = Profile {
-  name: "Ida",
-  directions: [languages.Direction { from: :de, to: :fr }],
-  max_turn_minutes: 60,
-  availability: [Span { start: 0, end: 1000 }],
-}
-
-fn add_meeting(edit state: State, owner: Str, id: Str) {
-  state.meetings.put((owner, id), Private(owner, review))
-}
-
-// Ida interprets the review alone.
-fn booking_at(start: Minute) -> Booking {
-  channel = plans.Channel { floor: :de, direction: ida.directions[0], interpreter: "ida" }
-  plan = Plan { minutes: 60, spoken: [:de, none], crews: [[channel]], turn_minutes: 60 }
-  Booking { span: Span { start, end: start + 60 }, plan }
-}
-
-fn example() -> State {
-  var state = State {}
-  state.roles.put("ann", Roles { organizer: true, interpreter: false })
-  state.profiles.put("ida", ida)
-  add_meeting(edit state, "ann", "0")
-  state.bookings.put(("ann", "0"), booking_at(100))
-  state
-}
+import ./example_rows { add_meeting, booking_at, example, ida, review }
 
 // Returns whether the rules let `user_id` make this edit to the example.
 fn is_allowed(user_id: Str, make_edit: fn(edit State), now: Minute = 0) -> Bool {
@@ -244,33 +209,6 @@ test "a repair can keep whoever withdrew only if their old part no longer suits 
 test "an interpreter can't leave a booking behind" {
   expect not is_allowed("ida", state => state.profiles.remove("ida"))
   expect is_allowed("ida", state => state.remove_interpreter("ida", Moment.epoch()))
-}
-
-// Ida has one booking of an hour. Returns whether it's found near the hour from `start`.
-fn is_found_near(booked: Minute, start: Minute) -> Bool {
-  var state = State {}
-  state.bookings.put(("ann", "0"), booking_at(booked))
-  wanted = Span { start, end: start + 60 }
-  state.booked_near("ida", wanted, except: ("bo", "0")).has(booking_at(booked).span)
-}
-
-test "a booking is found from the other side of midnight" {
-  midnight = 20_000 * 1_440
-  expect is_found_near(midnight - 60, midnight + 14) and is_found_near(midnight, midnight - 74)
-  expect is_found_near(midnight - 30, midnight + 44)
-    and is_found_near(midnight - 30, midnight - 104)
-}
-
-test "a booking is upcoming until it ends, however far ahead it is" {
-  var state = State {}
-  start = each(100, 365 * 1_440 - 60, 131 * 365 * 1_440, 4_000_000_000)
-  state.bookings.put(("ann", "0"), booking_at(start))
-  for minute in [0, start + 59] {
-    expect state.upcoming("ida", Moment.from_seconds(minute * 60)) == [("ann", "0")]
-  }
-
-  expect state.upcoming("ida", Moment.from_seconds((start + 60) * 60)).is_empty()
-  expect state.upcoming("eva", Moment.epoch()).is_empty()
 }
 
 test "a member's notice stays as it is, until it's too old or they leave" {
