@@ -5,6 +5,7 @@ import server/http { Request, Response, SignedIn }
 import server/verbs { Verbs }
 import ./access
 import ./calendar { Span, Time }
+import ./fitness
 import ./languages { Directions, Name }
 import ./plans { TurnLimit }
 import ./repairs
@@ -70,7 +71,7 @@ fn save_profile(
   database.write(request, caller, (state, tx) => {
     access.require_interpreter(state, tx.user_id)
     state.profiles.put(tx.user_id, profile)
-    conflicts = state.conflicts(tx.user_id, tx.now)
+    conflicts = fitness.conflicts(state, tx.user_id, tx.now)
     if not (conflicts.is_empty() or query.withdraw) {
       fail error.conflict(
         "That doesn't fit a meeting that you're booked for. Add ?withdraw=true to save it anyway. The meeting is then repaired, or called off if it can't be.",

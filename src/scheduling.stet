@@ -1,7 +1,9 @@
 // Plans and books a meeting with the interpreters who are stored.
 import error
 import ./booking_index
+import ./breaks
 import ./calendar { Minute, Span }
+import ./fitness
 import ./planner
 import ./plans { Interpreter, MeetingMinutes, Plan }
 import ./state { Booking, Meeting, MeetingKey, State }
@@ -34,7 +36,7 @@ pub fn propose(
   claim if succeeds {
     every id: Text {
       if result.plan.books(id) {
-        state.is_rested(id, key, now.seconds() / 60, result.span.start)
+        breaks.is_rested(state, id, key, now.seconds() / 60, result.span.start)
       }
     }
   }
@@ -122,7 +124,7 @@ pub fn propose_end(state: State, key: MeetingKey, end: Minute, now: Minute) -> B
   }
 
   booking = Booking { span: Span { start, end }, plan: held.plan.extended_to(end - start) }
-  if not booking.plan.team().all(id => state.can_keep(id, key, booking, now)) {
+  if not booking.plan.team().all(id => fitness.can_keep(state, id, key, booking, now)) {
     fail cannot_stay_on()
   }
 
@@ -146,12 +148,12 @@ pub fn free_interpreters(
   }
 
   claim every who in result { valid.is_clear(state, who.id, span, key) }
-  claim every who in result { state.is_rested(who.id, key, now, span.start) }
+  claim every who in result { breaks.is_rested(state, who.id, key, now, span.start) }
 
   var pool = List<Interpreter>()
   for row in state.profiles.all() {
     (id, profile) = (row.key(), row.value())
-    if span.start < state.rested_from(id, key, now) { continue }
+    if span.start < breaks.rested_from(state, id, key, now) { continue }
     if calendar.is_free(
       profile.availability,
       booking_index.booked_near(state, id, span, except: key),
@@ -176,7 +178,7 @@ pub fn possible_starts(
   if first > last { return [] }
   offers = state.profiles.all().filter_map(row => {
     (id, profile) = (row.key(), row.value())
-    start = max(first, state.rested_from(id, key, calendar.minute_at(now)))
+    start = max(first, breaks.rested_from(state, id, key, calendar.minute_at(now)))
     if start > last { return none }
     rested = Span { start, end: window.end }
     booked = calendar.merge(booking_index.booked_near(state, id, rested, except: key))

@@ -3,7 +3,9 @@ import server/private_rows { Private }
 import server/saved_state { Tx }
 import server/store
 import ./booking_index { BookingIndexes }
+import ./breaks
 import ./calendar { Minute, Span }
+import ./fitness
 import ./languages { Directions, Name, Participant }
 import ./notices { Notices }
 import ./plans { Interpreter, MeetingMinutes, Plan, TurnLimit }
@@ -36,18 +38,6 @@ pub data Booking { span: Span, plan: Plan, is_called_off: Bool = false }
 
 pub spec fn Booking.holds(self, interpreter: Str) -> Bool {
   not @is_called_off and @plan.books(interpreter)
-}
-
-// The minute up to which its team has worked, or none if it hasn't begun.
-fn Booking.worked_until(self, now: Minute) -> Minute? {
-  if @is_called_off or now <= @span.start { none } else { min(@span.end, now) }
-}
-
-// Whether it hasn't begun, or this member of its team has a turn still to finish.
-fn Booking.needs(self, interpreter: Str, now: Minute) -> Bool {
-  claim result == valid.is_needed(self, interpreter, now)
-
-  now <= @span.start or @plan.has_turn_after(interpreter, now - @span.start)
 }
 
 // Whether `later` could be the repair of `earlier`, once that interpreter has dropped out. They can
@@ -116,107 +106,6 @@ pub spec fn State.held(self, interpreter: Str, key: MeetingKey) -> Span? {
   }
 }
 
-pub spec fn State.is_rested(self, interpreter: Str, key: MeetingKey, now: Int, start: Int) -> Bool {
-  (if @stopped.row(interpreter) is some(minute) { minute + 15 <= start })
-    and (if @held(interpreter, key) is some(span) and span.start < now {
-      min(span.end, now) + 15 <= start
-    })
-}
-
-// The first start that leaves the interpreter a break after work that no booking will show: what
-// they did of one that's been given up, and of this meeting's, which a new one would replace.
-pub fn State.rested_from(self, interpreter: Str, key: MeetingKey, now: Minute) -> Int {
-  claim every start: Minute {
-    (result <= start) == @is_rested(interpreter, key, now, start)
-  }
-
-  var from = 0
-  if @stopped.get(interpreter) is some(minute) { from = minute + calendar.break_minutes }
-  _ = @bookings.read(key, booking => {
-    if booking.worked_until(now) is some(minute) and booking.plan.team().has(interpreter) {
-      from = max(from, minute + calendar.break_minutes)
-    }
-  })
-
-  from
-}
-
-// Remembers the work that has just been done on a booking that's no longer there.
-fn State.note_stop(edit self, booking: Booking, now: Minute) {
-  minute = booking.worked_until(now) else return
-  if minute + calendar.break_minutes <= now { return }
-  for id in booking.plan.team() {
-    // Nothing is kept about a member who has left.
-    if @roles.has(id) { @stopped.put(id, max(minute, @stopped.get(id) else 0)) }
-  }
-}
-
-fn State.note_stops(edit self, given_up: [Booking], now: Moment) {
-  claim identical(self, State { ..old self, stopped: @stopped })
-  claim every id: Text {
-    if (old @stopped).row(id) is some(minute) {
-      @stopped.row(id) is some(later) and later >= minute
-    }
-  }
-
-  for booking in given_up { @note_stop(booking, calendar.minute_at(now)) }
-}
-
-// Whether the interpreter is free for what's left of the meeting, and can do their whole part.
-pub fn State.can_keep(
-  self,
-  interpreter: Str,
-  key: MeetingKey,
-  booking: Booking,
-  now: Minute,
-) -> Bool {
-  claim if result {
-    valid.fits_profile(self, interpreter, booking, now)
-      and valid.is_clear(self, interpreter, booking.span, key)
-  }
-
-  booked = booking_index.booked_near(self, interpreter, booking.span, except: key)
-  true == @profiles.read(interpreter, profile => {
-    calendar.is_free(profile.availability, booked, booking.span, now)
-      and booking.plan.suits(profile.interpreter(interpreter))
-  })
-}
-
-// The bookings that still need the interpreter and don't fit their profile, or all that still need
-// them if they have none.
-pub fn State.conflicts(self, interpreter: Str, now: Moment) -> List<MeetingKey> {
-  claim result.all_distinct(key => key)
-  claim every key in result { @held(interpreter, key) is not none }
-  claim every key in result {
-    not valid.can_see_through(self, interpreter, key, now.seconds() / 60)
-  }
-
-  claim every key: MeetingKey {
-    if @bookings.row(key) is some(booking)
-        and booking.holds(interpreter)
-        and valid.is_needed(booking, interpreter, now.seconds() / 60) {
-      result.has(key) or valid.fits_profile(self, interpreter, booking, now.seconds() / 60)
-    }
-  }
-
-  (keys, minute) = (booking_index.upcoming(self, interpreter, now), calendar.minute_at(now))
-  var found = List<MeetingKey>()
-  for done, key in keys {
-    invariant every seen in keys[..done] {
-      if @bookings.row(seen) is some(kept) and valid.is_needed(kept, interpreter, minute) {
-        found.has(seen) or valid.fits_profile(self, interpreter, kept, minute)
-      }
-    }
-
-    booking = @bookings.get(key) else panic("it's in the index")
-    if booking.needs(interpreter, minute) and not @can_keep(interpreter, key, booking, minute) {
-      found.push(key)
-    }
-  }
-
-  found
-}
-
 fn State.booking_serves_meeting(self, key: MeetingKey, reader: private_rows.Reader) -> Bool {
   booking = @bookings.get(key) else return true
   stored = @meetings.get(key) else return false
@@ -249,7 +138,7 @@ pub fn State.call_off(edit self, keys: [MeetingKey]) {
 // Those interpreters can then stand in, once they've had their break.
 fn State.remove_interpreter(edit self, member: Str, now: Moment) {
   @profiles.remove(member)
-  repairs.drop_out(edit self, member, @conflicts(member, now), calendar.minute_at(now))
+  repairs.drop_out(edit self, member, fitness.conflicts(self, member, now), calendar.minute_at(now))
 }
 
 pub fn State.set_roles(edit self, member: Str, roles: Roles, now: Moment) {
@@ -260,7 +149,7 @@ pub fn State.set_roles(edit self, member: Str, roles: Roles, now: Moment) {
     held = @bookings.all().under(member).to_list()
     upcoming = held.filter(((_, booking)) => booking.span.end > calendar.minute_at(now))
     @call_off(upcoming.map(((key, _)) => key))
-    @note_stops(upcoming.map(((_, booking)) => booking), now)
+    breaks.note_stops(edit self, upcoming.map(((_, booking)) => booking), now)
   }
 
   if not roles.interpreter { @remove_interpreter(member, now) }
@@ -274,7 +163,7 @@ pub fn State.remove_member(edit self, edit tx: Tx, _member_id: Str) {
   @stopped.remove(tx.user_id)
   _ = @notices.remove_range(:under(tx.user_id))
   _ = @meetings.remove_range(:under(tx.user_id))
-  @note_stops(@bookings.all().under(tx.user_id).values(), tx.now)
+  breaks.note_stops(edit self, @bookings.all().under(tx.user_id).values(), tx.now)
   _ = @bookings.remove_range(:under(tx.user_id))
   @remove_interpreter(tx.user_id, tx.now)
 }
@@ -290,7 +179,7 @@ pub State is saved_state.Stored {
       true
     })
 
-    after.note_stops(given_up, tx.now)
+    breaks.note_stops(edit after, given_up, tx.now)
     notices.tell_of_changes(before, edit after, calendar.minute_at(tx.now))
   }
 
@@ -366,11 +255,12 @@ pub State is saved_state.Stored {
     can_work = bookings.all_changes(before.bookings, (key, _, saved) => {
       booking = saved else return true
       now = calendar.minute_at(tx.now)
-      booking.is_called_off or booking.plan.team().all(id => after.can_keep(id, key, booking, now))
+      booking.is_called_off
+        or booking.plan.team().all(id => fitness.can_keep(after, id, key, booking, now))
     })
       and profiles.all_changes(
         before.profiles,
-        (id, _, _) => after.conflicts(id, tx.now).is_empty(),
+        (id, _, _) => fitness.conflicts(after, id, tx.now).is_empty(),
       )
 
     tx.guard_rule("interpreters are booked only for what they can do", can_work)
@@ -381,7 +271,7 @@ pub State is saved_state.Stored {
       // The team stays on, and `can_work` counts its turns from the meeting's start.
       if runs_over(held, saved, tx.now) { return true }
       booking.is_called_off or booking.plan.team().all(id => {
-        before.rested_from(id, key, calendar.minute_at(tx.now)) <= booking.span.start
+        breaks.rested_from(before, id, key, calendar.minute_at(tx.now)) <= booking.span.start
       })
     })
 
