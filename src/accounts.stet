@@ -5,8 +5,9 @@ import server/account
 import server/http { Anyone, NoLimit, Request, Response, SignedIn, Staff }
 import server/members
 import server/verbs { Verbs }
+import ./departures
 import ./repairs
-import ./state { database, Roles, State }
+import ./state { database, Roles }
 
 pub fn add_routes(edit router: http.Router<Text>) {
   router.write("POST /logout", log_out)
@@ -22,7 +23,7 @@ pub fn add_routes(edit router: http.Router<Text>) {
     group.write("DELETE /me", leave)
   })
 
-  members.on_removed(edit router, database, State.remove_member)
+  members.on_removed(edit router, database, departures.remove_member)
 }
 
 // server/members limits the rate of these two itself.
@@ -61,7 +62,7 @@ fn set_roles(admin: Staff<Text>, request: Request, name: Str, form: RolesForm) -
     // name.
     member = error.found(tx.members.any_by_name(name))
     roles = Roles { organizer: form.organizer, interpreter: form.interpreter }
-    state.set_roles(member.id, roles, tx.now)
+    departures.set_roles(edit state, member.id, roles, tx.now)
     tx.withhold_stored_responses(member.id)
     http.json_of(200, form)
   })

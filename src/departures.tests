@@ -1,13 +1,15 @@
-// What becomes of an organizer's meetings when they leave or lose the role.
+// An interpreter's dropping out is tested in repairs.tests and under_way.tests.
+import server/private_rows { Private }
 import server/scenarios
 import ./clients {
   at, book_at, booked_at, give_roles, kinds_for, new_interpreter, new_organizer, team_of,
   with_server,
 }
+import ./example_rows { add_meeting, booking_at, example }
+import ./notices
 
-with scenarios
-
-test "an organizer who gets the role back finds their meeting called off, and can book it again" {
+test "an organizer who gets the role back finds their meeting called off, and can book it again"
+    with scenarios {
   with_server(() => {
     (ida, ann) = (new_interpreter("ida", "de>fr fr>de"), new_organizer("ann"))
     meeting = booked_at(ann, "09:00")
@@ -23,4 +25,23 @@ test "an organizer who gets the role back finds their meeting called off, and ca
     expect team_of(ann.get(meeting)) == ["ida"]
     expect kinds_for(ida) == ["booked", "released", "booked"]
   })
+}
+
+test "a removed member's meetings are deleted, and nobody else's are" {
+  var state = example(), tx = saved_state.fake_tx("ann", Moment.epoch())
+  add_meeting(edit state, "bo", "0")
+  remove_member(edit state, edit tx, "ann")
+  expect state.meetings.size() == 1 and state.meetings.has(("bo", "0"))
+  expect state.bookings.size() == 0
+}
+
+test "a member's notices go with their account, and the ones that others were given stay" {
+  var before = example(), tx = saved_state.fake_tx("ida", Moment.epoch())
+  before.roles.put("ida", Roles { organizer: false, interpreter: true })
+  notice = notices.Notice { at: 0, kind: :booked, title: "Review", span: booking_at(100).span }
+  before.notices.put(("ida", 1), Private("ida", notice))
+  var after = copy before
+  remove_member(edit after, edit tx, "ida")
+  notices.tell_of_changes(before, edit after, 0)
+  expect after.notices.all().keys() == [("ann", 1)]
 }

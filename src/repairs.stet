@@ -1,4 +1,4 @@
-// Keeps a booking going when one of its interpreters drops out.
+// Keeps a booking going when one of its interpreters drops out, or else calls it off.
 import server/http
 import ./access
 import ./calendar { Minute }
@@ -52,7 +52,7 @@ fn drop_out_of(edit state: State, leaver: Str, key: MeetingKey, now: Minute) {
     state.bookings.put(key, found.booking)
     notices.tell_organizer(edit state, key, found.kind, now)
   } else {
-    state.call_off([key])
+    call_off(edit state, [key])
   }
 }
 
@@ -145,4 +145,24 @@ fn repair(state: State, key: MeetingKey, held: Booking, leaver: Str, now: Minute
   }
 
   Repair { booking: Booking { span, plan: try plan }, kind: :replanned }
+}
+
+spec fn is_called_off_at(keys: [MeetingKey], before: State, after: State) -> Bool {
+  every key: MeetingKey {
+    if keys.has(key) and before.bookings.row(key) is some(booking) {
+      after.bookings.row(key) == Booking { ..booking, is_called_off: true }
+    } else {
+      after.bookings.row(key) == before.bookings.row(key)
+    }
+  }
+}
+
+// Frees each whole team, since the rest of it couldn't serve the meeting alone.
+pub fn call_off(edit state: State, keys: [MeetingKey]) {
+  claim identical(state, State { ..old state, bookings: state.bookings })
+  claim is_called_off_at(keys, old state, state)
+
+  for key in keys {
+    _ = state.bookings.update(key, booking => { booking.is_called_off = true })
+  }
 }

@@ -9,7 +9,6 @@ import ./fitness
 import ./languages { Directions, Name, Participant }
 import ./notices { Notices }
 import ./plans { Interpreter, MeetingMinutes, Plan, TurnLimit }
-import ./repairs
 import ./valid
 
 pub type Participants = List<Participant> where 1 <= it.size <= 500
@@ -112,60 +111,6 @@ fn State.booking_serves_meeting(self, key: MeetingKey, reader: private_rows.Read
   meeting = stored.read(reader) else return false
   booking.is_called_off
     or (booking.plan.minutes == meeting.minutes and booking.plan.serves(meeting.participants))
-}
-
-spec fn is_called_off_at(keys: [MeetingKey], before: State, after: State) -> Bool {
-  every key: MeetingKey {
-    if keys.has(key) and before.bookings.row(key) is some(booking) {
-      after.bookings.row(key) == Booking { ..booking, is_called_off: true }
-    } else {
-      after.bookings.row(key) == before.bookings.row(key)
-    }
-  }
-}
-
-// Frees each whole team, since the rest of it couldn't serve the meeting alone.
-pub fn State.call_off(edit self, keys: [MeetingKey]) {
-  claim identical(self, State { ..old self, bookings: @bookings })
-  claim is_called_off_at(keys, old self, self)
-
-  for key in keys {
-    _ = @bookings.update(key, booking => { booking.is_called_off = true })
-  }
-}
-
-// If the member's own meetings go in the same change, free their teams and note their stops first.
-// Those interpreters can then stand in, once they've had their break.
-fn State.remove_interpreter(edit self, member: Str, now: Moment) {
-  @profiles.remove(member)
-  repairs.drop_out(edit self, member, fitness.conflicts(self, member, now), calendar.minute_at(now))
-}
-
-pub fn State.set_roles(edit self, member: Str, roles: Roles, now: Moment) {
-  @roles.put(member, roles)
-
-  // Nobody could cancel these any more.
-  if not roles.organizer {
-    held = @bookings.all().under(member).to_list()
-    upcoming = held.filter(((_, booking)) => booking.span.end > calendar.minute_at(now))
-    @call_off(upcoming.map(((key, _)) => key))
-    breaks.note_stops(edit self, upcoming.map(((_, booking)) => booking), now)
-  }
-
-  if not roles.interpreter { @remove_interpreter(member, now) }
-}
-
-// Deletes a removed member's data. The library calls it as that member.
-pub fn State.remove_member(edit self, edit tx: Tx, _member_id: Str) {
-  // A new table won't compile until it's listed here.
-  State { roles: _, profiles: _, meetings: _, bookings: _, stopped: _, notices: _ } = self
-  @roles.remove(tx.user_id)
-  @stopped.remove(tx.user_id)
-  _ = @notices.remove_range(:under(tx.user_id))
-  _ = @meetings.remove_range(:under(tx.user_id))
-  breaks.note_stops(edit self, @bookings.all().under(tx.user_id).values(), tx.now)
-  _ = @bookings.remove_range(:under(tx.user_id))
-  @remove_interpreter(tx.user_id, tx.now)
 }
 
 pub State is saved_state.Stored {

@@ -1,6 +1,8 @@
 // These tests break each rule in `State.rules` on purpose. The routes never do, so nothing else
 // would notice if a rule were weakened or removed.
+import ./departures
 import ./example_rows { add_meeting, booking_at, example, ida, review }
+import ./repairs
 
 // Returns whether the rules let `user_id` make this edit to the example.
 fn is_allowed(user_id: Str, make_edit: fn(edit State), now: Minute = 0) -> Bool {
@@ -52,14 +54,6 @@ test "a meeting that was saved with a repeated name can be booked, canceled and 
 test "an organizer has at most 5,000 meetings" {
   expect is_allowed("ann", state => for i in 1..5_000 { add_meeting(edit state, "ann", "{i}") })
   expect not is_allowed("ann", state => for i in 1..5_001 { add_meeting(edit state, "ann", "{i}") })
-}
-
-test "a removed member's meetings are deleted, and nobody else's are" {
-  var state = example(), tx = saved_state.fake_tx("ann", Moment.epoch())
-  add_meeting(edit state, "bo", "0")
-  state.remove_member(edit tx, "ann")
-  expect state.meetings.size() == 1 and state.meetings.has(("bo", "0"))
-  expect state.bookings.size() == 0
 }
 
 test "a member can give up their own roles, and do nothing else with roles" {
@@ -169,8 +163,8 @@ test "a meeting can run over with a repeated name that it had, but can't be edit
 }
 
 test "a member of the team can call a booking off, but not move or cancel it" {
-  expect is_allowed("ida", state => state.call_off([("ann", "0")]))
-  expect not is_allowed("bo", state => state.call_off([("ann", "0")]))
+  expect is_allowed("ida", state => repairs.call_off(edit state, [("ann", "0")]))
+  expect not is_allowed("bo", state => repairs.call_off(edit state, [("ann", "0")]))
   expect not is_allowed("ida", state => state.bookings.put(("ann", "0"), booking_at(110)))
   expect not is_allowed("ida", state => state.bookings.remove(("ann", "0")))
 }
@@ -180,7 +174,7 @@ test "a booking is repaired only for whoever drops out, at its own time and befo
   var before = example()
   before.profiles.put("eva", ida)
   way = each("withdrawn", "role taken", "role kept", "by eva", "moved", "begun", "called off")
-  if way == "called off" { before.call_off([key]) }
+  if way == "called off" { repairs.call_off(edit before, [key]) }
   (user, role) = if way.starts_with("role") { ("boss", admin_role) } else { ("ida", 0) }
   now = Moment.from_seconds(60 * if way == "begun" { 101 } else { 100 })
   var after = copy before
@@ -208,7 +202,10 @@ test "a repair can keep whoever withdrew only if their old part no longer suits 
 
 test "an interpreter can't leave a booking behind" {
   expect not is_allowed("ida", state => state.profiles.remove("ida"))
-  expect is_allowed("ida", state => state.remove_interpreter("ida", Moment.epoch()))
+  expect is_allowed(
+    "ida",
+    state => departures.remove_interpreter(edit state, "ida", Moment.epoch()),
+  )
 }
 
 test "a member's notice stays as it is, until it's too old or they leave" {
@@ -226,18 +223,7 @@ test "a member's notice stays as it is, until it's too old or they leave" {
   if action.starts_with("remove") { after.notices.remove(("ann", 1)) }
   if action == "remove early" { after.notices.put(("ann", 1_000), Private("ann", notice)) }
   if action == "remove late" { after.notices.put(("ann", 1_001), Private("ann", notice)) }
-  if action == "leave" { after.remove_member(edit tx, "ann") }
+  if action == "leave" { departures.remove_member(edit after, edit tx, "ann") }
   saved_state.run_rules(before, after, edit tx)
   expect (tx.broken_rule is none) == ["add", "remove late", "leave"].has(action)
-}
-
-test "a member's notices go with their account, and the ones that others were given stay" {
-  var before = example(), tx = saved_state.fake_tx("ida", Moment.epoch())
-  before.roles.put("ida", Roles { organizer: false, interpreter: true })
-  notice = notices.Notice { at: 0, kind: :booked, title: "Review", span: booking_at(100).span }
-  before.notices.put(("ida", 1), Private("ida", notice))
-  var after = copy before
-  after.remove_member(edit tx, "ida")
-  notices.tell_of_changes(before, edit after, 0)
-  expect after.notices.all().keys() == [("ann", 1)]
 }
