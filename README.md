@@ -140,7 +140,7 @@ no change can make it otherwise:
   limit without a break. Any minute off counts as a break. The proof assumes that the clock isn't
   set back.
 
-**Proved of each change, for every route** (src/state.stet):
+**Proved of each change, for every route** (src/rules.stet):
 - Only its organizer changes or books a meeting. Its team or an administrator can call it off, or
   cause a repair.
 - Such a repair is of a booking that hasn't begun. It keeps the time, and leaves out the interpreter

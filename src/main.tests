@@ -64,7 +64,7 @@ test "each route keeps organizers apart" with scenarios {
   access_test.run(with_eva, set_up_customer)
 }
 
-// This fails if a generated request breaks a rule in state.stet, causes a panic or gets a 500.
+// This fails if a generated request breaks a rule in rules.stet, causes a panic or gets a 500.
 test "no sequence of requests breaks a rule" (seed: request_search.Seed) with scenarios {
   set_time_limit(5m)
   request_search.run(with_eva, seed, set_up_customer)
