@@ -5,6 +5,7 @@ import server/account
 import server/http { Anyone, NoLimit, Request, Response, SignedIn, Staff }
 import server/members
 import server/verbs { Verbs }
+import ./calendar
 import ./departures
 import ./repairs
 import ./state { database, Roles }
@@ -62,7 +63,7 @@ fn set_roles(admin: Staff<Text>, request: Request, name: Str, form: RolesForm) -
     // name.
     member = error.found(tx.members.any_by_name(name))
     roles = Roles { organizer: form.organizer, interpreter: form.interpreter }
-    departures.set_roles(edit state, member.id, roles, tx.now)
+    departures.set_roles(edit state, member.id, roles, calendar.minute_at(tx.now))
     tx.withhold_stored_responses(member.id)
     http.json_of(200, form)
   })

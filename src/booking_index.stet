@@ -56,21 +56,18 @@ pub BookingIndexes is store.Indexes<MeetingKey, Booking> {
 }
 
 // The keys of the interpreter's bookings that haven't ended.
-pub fn upcoming(state: State, interpreter: Str, now: Moment) -> List<MeetingKey> {
+pub fn upcoming(state: State, interpreter: Str, now: Minute) -> List<MeetingKey> {
   claim every key: MeetingKey {
-    result.has(key)
-      == (state.held(interpreter, key) is some(span) and span.end > now.seconds() / 60)
+    result.has(key) == (state.held(interpreter, key) is some(span) and span.end > now)
   }
 
   claim result.all_distinct(key => key)
 
-  minute = calendar.minute_at(now)
   var keys = List<MeetingKey>()
-  for year in year_of(minute)..last_year + 1 {
+  for year in year_of(now)..last_year + 1 {
     invariant every key: MeetingKey {
       keys.has(key)
-        == (state.held(interpreter, key) is some(span)
-          and year_of(minute) <= year_of(span.end) < year)
+        == (state.held(interpreter, key) is some(span) and year_of(now) <= year_of(span.end) < year)
     }
 
     invariant keys.all_distinct(key => key)
@@ -78,7 +75,7 @@ pub fn upcoming(state: State, interpreter: Str, now: Moment) -> List<MeetingKey>
     keys += ending_in(state, interpreter, year)
   }
 
-  keys.filter(key => true == state.bookings.read(key, booking => booking.span.end > minute))
+  keys.filter(key => true == state.bookings.read(key, booking => booking.span.end > now))
 }
 
 fn ending_in(state: State, interpreter: Str, year: Int) -> List<MeetingKey> {
@@ -125,7 +122,7 @@ pub fn booked_near(state: State, interpreter: Str, span: Span, except: MeetingKe
       if state.held(interpreter, key) is some(other)
           and other.end > from
           and day > day_of(from)
-          and other.start / 1_440 < day {
+          and day_of(other.start) < day {
         keys.has(key)
       }
     }

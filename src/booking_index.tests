@@ -19,10 +19,8 @@ test "a booking is upcoming until it ends, however far ahead it is" {
   var state = State {}
   start = each(100, 365 * 1_440 - 60, 131 * 365 * 1_440, 4_000_000_000)
   state.bookings.put(("ann", "0"), booking_at(start))
-  for minute in [0, start + 59] {
-    expect upcoming(state, "ida", Moment.from_seconds(minute * 60)) == [("ann", "0")]
-  }
+  for minute in [0, start + 59] { expect upcoming(state, "ida", minute) == [("ann", "0")] }
 
-  expect upcoming(state, "ida", Moment.from_seconds((start + 60) * 60)).is_empty()
-  expect upcoming(state, "eva", Moment.epoch()).is_empty()
+  expect upcoming(state, "ida", start + 60).is_empty()
+  expect upcoming(state, "eva", 0).is_empty()
 }

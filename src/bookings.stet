@@ -34,11 +34,12 @@ fn list_times(
   id: Str,
   query: TimesQuery,
 ) -> PossibleTimes {
-  (start, end, now) = (calendar.minute_of(query.from), calendar.minute_of(query.until), Clock.now())
+  (start, end) = (calendar.minute_of(query.from), calendar.minute_of(query.until))
   if not 0 < end - start <= longest_search_minutes {
     fail error.with_field(error.bad_request("must be after from, by 31 days at most"), "until")
   }
 
+  now = calendar.minute_at(Clock.now())
   database.read(request, state => times_of(state, caller, id, Span { start, end }, now))
 }
 
@@ -47,7 +48,7 @@ pub fn times_of(
   caller: SignedIn<Text>,
   id: Str,
   window: Span,
-  now: Moment,
+  now: Minute,
 ) -> PossibleTimes {
   organizer = access.organizer_reading(state, caller)
   meeting = organizer.meeting(state, id)
@@ -63,7 +64,7 @@ pub fn times_of(
 data PlanQuery is http.Query { start: Time }
 
 fn preview(caller: SignedIn<Text>, request: Request, id: Str, query: PlanQuery) -> PlanView {
-  (start, now) = (calendar.minute_of(query.start), Clock.now())
+  (start, now) = (calendar.minute_of(query.start), calendar.minute_at(Clock.now()))
   database.read(request, state => preview_of(state, caller, id, start, now))
 }
 
@@ -72,7 +73,7 @@ pub fn preview_of(
   caller: SignedIn<Text>,
   id: Str,
   start: Minute,
-  now: Moment,
+  now: Minute,
 ) -> PlanView {
   organizer = access.organizer_reading(state, caller)
   meeting = organizer.meeting(state, id)
@@ -92,7 +93,7 @@ fn book(caller: SignedIn<Text>, request: Request, id: Str, form: BookingForm) ->
     booking = if state.live_booking(key) is some(held) and held.span.start == start {
       held
     } else {
-      scheduling.book(edit state, key, meeting, start, tx.now)
+      scheduling.book(edit state, key, meeting, start, calendar.minute_at(tx.now))
     }
 
     http.json_of(200, plan_view.of(state, meeting.participants, booking))

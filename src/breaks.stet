@@ -11,7 +11,7 @@ pub spec fn is_rested(
   state: State,
   interpreter: Str,
   key: MeetingKey,
-  now: Int,
+  now: Minute,
   start: Int,
 ) -> Bool {
   (if state.stopped.row(interpreter) is some(minute) { minute + 15 <= start })
@@ -50,7 +50,7 @@ fn note_stop(edit state: State, booking: Booking, now: Minute) {
   }
 }
 
-pub fn note_stops(edit state: State, given_up: [Booking], now: Moment) {
+pub fn note_stops(edit state: State, given_up: [Booking], now: Minute) {
   claim identical(state, State { ..old state, stopped: state.stopped })
   claim every id: Text {
     if (old state.stopped).row(id) is some(minute) {
@@ -58,5 +58,5 @@ pub fn note_stops(edit state: State, given_up: [Booking], now: Moment) {
     }
   }
 
-  for booking in given_up { note_stop(edit state, booking, calendar.minute_at(now)) }
+  for booking in given_up { note_stop(edit state, booking, now) }
 }

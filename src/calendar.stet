@@ -18,8 +18,13 @@ fn is_whole_minute(at: time.Timestamp) -> Bool {
 
 pub fn minute_of(at: Time) -> Minute { at.to_parts().0 / 60 }
 
-// The minute that's under way.
-pub fn minute_at(now: Moment) -> Minute { now.seconds() / 60 }
+// The minute that's under way. Whatever reads the clock passes it through this, so every `now` in
+// the program is this minute.
+pub fn minute_at(clock: Moment) -> Minute {
+  claim result * 60 <= clock.seconds() < (result + 1) * 60
+
+  clock.seconds() / 60
+}
 
 pub fn timestamp(minute: Minute) -> time.Timestamp {
   // It's exact up to the end of the longest meeting that starts at the latest `Time`.

@@ -34,33 +34,31 @@ pub fn can_keep(
 
 // The bookings that still need the interpreter and don't fit their profile, or all that still need
 // them if they have none.
-pub fn conflicts(state: State, interpreter: Str, now: Moment) -> List<MeetingKey> {
+pub fn conflicts(state: State, interpreter: Str, now: Minute) -> List<MeetingKey> {
   claim result.all_distinct(key => key)
   claim every key in result { state.held(interpreter, key) is not none }
-  claim every key in result {
-    not valid.can_see_through(state, interpreter, key, now.seconds() / 60)
-  }
+  claim every key in result { not valid.can_see_through(state, interpreter, key, now) }
 
   claim every key: MeetingKey {
     if state.bookings.row(key) is some(booking)
         and booking.holds(interpreter)
-        and valid.is_needed(booking, interpreter, now.seconds() / 60) {
-      result.has(key) or valid.fits_profile(state, interpreter, booking, now.seconds() / 60)
+        and valid.is_needed(booking, interpreter, now) {
+      result.has(key) or valid.fits_profile(state, interpreter, booking, now)
     }
   }
 
-  (keys, minute) = (booking_index.upcoming(state, interpreter, now), calendar.minute_at(now))
+  keys = booking_index.upcoming(state, interpreter, now)
   var found = List<MeetingKey>()
   for done, key in keys {
     invariant every seen in keys[..done] {
-      if state.bookings.row(seen) is some(kept) and valid.is_needed(kept, interpreter, minute) {
-        found.has(seen) or valid.fits_profile(state, interpreter, kept, minute)
+      if state.bookings.row(seen) is some(kept) and valid.is_needed(kept, interpreter, now) {
+        found.has(seen) or valid.fits_profile(state, interpreter, kept, now)
       }
     }
 
     booking = state.bookings.get(key) else panic("it's in the index")
-    if is_needed(booking, interpreter, minute)
-        and not can_keep(state, interpreter, key, booking, minute) {
+    if is_needed(booking, interpreter, now)
+        and not can_keep(state, interpreter, key, booking, now) {
       found.push(key)
     }
   }

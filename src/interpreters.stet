@@ -71,7 +71,8 @@ fn save_profile(
   database.write(request, caller, (state, tx) => {
     access.require_interpreter(state, tx.user_id)
     state.profiles.put(tx.user_id, profile)
-    conflicts = fitness.conflicts(state, tx.user_id, tx.now)
+    now = calendar.minute_at(tx.now)
+    conflicts = fitness.conflicts(state, tx.user_id, now)
     if not (conflicts.is_empty() or query.withdraw) {
       fail error.conflict(
         "That doesn't fit a meeting that you're booked for. Add ?withdraw=true to save it anyway. The meeting is then repaired, or called off if it can't be.",
@@ -79,7 +80,7 @@ fn save_profile(
       )
     }
 
-    repairs.drop_out(edit state, tx.user_id, conflicts, calendar.minute_at(tx.now))
+    repairs.drop_out(edit state, tx.user_id, conflicts, now)
     http.json_of(200, view(profile))
   })
 }

@@ -134,7 +134,8 @@ fn update(caller: SignedIn<Text>, request: Request, id: Str, form: MeetingForm) 
     // A booked meeting keeps its start, and as much of its plan as it can. If no team fits it any
     // more, the whole edit is refused.
     if needs_new_plan(earlier, meeting) and state.live_booking(key) is some(held) {
-      _ = scheduling.book(edit state, key, meeting, held.span.start, tx.now, held.plan)
+      now = calendar.minute_at(tx.now)
+      _ = scheduling.book(edit state, key, meeting, held.span.start, now, held.plan)
     }
 
     http.json_of(200, view(state, key, meeting))

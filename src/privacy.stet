@@ -70,7 +70,7 @@ pub fn the_times_hide_them(
   caller: SignedIn<Text>,
   id: Str,
   window: Span,
-  now: Moment,
+  now: Minute,
 ) -> ProofOnly<Bool> fails nothing {
   claim result
 
@@ -89,7 +89,7 @@ pub fn a_preview_hides_them(
   caller: SignedIn<Text>,
   id: Str,
   start: Minute,
-  now: Moment,
+  now: Minute,
 ) -> ProofOnly<Bool> fails nothing {
   claim result
 

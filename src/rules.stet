@@ -5,22 +5,23 @@ pub State is saved_state.Stored {
   keeps_members = true
 
   fn add_to_change(before: State, edit after: State, edit tx: Tx) {
+    now = calendar.minute_at(tx.now)
     var given_up = List<Booking>()
     _ = after.bookings.all_changes(before.bookings, (_, held, saved) => {
-      if held is some(booking) and replaces(held, saved, tx.now) { given_up.push(booking) }
+      if held is some(booking) and replaces(held, saved, now) { given_up.push(booking) }
 
       true
     })
 
-    breaks.note_stops(edit after, given_up, tx.now)
-    notices.tell_of_changes(before, edit after, calendar.minute_at(tx.now))
+    breaks.note_stops(edit after, given_up, now)
+    notices.tell_of_changes(before, edit after, now)
   }
 
   fn rules(before: State, after: State, edit tx: Tx) {
     // A new table won't compile until it's listed here.
     State { roles: _, profiles: _, meetings: _, bookings: _, stopped: _, notices: _ } = after
     by = Author { id: tx.user_id, is_admin: tx.role >= admin_role }
-    now: Moment = tx.now
+    now = calendar.minute_at(tx.now)
 
     kept_by_admin = tx.keeps_rule(
       "only an administrator gives or takes a role",
@@ -124,7 +125,7 @@ fn owns_new_meetings(by: Author, before: State, after: State) -> Bool {
   after.meetings.all_new_values(before.meetings, row => row.owner, id => id == by.id)
 }
 
-fn may_change_bookings(by: Author, before: State, after: State, now: Moment) -> Bool {
+fn may_change_bookings(by: Author, before: State, after: State, now: Minute) -> Bool {
   after.bookings.all_changes(before.bookings, ((owner, _), held, saved) => {
     if owner == by.id { return true }
     earlier = held else return false
@@ -135,7 +136,7 @@ fn may_change_bookings(by: Author, before: State, after: State, now: Moment) -> 
 
     earlier.plan.team().any(id => {
       has_dropped_out = id == by.id or (by.is_admin and not after.profiles.has(id))
-      has_dropped_out and is_repair(after, earlier, later, id, calendar.minute_at(now))
+      has_dropped_out and is_repair(after, earlier, later, id, now)
     })
   })
 }
@@ -160,7 +161,7 @@ fn is_repair(
 }
 
 // A meeting that an earlier version saved may repeat a name, until it's edited.
-fn names_are_distinct(before: State, after: State, now: Moment) -> Bool {
+fn names_are_distinct(before: State, after: State, now: Minute) -> Bool {
   after.meetings.all_changes(before.meetings, (key, _, saved) => {
     meeting = saved?.read(private_rows.read_as(key.0)) else return true
     languages.have_distinct_names(meeting.participants)
@@ -183,12 +184,11 @@ fn is_served(state: State, key: MeetingKey) -> Bool {
 }
 
 // A change of either a booking or a profile could break this.
-fn teams_are_fit(before: State, after: State, now: Moment) -> Bool {
+fn teams_are_fit(before: State, after: State, now: Minute) -> Bool {
   bookings_fit = after.bookings.all_changes(before.bookings, (key, _, saved) => {
     booking = saved else return true
     booking.is_called_off
-      or booking.plan.team()
-        .all(id => fitness.can_keep(after, id, key, booking, calendar.minute_at(now)))
+      or booking.plan.team().all(id => fitness.can_keep(after, id, key, booking, now))
   })
 
   bookings_fit and after.profiles.all_changes(before.profiles, (id, _, _) => {
@@ -196,12 +196,12 @@ fn teams_are_fit(before: State, after: State, now: Moment) -> Bool {
   })
 }
 
-fn teams_are_rested(before: State, after: State, now: Moment) -> Bool {
+fn teams_are_rested(before: State, after: State, now: Minute) -> Bool {
   after.bookings.all_changes(before.bookings, (key, held, saved) => {
     booking = saved else return true
     if booking.is_called_off or not replaces(held, saved, now) { return true }
     booking.plan.team().all(id => {
-      breaks.rested_from(before, id, key, calendar.minute_at(now)) <= booking.span.start
+      breaks.rested_from(before, id, key, now) <= booking.span.start
     })
   })
 }
@@ -227,24 +227,24 @@ fn is_within_quota(by: Author, before: State, after: State) -> Bool {
 // the one exception to both questions below. Nobody has stopped work, so no break is owed, and
 // `teams_are_fit` counts the team's turns from the meeting's start. And the organizer sent no list
 // of participants, so they can't be asked to mend a name that's repeated in an old one.
-fn runs_over(held: Booking?, saved: Booking?, now: Moment) -> Bool {
+fn runs_over(held: Booking?, saved: Booking?, now: Minute) -> Bool {
   earlier = held else return false
   later = saved else return false
   not earlier.is_called_off
     and not later.is_called_off
     and later.span.start == earlier.span.start
-    and calendar.minute_at(now) < earlier.span.end < later.span.end
+    and now < earlier.span.end < later.span.end
     and later.plan == earlier.plan.extended_to(later.plan.minutes)
 }
 
 // Whether a change of a booking's row ends the booking that was held, and starts the one that's
 // saved.
-fn replaces(held: Booking?, saved: Booking?, now: Moment) -> Bool {
+fn replaces(held: Booking?, saved: Booking?, now: Minute) -> Bool {
   not runs_over(held, saved, now)
 }
 
 // Whether the organizer has added or edited the meeting, whose row has changed to `saved`.
-fn is_edit(before: State, after: State, key: MeetingKey, saved: Meeting, now: Moment) -> Bool {
+fn is_edit(before: State, after: State, key: MeetingKey, saved: Meeting, now: Minute) -> Bool {
   earlier = before.meetings.get(key)?.read(private_rows.read_as(key.0)) else return true
   saved != Meeting { ..earlier, minutes: saved.minutes }
     or not runs_over(before.bookings.get(key), after.bookings.get(key), now)

@@ -18,7 +18,7 @@ pub fn propose(
   key: MeetingKey,
   meeting: Meeting,
   start: Minute,
-  now: Moment,
+  now: Minute,
   earlier: Plan? = none,
 ) -> Booking {
   claim if succeeds {
@@ -35,18 +35,16 @@ pub fn propose(
 
   claim if succeeds {
     every id: Text {
-      if result.plan.books(id) {
-        breaks.is_rested(state, id, key, now.seconds() / 60, result.span.start)
-      }
+      if result.plan.books(id) { breaks.is_rested(state, id, key, now, result.span.start) }
     }
   }
 
-  if start < calendar.minute_at(now) {
+  if start < now {
     fail error.conflict("That start has passed.", code: "in_the_past")
   }
 
   span = Span { start, end: start + meeting.minutes }
-  pool = free_interpreters(state, key, span, calendar.minute_at(now))
+  pool = free_interpreters(state, key, span, now)
   plan = choose_plan(earlier, meeting, pool) else fail error.conflict(
     "The interpreters who are free then can't cover this meeting.",
     code: "no_team",
@@ -90,7 +88,7 @@ pub fn book(
   key: MeetingKey,
   meeting: Meeting,
   start: Minute,
-  now: Moment,
+  now: Minute,
   earlier: Plan? = none,
 ) -> Booking {
   booking = propose(state, key, meeting, start, now, earlier)
@@ -172,13 +170,13 @@ pub fn possible_starts(
   key: MeetingKey,
   meeting: Meeting,
   window: Span,
-  now: Moment,
+  now: Minute,
 ) -> List<Span> {
-  (first, last) = (max(window.start, calendar.minute_at(now)), window.end - meeting.minutes)
+  (first, last) = (max(window.start, now), window.end - meeting.minutes)
   if first > last { return [] }
   offers = state.profiles.all().filter_map(row => {
     (id, profile) = (row.key(), row.value())
-    start = max(first, breaks.rested_from(state, id, key, calendar.minute_at(now)))
+    start = max(first, breaks.rested_from(state, id, key, now))
     if start > last { return none }
     rested = Span { start, end: window.end }
     booked = calendar.merge(booking_index.booked_near(state, id, rested, except: key))

@@ -202,10 +202,7 @@ test "a repair can keep whoever withdrew only if their old part no longer suits 
 
 test "an interpreter can't leave a booking behind" {
   expect not is_allowed("ida", state => state.profiles.remove("ida"))
-  expect is_allowed(
-    "ida",
-    state => departures.remove_interpreter(edit state, "ida", Moment.epoch()),
-  )
+  expect is_allowed("ida", state => departures.remove_interpreter(edit state, "ida", now: 0))
 }
 
 test "a member's notice stays as it is, until it's too old or they leave" {

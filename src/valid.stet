@@ -1,7 +1,7 @@
 // NOTES.md's rules 1 to 5, as facts about everything that's saved. `State.rules` claims that each
 // change keeps them true. They read the rows themselves, and use no index and none of the checks.
 import server/private_rows
-import ./calendar { Span }
+import ./calendar { Minute, Span }
 import ./languages
 import ./plans { Interpreter, Plan }
 import ./state { Booking, Meeting, MeetingKey, Profile, State }
@@ -49,7 +49,7 @@ pub spec fn nobody_is_booked_twice(state: State) -> Bool {
 }
 
 // The rest of rule 2, rule 4 within a meeting, and the second half of rule 5.
-pub spec fn fits_profile(state: State, id: Str, booking: Booking, now: Int) -> Bool {
+pub spec fn fits_profile(state: State, id: Str, booking: Booking, now: Minute) -> Bool {
   Profile { directions, max_turn_minutes, availability, .. } =
     state.profiles.row(id) else return false
   who = Interpreter { id, directions, max_turn_minutes }
@@ -61,13 +61,13 @@ pub spec fn fits_profile(state: State, id: Str, booking: Booking, now: Int) -> B
 }
 
 // The meeting hasn't begun, or the interpreter has a turn in it still to finish.
-pub spec fn is_needed(booking: Booking, id: Str, now: Int) -> Bool {
+pub spec fn is_needed(booking: Booking, id: Str, now: Minute) -> Bool {
   now <= booking.span.start
     or any minute in now..booking.span.end { booking.plan.works(id, minute - booking.span.start) }
 }
 
 // The interpreter has done their part of the meeting, or can do what's left of it.
-pub spec fn can_see_through(state: State, id: Str, key: MeetingKey, now: Int) -> Bool {
+pub spec fn can_see_through(state: State, id: Str, key: MeetingKey, now: Minute) -> Bool {
   booking = state.bookings.row(key) else return false
   if not is_needed(booking, id, now) { return true }
   profile = state.profiles.row(id) else return false
@@ -79,25 +79,25 @@ pub spec fn can_see_through(state: State, id: Str, key: MeetingKey, now: Int) ->
 }
 
 // A profile is free to change once its interpreter's last turn has ended.
-pub spec fn every_team_can_work(state: State, now: Moment) -> Bool {
+pub spec fn every_team_can_work(state: State, now: Minute) -> Bool {
   every id: Text {
     every key: MeetingKey {
       if state.bookings.row(key) is some(booking)
           and booking.holds(id)
-          and is_needed(booking, id, now.seconds() / 60) {
-        fits_profile(state, id, booking, now.seconds() / 60)
+          and is_needed(booking, id, now) {
+        fits_profile(state, id, booking, now)
       }
     }
   }
 }
 
-pub proof fn a_new_server_is_valid(now: Moment) {
+pub proof fn a_new_server_is_valid(now: Minute) {
   claim every_meeting_is_served(State {})
   claim nobody_is_booked_twice(State {})
   claim every_team_can_work(State {}, now)
 }
 
-pub proof fn it_stays_valid_as_time_passes(state: State, now: Moment, later: Moment) {
+pub proof fn it_stays_valid_as_time_passes(state: State, now: Minute, later: Minute) {
   require now <= later
 
   claim if every_team_can_work(state, now) { every_team_can_work(state, later) }
