@@ -14,9 +14,9 @@ pub spec fn is_rested(
   now: Minute,
   start: Int,
 ) -> Bool {
-  (if state.stopped.row(interpreter) is some(minute) { minute + 15 <= start })
+  (if state.stopped.row(interpreter) is some(minute) { calendar.leaves_a_break(minute, start) })
     and (if state.held(interpreter, key) is some(span) and span.start < now {
-      min(span.end, now) + 15 <= start
+      calendar.leaves_a_break(min(span.end, now), start)
     })
 }
 

@@ -21,7 +21,7 @@ pub fn minute_of(at: Time) -> Minute { at.to_parts().0 / 60 }
 // The minute that's under way. Whatever reads the clock passes it through this, so every `now` in
 // the program is this minute.
 pub fn minute_at(clock: Moment) -> Minute {
-  claim result * 60 <= clock.seconds() < (result + 1) * 60
+  claim result * 60 <= max(clock.seconds(), 0) < (result + 1) * 60
 
   clock.seconds() / 60
 }
@@ -65,18 +65,23 @@ pub fn merge(spans: [Span]) -> List<Span> {
 // Without a break between meetings, turns that are each within a limit could add up to hours.
 pub const break_minutes = 15
 
-// There's a quarter of an hour or more between them.
-pub spec fn are_apart(a: Span, b: Span) -> Bool { a.end + 15 <= b.start or b.end + 15 <= a.start }
+// Spec functions write out their numbers, such as this 15 or the 1,440 minutes of a day, so that a
+// slip in one of the code's constants can't change the claims along with it.
+pub spec fn leaves_a_break(end: Int, start: Int) -> Bool { end + 15 <= start }
+
+pub spec fn are_apart(a: Span, b: Span) -> Bool {
+  leaves_a_break(a.end, b.start) or leaves_a_break(b.end, a.start)
+}
 
 // Whether someone can take the span, given their merged availability and their other meetings.
 // They needn't be available for any of it that's before `now`.
-pub fn is_free(available: [Span], booked: [Span], wanted: Span, now: Minute = 0) -> Bool {
+pub fn is_free(available: [Span], booked: [Span], wanted: Span, now: Minute) -> Bool {
   claim if result {
     every minute in max(wanted.start, now)..wanted.end { covers(available, minute) }
   }
 
   claim if result {
-    every minute in wanted.start - 15..wanted.end + 15 { not covers(booked, minute) }
+    every other in booked { are_apart(other, wanted) }
   }
 
   available.any(span => span.start <= max(wanted.start, now) and wanted.end <= span.end)
@@ -85,8 +90,8 @@ pub fn is_free(available: [Span], booked: [Span], wanted: Span, now: Minute = 0)
     })
 }
 
-// The starts at which `is_free` holds for a meeting of this length inside the window. Both lists
-// have to be in order, and so is the result.
+// The starts at which `is_free` holds for a meeting of this length inside a window that's still to
+// come. Both lists have to be in order, and so is the result.
 pub fn free_starts(available: [Span], booked: [Span], window: Span, minutes: Int) -> List<Span> {
   var starts = List<Span>(), next = 0
   for span in available {

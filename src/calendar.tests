@@ -22,17 +22,24 @@ test "merging keeps the same minutes, in order and with gaps" (pairs: List<(u8, 
 
 test "a meeting can fill the available time, and not run over it" {
   available = merge([span(130, 160), span(100, 130)])
-  expect is_free(available, [], span(100, 160))
-  expect not is_free(available, [], span(99, 159)) and not is_free(available, [], span(101, 161))
-  expect not is_free([], [], span(100, 160))
+  expect is_free(available, [], span(100, 160), now: 0)
+  expect not is_free(available, [], span(99, 159), now: 0)
+    and not is_free(available, [], span(101, 161), now: 0)
+  expect not is_free([], [], span(100, 160), now: 0)
+}
+
+test "only the minutes from now on have to be available" {
+  expect is_free([span(130, 160)], [], span(100, 160), now: 130)
+  expect not is_free([span(130, 160)], [], span(100, 160), now: 129)
 }
 
 test "there's a quarter of an hour between two meetings" {
   (available, booked) = ([span(0, 999)], [span(100, 160)])
-  expect is_free(available, booked, span(55, 85)) and is_free(available, booked, span(175, 205))
-  expect not is_free(available, booked, span(56, 86))
-  expect not is_free(available, booked, span(174, 204))
-  expect not is_free(available, booked, span(0, 999))
+  expect is_free(available, booked, span(55, 85), now: 0)
+    and is_free(available, booked, span(175, 205), now: 0)
+  expect not is_free(available, booked, span(56, 86), now: 0)
+  expect not is_free(available, booked, span(174, 204), now: 0)
+  expect not is_free(available, booked, span(0, 999), now: 0)
 }
 
 fn read_time(text: Str) -> Text? {
@@ -60,7 +67,7 @@ test "the free starts are just those that could be booked" (
   for start in 0..300 {
     fits = window.start <= start <= window.end - minutes
     expect has_minute(starts, start)
-      == (fits and is_free(available, booked, span(start, start + minutes)))
+      == (fits and is_free(available, booked, span(start, start + minutes), now: 0))
   }
 
   for i in 1..starts.size { expect starts[i - 1].end <= starts[i].start }

@@ -78,7 +78,7 @@ spec fn has_left(before: State, after: State, leaver: Str, key: MeetingKey, now:
   saved = after.bookings.row(key) else return false
   held.holds(leaver)
     and (saved == Booking { ..held, is_called_off: true }
-      or (now <= held.span.start and is_sound(before, key, held, saved, leaver)))
+      or is_sound(before, key, held, saved, leaver, now))
 }
 
 // What `State.rules` needs to know of a repair, apart from the other bookings.
@@ -88,8 +88,10 @@ spec fn is_sound(
   held: Booking,
   saved: Booking,
   leaver: Str,
+  now: Minute,
 ) -> Bool {
-  saved.span == held.span
+  now <= held.span.start
+    and saved.span == held.span
     and not saved.is_called_off
     and (if saved.plan.books(leaver) {
       state.profiles.row(leaver) is some(profile)
@@ -100,11 +102,13 @@ spec fn is_sound(
     })
     and every id: Text {
       if saved.plan.books(id) {
-        (if state.stopped.row(id) is some(minute) { minute + 15 <= saved.span.start })
+        (if state.stopped.row(id) is some(minute) {
+          calendar.leaves_a_break(minute, saved.span.start)
+        })
           and if id == leaver
               or not held.plan.books(id)
-              or valid.fits_profile(state, id, held, held.span.start) {
-                valid.fits_profile(state, id, saved, held.span.start)
+              or valid.fits_profile(state, id, held, now) {
+                valid.fits_profile(state, id, saved, now)
               }
       }
     }
@@ -120,8 +124,7 @@ data Repair { booking: Booking, kind: notices.Kind }
 
 fn repair(state: State, key: MeetingKey, held: Booking, leaver: Str, now: Minute) -> Repair? {
   claim if result is some(found) {
-    now <= held.span.start
-      and is_sound(state, key, held, found.booking, leaver)
+    is_sound(state, key, held, found.booking, leaver, now)
       and is_team_clear(state, key, found.booking)
   }
 

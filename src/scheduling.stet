@@ -22,13 +22,16 @@ pub fn propose(
   earlier: Plan? = none,
 ) -> Booking {
   claim if succeeds {
-    result.span.start == start and not result.is_called_off and valid.serves(result.plan, meeting)
+    now <= start
+      and result.span.start == start
+      and not result.is_called_off
+      and valid.serves(result.plan, meeting)
   }
 
   claim if succeeds {
     every id: Text {
       if result.plan.books(id) {
-        valid.is_clear(state, id, result.span, key) and valid.fits_profile(state, id, result, start)
+        valid.is_clear(state, id, result.span, key) and valid.fits_profile(state, id, result, now)
       }
     }
   }
@@ -139,6 +142,8 @@ pub fn free_interpreters(
   span: Span,
   now: Minute,
 ) -> List<Interpreter> {
+  proved require now <= span.start
+
   claim every who in result {
     state.profiles.row(who.id) is some(profile)
       and who == profile.interpreter(who.id)
@@ -152,11 +157,8 @@ pub fn free_interpreters(
   for row in state.profiles.all() {
     (id, profile) = (row.key(), row.value())
     if span.start < breaks.rested_from(state, id, key, now) { continue }
-    if calendar.is_free(
-      profile.availability,
-      booking_index.booked_near(state, id, span, except: key),
-      span,
-    ) {
+    booked = booking_index.booked_near(state, id, span, except: key)
+    if calendar.is_free(profile.availability, booked, span, now) {
       pool.push(profile.interpreter(id))
     }
   }
