@@ -1,7 +1,8 @@
 // Makes a meeting's plan, from its participants and the interpreters who are free.
 import ./crews { Candidate, Demand, Seat }
-import ./languages { Direction, Language, Participant }
+import ./languages { Language, Participant }
 import ./plans { Channel, Crews, Interpreter, MeetingMinutes, Plan }
+import ./preferences { passes_over_nobody, takes_equals_in_order }
 import ./routings
 import ./teams { Team }
 
@@ -76,37 +77,6 @@ spec fn is_sound(made: Plan, people: [Participant], pool: [Interpreter]) -> Bool
     }
 }
 
-// Nobody who needs relieving is booked while a colleague with a longer limit, who offers all that
-// the plan asks of them, is left out.
-spec fn passes_over_nobody(made: Plan, pool: [Interpreter]) -> Bool {
-  every member in pool {
-    every colleague in pool {
-      if made.books(member.id)
-          and not made.books(colleague.id)
-          and member.max_turn_minutes < min(made.minutes, colleague.max_turn_minutes) {
-        any crew in made.crews {
-          any channel in crew {
-            channel.interpreter == member.id and not colleague.directions.has(channel.direction)
-          }
-        }
-      }
-    }
-  }
-}
-
-// Of two with the same limit and directions, the later in the pool is never booked alone.
-spec fn takes_equals_in_order(made: Plan, pool: [Interpreter]) -> Bool {
-  every i, member in pool {
-    every colleague in pool[..i] {
-      if made.books(member.id) and not made.books(colleague.id) {
-        member.max_turn_minutes != colleague.max_turn_minutes or any direction: Direction {
-          member.directions.has(direction) != colleague.directions.has(direction)
-        }
-      }
-    }
-  }
-}
-
 // Meeting any one of these is enough. There's one for each set of floor languages that gives every
 // speaker in need a language, and has none to spare.
 pub fn demands(people: [Participant]) -> List<Demand> {
@@ -134,72 +104,14 @@ fn best_plan(people: [Participant], minutes: MeetingMinutes, pool: [Interpreter]
 
   choices = demands(people)
   var made = write_plan(try best_team(choices, minutes, pool), people, minutes, pool)
-  while preferred_team(made, pool) is some(preferred) {
+  loop {
+    preferred = preferences.with_longer_limits(made, pool)
+      else preferences.with_earlier_equals(made, pool)
+      else return made
+
     team = best_team(choices, minutes, preferred) else panic("they can take the same seats")
     made = write_plan(team, people, minutes, preferred)
   }
-
-  made
-}
-
-// The plan's team, with a colleague in place of each member who should give way to one, or none if
-// nobody should. The shortest limit sets the turns, so it gets the first choice.
-fn preferred_team(made: Plan, pool: [Interpreter]) -> List<Interpreter>? {
-  claim if result is none {
-    passes_over_nobody(made, pool) and takes_equals_in_order(made, pool)
-  }
-
-  booked = made.team()
-  var team = List<Interpreter>(), others = pool.filter(who => not booked.has(who.id))
-  var is_changed = false
-  members = pool.filter(who => booked.has(who.id)).sorted_by(who => who.max_turn_minutes)
-  for done, member in members {
-    invariant is_changed or every who in pool { booked.has(who.id) or others.has(who) }
-    invariant is_changed or every seen in members[..done] {
-      every who in others { not gives_way(made, seen, who) }
-    }
-
-    able = others.filter(colleague => gives_way(made, member, colleague))
-    if able.max_by(colleague => colleague.max_turn_minutes) is some(longest) {
-      team.push(longest)
-      others.retain(colleague => colleague.id != longest.id)
-      is_changed = true
-    } else {
-      team.push(member)
-    }
-  }
-
-  skips_an_equal = any i, member in pool {
-    booked.has(member.id)
-      and pool[..i].any(who => are_equal(who, member) and not booked.has(who.id))
-  }
-
-  if is_changed or skips_an_equal { earliest_equals(team, pool) } else { none }
-}
-
-fn gives_way(made: Plan, member: Interpreter, colleague: Interpreter) -> Bool {
-  member.max_turn_minutes < min(made.minutes, colleague.max_turn_minutes)
-    and made.crews.all(crew => crew.all(channel => {
-      channel.interpreter != member.id or colleague.directions.has(channel.direction)
-    }))
-}
-
-// The team in the pool's order, with the first of any equal interpreters.
-fn earliest_equals(take team: List<Interpreter>, pool: [Interpreter]) -> List<Interpreter> {
-  var chosen = List<Interpreter>()
-  for who in pool {
-    at = team.find_where(member => are_equal(member, who)) else continue
-    _ = team.swap_remove(at)
-    chosen.push(who)
-  }
-
-  chosen
-}
-
-fn are_equal(a: Interpreter, b: Interpreter) -> Bool {
-  a.max_turn_minutes == b.max_turn_minutes
-    and a.directions.all(direction => b.directions.has(direction))
-    and b.directions.all(direction => a.directions.has(direction))
 }
 
 fn best_team(choices: [Demand], minutes: MeetingMinutes, pool: [Interpreter]) -> Team? {
