@@ -13,7 +13,7 @@ fn is_needed(booking: Booking, interpreter: Str, now: Minute) -> Bool {
 }
 
 // Whether the interpreter is free for what's left of the meeting, and can do their whole part.
-pub fn can_keep(
+pub fn is_fit_for(
   state: State,
   interpreter: Str,
   key: MeetingKey,
@@ -51,14 +51,14 @@ pub fn conflicts(state: State, interpreter: Str, now: Minute) -> List<MeetingKey
   var found = List<MeetingKey>()
   for done, key in keys {
     invariant every seen in keys[..done] {
-      if state.bookings.row(seen) is some(kept) and valid.is_needed(kept, interpreter, now) {
-        found.has(seen) or valid.fits_profile(state, interpreter, kept, now)
+      if state.bookings.row(seen) is some(other) and valid.is_needed(other, interpreter, now) {
+        found.has(seen) or valid.fits_profile(state, interpreter, other, now)
       }
     }
 
     booking = state.bookings.get(key) else panic("it's in the index")
     if is_needed(booking, interpreter, now)
-        and not can_keep(state, interpreter, key, booking, now) {
+        and not is_fit_for(state, interpreter, key, booking, now) {
       found.push(key)
     }
   }

@@ -229,7 +229,7 @@ test "a plan is kept for other participants exactly when its channels are just e
     case = if rng.below(8) == 0 { draw_large_case(edit rng) } else { draw_case(edit rng) }
     plan = planner.plan(case.people, case.minutes, case.pool) else continue
     people = draw_edit(edit rng, case.people)
-    kept = planner.keep(plan, people, case.pool)
+    kept = planner.reuse_channels(plan, people, case.pool)
     expect (kept is not none) == are_just_enough(plan.crews, people)
 
     // Each speaker has their first language that needs nobody, or else the first that's carried.

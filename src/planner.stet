@@ -1,4 +1,9 @@
-// Makes a meeting's plan, from its participants and the interpreters who are free.
+// Makes a meeting's plan, from its participants and the interpreters who are free:
+// 1. `demands` lists the sets of channels that would serve the room.
+// 2. `team_with_fewest_relays` staffs the best of those.
+// 3. `team_without_spares` lets go of anyone whom the rest can do without.
+// 4. `write_plan` gives that team its channels and turns.
+// 5. `search` repeats steps 2 to 4 for as long as preferences.stet names a team that it prefers.
 import ./crews { Candidate, Demand, Seat }
 import ./languages { Language, Participant }
 import ./plans { Channel, Crews, Interpreter, MeetingMinutes, Plan }
@@ -8,7 +13,7 @@ import ./teams { Team }
 
 // Returns none if the pool can't staff the meeting.
 pub fn plan(people: [Participant], minutes: MeetingMinutes, pool: [Interpreter]) -> Plan? {
-  claim if result is some(made) { made.minutes == minutes and is_sound(made, people, pool) }
+  claim if result is some(made) { made.minutes == minutes and is_workable(made, people, pool) }
   claim if result is some(made) { passes_over_nobody(made, pool) }
   claim if result is some(made) { takes_equals_in_order(made, pool) }
   claim if languages.understand_each_other(people) {
@@ -18,7 +23,7 @@ pub fn plan(people: [Participant], minutes: MeetingMinutes, pool: [Interpreter])
   made = if languages.speakers_in_need(people).is_empty() {
     Plan { minutes, spoken: choose_spoken(people, []), crews: [[]], turn_minutes: minutes }
   } else {
-    try best_plan(people, minutes, pool)
+    try search(people, minutes, pool)
   }
 
   if not (made.serves(people) and is_staffed(made, pool)) {
@@ -30,9 +35,9 @@ pub fn plan(people: [Participant], minutes: MeetingMinutes, pool: [Interpreter])
 
 // The same channels and turns for a new list of participants. Returns none if they aren't enough,
 // if one of them could be dropped, or if the pool lacks one of their interpreters.
-pub fn keep(earlier: Plan, people: [Participant], pool: [Interpreter]) -> Plan? {
+pub fn reuse_channels(earlier: Plan, people: [Participant], pool: [Interpreter]) -> Plan? {
   claim if result is some(made) {
-    made == Plan { ..earlier, spoken: made.spoken } and is_sound(made, people, pool)
+    made == Plan { ..earlier, spoken: made.spoken } and is_workable(made, people, pool)
   }
 
   is_just_enough =
@@ -63,7 +68,8 @@ fn is_staffed(made: Plan, pool: [Interpreter]) -> Bool {
   made.team().all(id => pool.any(who => who.id == id and made.suits(who)))
 }
 
-spec fn is_sound(made: Plan, people: [Participant], pool: [Interpreter]) -> Bool {
+// Everyone understands, and each interpreter is from the pool and can do their part.
+spec fn is_workable(made: Plan, people: [Participant], pool: [Interpreter]) -> Bool {
   plans.everyone_understands(people, made)
     and plans.one_direction_at_a_time(made)
     and every crew in made.crews {
@@ -95,40 +101,48 @@ pub fn demands(people: [Participant]) -> List<Demand> {
   least.map(set => set.map(floor => routings.routings(floor, people)))
 }
 
-// The search only knows whether a limit covers the meeting, so longer limits are brought in
-// afterward, as is the first of two equals. A newcomer may make someone spare, so that team is
-// planned again. This ends, since each round's team is smaller, has longer limits or comes earlier.
-fn best_plan(people: [Participant], minutes: MeetingMinutes, pool: [Interpreter]) -> Plan? {
+// Finding a team only takes in whether a limit covers the meeting, so the preferences come
+// afterward. A newcomer may make someone spare, so the preferred team is planned again. This ends,
+// since each round's team is smaller, has longer limits or comes earlier.
+fn search(people: [Participant], minutes: MeetingMinutes, pool: [Interpreter]) -> Plan? {
   claim if result is some(made) { made.minutes == minutes and passes_over_nobody(made, pool) }
   claim if result is some(made) { takes_equals_in_order(made, pool) }
 
   choices = demands(people)
-  var made = write_plan(try best_team(choices, minutes, pool), people, minutes, pool)
+  var made = write_plan(try team_without_spares(choices, minutes, pool), people, minutes, pool)
   loop {
     preferred = preferences.with_longer_limits(made, pool)
       else preferences.with_earlier_equals(made, pool)
       else return made
 
-    team = best_team(choices, minutes, preferred) else panic("they can take the same seats")
+    team =
+      team_without_spares(choices, minutes, preferred) else panic("they can take the same seats")
     made = write_plan(team, people, minutes, preferred)
   }
 }
 
-fn best_team(choices: [Demand], minutes: MeetingMinutes, pool: [Interpreter]) -> Team? {
+fn team_without_spares(choices: [Demand], minutes: MeetingMinutes, pool: [Interpreter]) -> Team? {
   candidates = List.filled_by(pool.size, i => Candidate(i, pool[i], minutes))
-  var team = try best_among(choices, candidates)
+  var team = try team_with_fewest_relays(choices, candidates)
 
-  // Each search settles on its floors and on who gets the relays before it shrinks its team.
+  // `teams.choose` settles on its floors and on who gets the relays before it shrinks its team.
   // Another choice that's as good may do without one of them.
   for member in copy team.members {
     rest = crews.without(team.members, member)
-    if best_among(choices, rest, limit: team.relayed + 1) is some(smaller) { team = smaller }
+    if team_with_fewest_relays(choices, rest, limit: team.relayed + 1) is some(smaller) {
+      team = smaller
+    }
   }
 
   team
 }
 
-fn best_among(choices: [Demand], candidates: [Candidate], limit: Int = Int.max_value()) -> Team? {
+// Of those with as few, the smallest. Returns none if all relay to `limit` listeners or more.
+fn team_with_fewest_relays(
+  choices: [Demand],
+  candidates: [Candidate],
+  limit: Int = Int.max_value(),
+) -> Team? {
   found = choices.filter_map(demand => teams.choose(demand, candidates, limit))
   found.min_by(team => (team.relayed, team.members.size))
 }

@@ -98,13 +98,13 @@ test "a direct channel is kept, though its listener could follow a relay that an
   offers = pool_of([("de>fr", 60), ("de>it", 60), ("fr>rm", 60)])
   made = plan(room(["de", "/fr", "/rm", "/it rm"]), 60, offers) else panic("no plan")
   expect made.team().size == 3
-  expect keep(made, room(["/it rm", "/rm", "/fr", "de"]), offers)?.crews == made.crews
-  expect keep(made, room(["/rm", "/fr", "de"]), offers) is none
+  expect reuse_channels(made, room(["/it rm", "/rm", "/fr", "de"]), offers)?.crews == made.crews
+  expect reuse_channels(made, room(["/rm", "/fr", "de"]), offers) is none
 }
 
 test "a floor's channels aren't kept once its speakers could use another that's interpreted" {
   offers = pool_of([("de>fr fr>de", 60)])
   made = plan(room(["de", "fr"]), 60, offers) else panic("no plan")
-  expect keep(made, room(["de", "fr", "fr de"]), offers)?.spoken == some([:de, :fr, :fr])
-  expect keep(made, room(["de", "/fr", "fr de"]), offers) is none
+  expect reuse_channels(made, room(["de", "fr", "fr de"]), offers)?.spoken == some([:de, :fr, :fr])
+  expect reuse_channels(made, room(["de", "/fr", "fr de"]), offers) is none
 }

@@ -78,11 +78,11 @@ spec fn has_left(before: State, after: State, leaver: Str, key: MeetingKey, now:
   saved = after.bookings.row(key) else return false
   held.holds(leaver)
     and (saved == Booking { ..held, is_called_off: true }
-      or is_sound(before, key, held, saved, leaver, now))
+      or is_valid_repair(before, key, held, saved, leaver, now))
 }
 
 // What `State.rules` needs to know of a repair, apart from the other bookings.
-spec fn is_sound(
+spec fn is_valid_repair(
   state: State,
   key: MeetingKey,
   held: Booking,
@@ -124,7 +124,7 @@ data Repair { booking: Booking, kind: notices.Kind }
 
 fn repair(state: State, key: MeetingKey, held: Booking, leaver: Str, now: Minute) -> Repair? {
   claim if result is some(found) {
-    is_sound(state, key, held, found.booking, leaver, now)
+    is_valid_repair(state, key, held, found.booking, leaver, now)
       and is_team_clear(state, key, found.booking)
   }
 
@@ -140,11 +140,11 @@ fn repair(state: State, key: MeetingKey, held: Booking, leaver: Str, now: Minute
   }
 
   meeting = access.meeting_to_repair(state, key)
-  var plan = scheduling.plan_keeping(team, meeting, others)
+  var plan = scheduling.plan_from_team_first(team, meeting, others)
 
   // Someone who still has the time, but not the limit or the directions, may do another part.
   if plan is none and free.any(who => who.id == leaver and not held.plan.suits(who)) {
-    plan = scheduling.plan_keeping(team, meeting, free)
+    plan = scheduling.plan_from_team_first(team, meeting, free)
   }
 
   Repair { booking: Booking { span, plan: try plan }, kind: :replanned }

@@ -188,7 +188,7 @@ fn teams_are_fit(before: State, after: State, now: Minute) -> Bool {
   bookings_fit = after.bookings.all_changes(before.bookings, (key, _, saved) => {
     booking = saved else return true
     booking.is_called_off
-      or booking.plan.team().all(id => fitness.can_keep(after, id, key, booking, now))
+      or booking.plan.team().all(id => fitness.is_fit_for(after, id, key, booking, now))
   })
 
   bookings_fit and after.profiles.all_changes(before.profiles, (id, _, _) => {

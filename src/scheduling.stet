@@ -56,19 +56,19 @@ pub fn propose(
   Booking { span, plan }
 }
 
-// An edit keeps the channels and turns if it can, and failing that the team.
+// An edit reuses the channels and turns if it can, and failing that tries the booked team first.
 fn choose_plan(earlier: Plan?, meeting: Meeting, pool: [Interpreter]) -> Plan? {
   held = earlier else return planner.plan(meeting.participants, meeting.minutes, pool)
   if held.minutes == meeting.minutes
-      and planner.keep(held, meeting.participants, pool) is some(kept) {
-    return kept
+      and planner.reuse_channels(held, meeting.participants, pool) is some(reused) {
+    return reused
   }
 
-  plan_keeping(held.team(), meeting, pool)
+  plan_from_team_first(held.team(), meeting, pool)
 }
 
 // Plans from those of the pool who are in `team`, or else from all of it.
-pub fn plan_keeping(team: [Text], meeting: Meeting, pool: [Interpreter]) -> Plan? {
+pub fn plan_from_team_first(team: [Text], meeting: Meeting, pool: [Interpreter]) -> Plan? {
   claim if result is some(made) {
     valid.serves(made, meeting) and every id: Text {
       if made.books(id) {
@@ -125,7 +125,7 @@ pub fn propose_end(state: State, key: MeetingKey, end: Minute, now: Minute) -> B
   }
 
   booking = Booking { span: Span { start, end }, plan: held.plan.extended_to(end - start) }
-  if not booking.plan.team().all(id => fitness.can_keep(state, id, key, booking, now)) {
+  if not booking.plan.team().all(id => fitness.is_fit_for(state, id, key, booking, now)) {
     fail cannot_stay_on()
   }
 
