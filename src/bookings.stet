@@ -107,13 +107,8 @@ fn run_over(caller: SignedIn<Text>, request: Request, id: Str, form: EndForm) ->
   database.write(request, caller, (state, tx) => {
     organizer = access.organizer_writing(state, tx)
     (key, meeting) = (organizer.key(id), organizer.meeting(state, id))
-    booking = scheduling.propose_end(state, key, end, calendar.minute_at(tx.now))
+    booking = scheduling.propose_end(state, tx.members, key, end, calendar.minute_at(tx.now))
     if state.live_booking(key) != booking {
-      // A deleted account's profile goes a moment later, and a new turn would then call this off.
-      if booking.plan.team().any(member => tx.members.get(member) is none) {
-        fail scheduling.cannot_stay_on()
-      }
-
       longer = Meeting { ..meeting, minutes: booking.plan.minutes }
       state.meetings.put(key, Private(organizer.id(), longer))
       state.bookings.put(key, booking)

@@ -1,5 +1,6 @@
 // Plans and books a meeting with the interpreters who are stored.
 import error
+import server/members { Members }
 import ./booking_index
 import ./breaks
 import ./calendar { Minute, Span }
@@ -100,7 +101,13 @@ pub fn book(
 }
 
 // The meeting's booking as it would be with this end, for the same team.
-pub fn propose_end(state: State, key: MeetingKey, end: Minute, now: Minute) -> Booking {
+pub fn propose_end(
+  state: State,
+  accounts: Members,
+  key: MeetingKey,
+  end: Minute,
+  now: Minute,
+) -> Booking {
   claim if succeeds {
     state.bookings.row(key) is some(earlier)
       and not earlier.is_called_off
@@ -125,15 +132,17 @@ pub fn propose_end(state: State, key: MeetingKey, end: Minute, now: Minute) -> B
   }
 
   booking = Booking { span: Span { start, end }, plan: held.plan.extended_to(end - start) }
-  if not booking.plan.team().all(id => fitness.is_fit_for(state, id, key, booking, now)) {
-    fail cannot_stay_on()
+
+  // A deleted account's profile goes a moment later, and a new turn would then call this off.
+  can_stay_on = booking.plan.team().all(id => {
+    fitness.is_fit_for(state, id, key, booking, now) and accounts.get(id) is not none
+  })
+
+  if not can_stay_on {
+    fail error.conflict("The team can't stay on until then.", code: "no_team")
   }
 
   booking
-}
-
-pub fn cannot_stay_on() -> error.Error {
-  error.conflict("The team can't stay on until then.", code: "no_team")
 }
 
 pub fn free_interpreters(
