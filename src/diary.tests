@@ -30,7 +30,7 @@ data Worker {
   stopped: Int = 0,  // when they last interpreted, up to now
 }
 
-data Page {
+data Meeting {
   organizer: TestClient,
   path: Text,
   people: List<Participant>,
@@ -53,36 +53,36 @@ data SentNotice is json.Json {
 data Diary {
   now: Int,
   workers: List<Worker>,
-  pages: List<Page>,
+  meetings: List<Meeting>,
   told: Map<Text, List<SentNotice>> = Map(),  // what each member has been sent so far
-  outcomes: List<(Size, Text)> = [],          // each page that was dropped out of in this step
+  outcomes: List<(Size, Text)> = [],          // each meeting that was dropped out of in this step
 }
 
 fn is_in(plan: SentPlan, worker: Worker) -> Bool {
   plan.team.any(member => member.name == worker.name)
 }
 
-fn Diary.is_free(self, worker: Worker, page: Page, from: Int) -> Bool {
-  until = from + page.minutes
+fn Diary.is_free(self, worker: Worker, meeting: Meeting, from: Int) -> Bool {
+  until = from + meeting.minutes
   worker.from <= from
     and until <= worker.until
     and worker.stopped + 15 <= from
-    and @pages.all(other => {
+    and @meetings.all(other => {
       held = other.plan else return true
-      other.path == page.path
+      other.path == meeting.path
         or not is_in(held, worker)
         or minute(held.end) + 15 <= from
         or until + 15 <= minute(held.start)
     })
 }
 
-fn Diary.can_staff(self, page: Page, from: Int, workers: [Worker]) -> Bool {
-  free = workers.filter(worker => @is_free(worker, page, from)).map(worker => worker.offer)
-  planner.plan(page.people, page.minutes, free) is not none
+fn Diary.can_staff(self, meeting: Meeting, from: Int, workers: [Worker]) -> Bool {
+  free = workers.filter(worker => @is_free(worker, meeting, from)).map(worker => worker.offer)
+  planner.plan(meeting.people, meeting.minutes, free) is not none
 }
 
-fn Diary.can_book(self, page: Page, from: Int) -> Bool {
-  from >= @now and @can_staff(page, from, @workers)
+fn Diary.can_book(self, meeting: Meeting, from: Int) -> Bool {
+  from >= @now and @can_staff(meeting, from, @workers)
 }
 
 fn crews_of(plan: SentPlan) -> List<plans.Crew> {
@@ -95,35 +95,35 @@ fn crews_of(plan: SentPlan) -> List<plans.Crew> {
 }
 
 // Checks a plan that has just been confirmed against rules 1 to 5, and writes it down.
-fn Diary.enter(edit self, which: Size, take page: Page, from: Int, sent: Str) {
+fn Diary.enter(edit self, which: Size, take meeting: Meeting, from: Int, sent: Str) {
   plan = json.decode<SentPlan>(sent)
   expect minute(plan.start) == from
-  readback.check_listeners(plan, page.people, page.minutes)
-  expect model.are_just_enough(crews_of(plan), page.people)
+  readback.check_listeners(plan, meeting.people, meeting.minutes)
+  expect model.are_just_enough(crews_of(plan), meeting.people)
   for worker in @workers {
     part = readback.part_of(plan, worker.name) else continue
-    expect @is_free(worker, page, from) and readback.can_work(part, worker.offer)
+    expect @is_free(worker, meeting, from) and readback.can_work(part, worker.offer)
   }
 
-  @pages[which] = Page { ..page, plan }
+  @meetings[which] = Meeting { ..meeting, plan }
 }
 
 fn Diary.book(edit self, which: Size, from: Int) {
-  page = copy @pages[which]
-  fits = @can_book(page, from)
-  window = "from={time_of(from)}&until={time_of(from + page.minutes)}"
-  expect page.organizer.get("{page.path}/times?{window}").int_at("times.size")
+  meeting = copy @meetings[which]
+  fits = @can_book(meeting, from)
+  window = "from={time_of(from)}&until={time_of(from + meeting.minutes)}"
+  expect meeting.organizer.get("{meeting.path}/times?{window}").int_at("times.size")
     == if fits { 1 } else { 0 }
 
-  preview = page.organizer.get("{page.path}/plan?start={time_of(from)}")
-  booked = book_at(page.organizer, page.path, time_of(from))
-  if page.plan is some(held) and minute(held.start) == from {
+  preview = meeting.organizer.get("{meeting.path}/plan?start={time_of(from)}")
+  booked = book_at(meeting.organizer, meeting.path, time_of(from))
+  if meeting.plan is some(held) and minute(held.start) == from {
     expect json.decode<SentPlan>(booked.body) == held
     return
   }
 
   expect booked.status() == (if fits { 200 } else { 409 }) and booked.body == preview.body
-  if fits { @enter(which, page, from, booked.body) }
+  if fits { @enter(which, meeting, from, booked.body) }
 }
 
 // The plan, with each of these people under the name that's at their place in `renamed`.
@@ -144,13 +144,14 @@ fn nameless(people: [Participant]) -> List<Participant> {
 }
 
 fn Diary.edit_meeting(edit self, which: Size, people: [Participant], minutes: Int) {
-  earlier = copy @pages[which]
-  page = Page { ..earlier, people, minutes, title: "At {@now}" }
-  saved = page.organizer.put(page.path, meeting_json(minutes, json.encode(people), page.title))
-  if page.plan is some(held)
+  earlier = copy @meetings[which]
+  meeting = Meeting { ..earlier, people, minutes, title: "At {@now}" }
+  saved =
+    meeting.organizer.put(meeting.path, meeting_json(minutes, json.encode(people), meeting.title))
+  if meeting.plan is some(held)
       and (minutes != earlier.minutes or nameless(people) != nameless(earlier.people)) {
     from = minute(held.start)
-    fits = @can_book(page, from)
+    fits = @can_book(meeting, from)
     expect saved.status() == if fits { 200 } else { 409 }
     if not fits { return }
 
@@ -160,51 +161,53 @@ fn Diary.edit_meeting(edit self, which: Size, people: [Participant], minutes: In
     team = @workers.filter(worker => is_in(held, worker))
     if minutes == earlier.minutes and model.are_just_enough(crews_of(held), people) {
       expect crews_of(plan) == crews_of(held) and plan.turns == held.turns
-    } else if @can_staff(page, from, team) {
+    } else if @can_staff(meeting, from, team) {
       expect plan.team.all(member => held.team.has(member))
     } else {
       expect saved.json_at("booking")
-        == page.organizer.get("{page.path}/plan?start={time_of(from)}").body
+        == meeting.organizer.get("{meeting.path}/plan?start={time_of(from)}").body
     }
 
-    @enter(which, page, from, saved.json_at("booking"))
+    @enter(which, meeting, from, saved.json_at("booking"))
   } else {
     expect saved.status() == 200
-    @pages[which] = Page {
-      ..page,
-      plan: page.plan.map(held => with_names(held, earlier.people, people)),
+    @meetings[which] = Meeting {
+      ..meeting,
+      plan: meeting.plan.map(held => with_names(held, earlier.people, people)),
     }
   }
 }
 
 // Changes just the names, just the length or just the people, or both of the last two.
 fn Diary.draw_edit(edit self, which: Size, edit rng: random.Rng) {
-  page = copy @pages[which]
+  meeting = copy @meetings[which]
   (people, minutes) = (room(rooms[rng.below(rooms.size)]), 5 + 5 * rng.below(18))
   match rng.below(4) {
     0 => {
       var names = ["P0", "P1", "Zoé"]
       rng.shuffle(edit names)
-      renamed =
-        List.filled_by(page.people.size, i => Participant { ..page.people[i], name: names[i] })
+      renamed = List.filled_by(meeting.people.size, i => Participant {
+        ..meeting.people[i],
+        name: names[i],
+      })
 
-      @edit_meeting(which, renamed, page.minutes)
+      @edit_meeting(which, renamed, meeting.minutes)
     }
-    1 => @edit_meeting(which, page.people, minutes)
-    2 => @edit_meeting(which, people, page.minutes)
+    1 => @edit_meeting(which, meeting.people, minutes)
+    2 => @edit_meeting(which, people, meeting.minutes)
     else => @edit_meeting(which, people, minutes)
   }
 }
 
 // Keeps the length, swaps the first two people, and may add a third.
 fn Diary.draw_guest(edit self, which: Size, edit rng: random.Rng) {
-  page = copy @pages[which]
+  meeting = copy @meetings[which]
   guests = room(["de", "fr", "/fr", "de/fr", "fr de", "/it", "/it fr", "it de"])
-  var people = page.people[..2].reversed()
+  var people = meeting.people[..2].reversed()
   if rng.below(3) > 0 { people.push(guests[rng.below(guests.size)]) }
   for i in 0..people.size { people[i].name = "P{i}" }
 
-  @edit_meeting(which, people, page.minutes)
+  @edit_meeting(which, people, meeting.minutes)
 }
 
 // The plan with its turns carried on, a minute at a time.
@@ -224,23 +227,23 @@ fn carried_on(take plan: SentPlan, end: Int) -> SentPlan {
   plan
 }
 
-fn Diary.can_stay_on(self, page: Page, plan: SentPlan) -> Bool {
+fn Diary.can_stay_on(self, meeting: Meeting, plan: SentPlan) -> Bool {
   @workers.all(worker => {
     part = readback.part_of(plan, worker.name) else return true
 
     // They need no break from the meeting that they're in, and what has passed doesn't count.
     from = if worker.from <= @now { 0 } else { worker.from }
-    @is_free(Worker { ..worker, from, stopped: 0 }, page, minute(plan.start))
+    @is_free(Worker { ..worker, from, stopped: 0 }, meeting, minute(plan.start))
       and readback.can_work(part, worker.offer)
   })
 }
 
 // Asks for this many more minutes, which may be none or fewer.
 fn Diary.run_over(edit self, which: Size, more: Int) {
-  page = Page { ..@pages[which], minutes: @pages[which].minutes + more }
-  end = (page.plan.map(held => minute(held.end)) else @now) + more
-  reply = end_at(page.organizer, page.path, time_of(end))
-  held = page.plan else {
+  meeting = Meeting { ..@meetings[which], minutes: @meetings[which].minutes + more }
+  end = (meeting.plan.map(held => minute(held.end)) else @now) + more
+  reply = end_at(meeting.organizer, meeting.path, time_of(end))
+  held = meeting.plan else {
     expect reply.status() == 409 and reply.text_at("error") == "not_booked"
     return
   }
@@ -248,14 +251,14 @@ fn Diary.run_over(edit self, which: Size, more: Int) {
   plan = carried_on(held, end)
   if minute(held.end) <= @now {
     expect reply.status() == 409 and reply.text_at("error") == "in_the_past"
-  } else if more < 0 or page.minutes > 1_440 {
+  } else if more < 0 or meeting.minutes > 1_440 {
     expect reply.status() == 400
-  } else if more > 0 and not @can_stay_on(page, plan) {
+  } else if more > 0 and not @can_stay_on(meeting, plan) {
     expect reply.status() == 409 and reply.text_at("error") == "no_team"
   } else {
     expect reply.status() == 200 and json.decode<SentPlan>(reply.body) == plan
-    readback.check_listeners(plan, page.people, page.minutes)
-    @pages[which] = Page { ..page, plan }
+    readback.check_listeners(plan, meeting.people, meeting.minutes)
+    @meetings[which] = Meeting { ..meeting, plan }
   }
 }
 
@@ -267,11 +270,11 @@ fn draw_more_minutes(edit rng: random.Rng) -> Int {
   }
 }
 
-// The pages whose bookings this interpreter is still to work in, and couldn't.
+// The meetings whose bookings this interpreter is still to work in, and couldn't.
 fn Diary.misfits(self, worker: Worker) -> List<Size> {
   var found = List<Size>()
-  for which, page in @pages {
-    part = readback.part_of(page.plan else continue, worker.name) else continue
+  for which, meeting in @meetings {
+    part = readback.part_of(meeting.plan else continue, worker.name) else continue
     fits = worker.from <= max(minute(part.start), @now)
       and minute(part.end) <= worker.until
       and readback.can_work(part, worker.offer)
@@ -284,28 +287,28 @@ fn Diary.misfits(self, worker: Worker) -> List<Size> {
 // Checks what has become of a booking that this interpreter has just dropped out of, and returns
 // what its organizer should be told.
 fn Diary.repair(edit self, which: Size, leaver: Str) -> Text {
-  page = copy @pages[which]
-  held = page.plan else panic("it was booked")
+  meeting = copy @meetings[which]
+  held = meeting.plan else panic("it was booked")
   from = minute(held.start)
-  @pages[which].plan = none
+  @meetings[which].plan = none
   if from < @now { return "called_off" }
 
   part = readback.part_of(held, leaver) else panic("they were in it")
   able = @workers.filter(worker => {
     not is_in(held, worker)
-      and @is_free(worker, page, from)
+      and @is_free(worker, meeting, from)
       and readback.can_work(part, worker.offer)
   })
 
   if able.max_by(worker => worker.offer.max_turn_minutes) is some(stand_in) {
-    sent = page.organizer.get(page.path).json_at("booking")
+    sent = meeting.organizer.get(meeting.path).json_at("booking")
     plan = json.decode<SentPlan>(sent)
     expect plan.team.size == held.team.size and readback.part_of(plan, stand_in.name) == part
     for member in held.team.filter(member => member.name != leaver) {
       expect readback.part_of(plan, member.name) == readback.part_of(held, member.name)
     }
 
-    @enter(which, page, from, sent)
+    @enter(which, meeting, from, sent)
     return "stand_in"
   }
 
@@ -313,23 +316,24 @@ fn Diary.repair(edit self, which: Size, leaver: Str) -> Text {
   rest = others.filter(worker => is_in(held, worker))
   team = @workers.filter(worker => is_in(held, worker))
   choices = [rest, others, team, copy @workers]
-  allowed = choices.first_where(workers => @can_staff(page, from, workers)) else return "called_off"
-  sent = page.organizer.get(page.path).json_at("booking")
+  allowed =
+    choices.first_where(workers => @can_staff(meeting, from, workers)) else return "called_off"
+  sent = meeting.organizer.get(meeting.path).json_at("booking")
   for member in json.decode<SentPlan>(sent).team {
     expect allowed.any(worker => worker.name == member.name)
   }
 
-  @enter(which, page, from, sent)
+  @enter(which, meeting, from, sent)
   "replanned"
 }
 
 fn Diary.drop_out(edit self, which: Size, leaver: Str) {
-  page = copy @pages[which]
-  from = minute((page.plan else panic("it was booked")).start)
+  meeting = copy @meetings[which]
+  from = minute((meeting.plan else panic("it was booked")).start)
 
   // Rule 10, by the server's own answers.
-  if from >= @now and page.organizer.get(page.path).text_at("status") == "called_off" {
-    expect book_at(page.organizer, page.path, time_of(from)).text_at("error") == "no_team"
+  if from >= @now and meeting.organizer.get(meeting.path).text_at("status") == "called_off" {
+    expect book_at(meeting.organizer, meeting.path, time_of(from)).text_at("error") == "no_team"
   }
 
   outcome = @repair(which, leaver)
@@ -375,8 +379,8 @@ fn Diary.lose_role(edit self, who: Size, edit rng: random.Rng) {
 fn Diary.pass(edit self, minutes: Int) {
   move_clock(1m * minutes)
   @now += minutes
-  for page in @pages {
-    held = page.plan else continue
+  for meeting in @meetings {
+    held = meeting.plan else continue
     for edit worker in @workers {
       if is_in(held, worker) and minute(held.start) < @now {
         worker.stopped = max(worker.stopped, min(minute(held.end), @now))
@@ -390,18 +394,18 @@ fn Diary.notice(self, kind: Str, title: Str, start: Timestamp, end: Timestamp) -
 }
 
 // The title and the entry of each meeting in the interpreter's agenda, by its path.
-fn agenda_of(name: Str, pages: [Page], now: Int) -> Map<Text, (Text, readback.Entry)> {
+fn agenda_of(name: Str, meetings: [Meeting], now: Int) -> Map<Text, (Text, readback.Entry)> {
   var found = Map<Text, (Text, readback.Entry)>()
-  for page in pages {
-    entry = readback.part_of(page.plan else continue, name) else continue
-    if minute(entry.end) > now { found[page.path] = (page.title, entry) }
+  for meeting in meetings {
+    entry = readback.part_of(meeting.plan else continue, name) else continue
+    if minute(entry.end) > now { found[meeting.path] = (meeting.title, entry) }
   }
 
   found
 }
 
-fn Diary.due_to_worker(self, name: Str, earlier: [Page]) -> List<SentNotice> {
-  (before, after) = (agenda_of(name, earlier, @now), agenda_of(name, @pages, @now))
+fn Diary.due_to_worker(self, name: Str, earlier: [Meeting]) -> List<SentNotice> {
+  (before, after) = (agenda_of(name, earlier, @now), agenda_of(name, @meetings, @now))
   var due = List<SentNotice>()
   for path, (title, entry) in before {
     if not after.has(path) { due.push(@notice("released", title, entry.start, entry.end)) }
@@ -432,35 +436,35 @@ fn Diary.check_notices(edit self, name: Str, client: TestClient, due: [SentNotic
   @told[name] = sent
 }
 
-// `earlier` is the pages as they were before the last step.
-fn Diary.compare(edit self, earlier: [Page]) {
+// `earlier` is the meetings as they were before the last step.
+fn Diary.compare(edit self, earlier: [Meeting]) {
   for worker in copy @workers {
     @check_notices(worker.name, worker.client, @due_to_worker(worker.name, earlier))
   }
 
-  // The two organizers have every other page.
+  // The two organizers have every other meeting.
   for first in 0..2 {
     due = @outcomes.filter(((which, _)) => which % 2 == first).map(((which, kind)) => {
-      (page, held) = (earlier[which], earlier[which].plan else panic("it was booked"))
-      id = page.path.trim_prefix("/meetings/")
-      SentNotice { ..@notice(kind, page.title, held.start, held.end), meeting: id }
+      (meeting, held) = (earlier[which], earlier[which].plan else panic("it was booked"))
+      id = meeting.path.trim_prefix("/meetings/")
+      SentNotice { ..@notice(kind, meeting.title, held.start, held.end), meeting: id }
     })
 
     @check_notices("organizer {first}", earlier[first].organizer, due)
   }
 
   @outcomes.clear()
-  for page in @pages {
-    shown = page.organizer.get(page.path)
-    expect shown.int_at("minutes") == page.minutes
-    expect (shown.text_at("status") == "booked") == (page.plan is not none)
-    if page.plan is some(held) {
+  for meeting in @meetings {
+    shown = meeting.organizer.get(meeting.path)
+    expect shown.int_at("minutes") == meeting.minutes
+    expect (shown.text_at("status") == "booked") == (meeting.plan is not none)
+    if meeting.plan is some(held) {
       expect json.decode<SentPlan>(shown.json_at("booking")) == held
     }
   }
 
   for worker in @workers {
-    parts = @pages.filter_map(page => readback.part_of(try page.plan, worker.name))
+    parts = @meetings.filter_map(meeting => readback.part_of(try meeting.plan, worker.name))
     expect json.decode<SentAgenda>(worker.client.get("/interpreter/bookings").body).bookings
       == parts.filter(part => minute(part.end) > @now).sorted_by(part => minute(part.start))
   }
@@ -490,28 +494,33 @@ fn Diary.new() -> Diary {
   })
 
   organizers = [new_organizer("ann"), new_organizer("bo")]
-  pages = List.filled_by(5, i => {
+  meetings = List.filled_by(5, i => {
     (organizer, people, minutes) = (organizers[i % 2], room(rooms[i % 4]), 20 + 10 * i)
-    Page { organizer, path: new_meeting(organizer, minutes, json.encode(people)), people, minutes }
+    Meeting {
+      organizer,
+      path: new_meeting(organizer, minutes, json.encode(people)),
+      people,
+      minutes,
+    }
   })
 
-  Diary { now: evening, workers, pages }
+  Diary { now: evening, workers, meetings }
 }
 
 fn Diary.take_step(edit self, edit rng: random.Rng) {
-  (which, who) = (rng.below(@pages.size), rng.below(@workers.size))
-  page = copy @pages[which]
+  (which, who) = (rng.below(@meetings.size), rng.below(@workers.size))
+  meeting = copy @meetings[which]
   match rng.below(18) {
     0..=6 => @book(which, @now - 5 + 5 * rng.below([5, 24][rng.below(2)]))
     7 => @draw_edit(which, edit rng)
     8 => {
-      expect page.organizer.delete("{page.path}/booking").status() == 204
-      @pages[which].plan = none
+      expect meeting.organizer.delete("{meeting.path}/booking").status() == 204
+      @meetings[which].plan = none
     }
     9 => {
-      expect page.organizer.delete(page.path).status() == 204
-      path = new_meeting(page.organizer, page.minutes, json.encode(page.people))
-      @pages[which] = Page { ..page, path, title: "Claim", plan: none }
+      expect meeting.organizer.delete(meeting.path).status() == 204
+      path = new_meeting(meeting.organizer, meeting.minutes, json.encode(meeting.people))
+      @meetings[which] = Meeting { ..meeting, path, title: "Claim", plan: none }
     }
     10 => @edit_profile(who, edit rng, withdraw: rng.below(2) == 0)
     11 => @lose_role(who, edit rng)
@@ -530,7 +539,7 @@ test "the server agrees with a diary of several interpreters and organizers" (se
   with_server(() => {
     var rng = random.new(seed), diary = Diary()
     for _ in 0..30 {
-      earlier = copy diary.pages
+      earlier = copy diary.meetings
       diary.take_step(edit rng)
       diary.compare(earlier)
     }
@@ -538,8 +547,8 @@ test "the server agrees with a diary of several interpreters and organizers" (se
 }
 
 fn Diary.book_all(edit self, minutes_apart: Int) {
-  earlier = copy @pages
-  for which in 0..@pages.size { @book(which, evening + 60 + minutes_apart * which) }
+  earlier = copy @meetings
+  for which in 0..@meetings.size { @book(which, evening + 60 + minutes_apart * which) }
   @compare(earlier)
 }
 
@@ -552,9 +561,9 @@ test "the server agrees with the diary through many edits of booked meetings" (s
     var rng = random.new(seed), diary = Diary()
     diary.book_all(minutes_apart: 30)
     for _ in 0..80 {
-      earlier = copy diary.pages
+      earlier = copy diary.meetings
       match rng.below(8) {
-        0..=4 => diary.draw_edit(rng.below(diary.pages.size), edit rng)
+        0..=4 => diary.draw_edit(rng.below(diary.meetings.size), edit rng)
         5..=6 => diary.edit_profile(rng.below(diary.workers.size), edit rng, withdraw: false)
         else => diary.pass(5 + 5 * rng.below(4))
       }
@@ -571,12 +580,12 @@ test "the server agrees with the diary as interpreters keep dropping out" (seed:
     var rng = random.new(seed), diary = Diary()
     diary.book_all(minutes_apart: 45)
     for _ in 0..30 {
-      earlier = copy diary.pages
+      earlier = copy diary.meetings
       who = rng.below(diary.workers.size)
       match rng.below(8) {
         0..=2 => diary.edit_profile(who, edit rng, withdraw: true)
         3 => diary.lose_role(who, edit rng)
-        4..=6 => diary.book(rng.below(diary.pages.size), diary.now + 5 * rng.below(24))
+        4..=6 => diary.book(rng.below(diary.meetings.size), diary.now + 5 * rng.below(24))
         else => diary.pass(5 + 5 * rng.below(4))
       }
 
@@ -604,12 +613,12 @@ test "the server agrees with the diary as interpreters offer less and less" (see
     var rng = random.new(seed), diary = Diary()
     diary.book_all(minutes_apart: 45)
     for _ in 0..20 {
-      earlier = copy diary.pages
+      earlier = copy diary.meetings
       who = rng.below(diary.workers.size)
       match rng.below(8) {
         0..=4 => diary.offer_less(who, edit rng)
         5 => diary.edit_profile(who, edit rng, withdraw: true)
-        else => diary.book(rng.below(diary.pages.size), diary.now + 5 * rng.below(24))
+        else => diary.book(rng.below(diary.meetings.size), diary.now + 5 * rng.below(24))
       }
 
       diary.compare(earlier)
@@ -625,8 +634,8 @@ test "the server agrees with the diary as guests come and go" (seed: Int) with s
     diary.edit_meeting(0, room(rooms[0]), 61 + rng.below(40))
     diary.book_all(minutes_apart: 60)
     for _ in 0..40 {
-      earlier = copy diary.pages
-      (which, who) = (rng.below(diary.pages.size), rng.below(diary.workers.size))
+      earlier = copy diary.meetings
+      (which, who) = (rng.below(diary.meetings.size), rng.below(diary.workers.size))
       match rng.below(10) {
         0..=5 => diary.draw_guest(which, edit rng)
         6 => diary.run_over(which, draw_more_minutes(edit rng))
@@ -640,8 +649,8 @@ test "the server agrees with the diary as guests come and go" (seed: Int) with s
 }
 
 fn Diary.under_way(self) -> Size? {
-  @pages.find_where(
-    page => page.plan is some(held) and minute(held.start) < @now < minute(held.end)
+  @meetings.find_where(
+    meeting => meeting.plan is some(held) and minute(held.start) < @now < minute(held.end)
   )
 }
 
@@ -654,8 +663,8 @@ test "the server agrees with the diary as meetings keep running over" (seed: Int
     diary.book_all(minutes_apart: 60)
     diary.pass(55)
     for _ in 0..60 {
-      earlier = copy diary.pages
-      which = rng.below(diary.pages.size)
+      earlier = copy diary.meetings
+      which = rng.below(diary.meetings.size)
       match rng.below(12) {
         0..=2 => diary.run_over(which, draw_more_minutes(edit rng))
         3..=5 => diary.run_over(diary.under_way() else which, draw_more_minutes(edit rng))
@@ -688,7 +697,7 @@ test "the server agrees with the diary as interpreters change their plans during
     diary.book_all(minutes_apart: 90)
     diary.pass(60)
     for _ in 0..40 {
-      earlier = copy diary.pages
+      earlier = copy diary.meetings
       (which, who) = (diary.under_way() else 0, rng.below(diary.workers.size))
       match rng.below(12) {
         0..=4 => diary.move_window(who, edit rng)
@@ -696,7 +705,7 @@ test "the server agrees with the diary as interpreters change their plans during
         6 => diary.lose_role(who, edit rng)
         7 => diary.run_over(which, draw_more_minutes(edit rng))
         else => {
-          turns = diary.pages.flat_map(page => page.plan?.turns else [])
+          turns = diary.meetings.flat_map(meeting => meeting.plan?.turns else [])
           waits = turns.map(turn => minute(turn.end) - diary.now).filter(wait => wait > 0)
           diary.pass(max((waits.min() else 5) - rng.below(2), 1))
         }
