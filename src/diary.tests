@@ -533,17 +533,28 @@ fn Diary.take_step(edit self, edit rng: random.Rng) {
   }
 }
 
-test "the server agrees with a diary of several interpreters and organizers" (seed: Int)
-    with scenarios {
-  set_time_limit(5m)
+// Compares the server with the diary after each step.
+fn run(
+  seed: Int,
+  set_up: fn(edit Diary, edit random.Rng),
+  steps: Int,
+  step: fn(edit Diary, edit random.Rng),
+) {
   with_server(() => {
     var rng = random.new(seed), diary = Diary()
-    for _ in 0..30 {
+    set_up(edit diary, edit rng)
+    for _ in 0..steps {
       earlier = copy diary.meetings
-      diary.take_step(edit rng)
+      step(edit diary, edit rng)
       diary.compare(earlier)
     }
   })
+}
+
+test "the server agrees with a diary of several interpreters and organizers" (seed: Int)
+    with scenarios {
+  set_time_limit(5m)
+  run(seed, set_up: (_, _) => {}, steps: 30, step: (diary, rng) => { diary.take_step(edit rng) })
 }
 
 fn Diary.book_all(edit self, minutes_apart: Int) {
@@ -557,30 +568,28 @@ fn Diary.book_all(edit self, minutes_apart: Int) {
 test "the server agrees with the diary through many edits of booked meetings" (seed: Int)
     with scenarios {
   set_time_limit(5m)
-  with_server(() => {
-    var rng = random.new(seed), diary = Diary()
-    diary.book_all(minutes_apart: 30)
-    for _ in 0..80 {
-      earlier = copy diary.meetings
+  run(
+    seed,
+    set_up: (diary, _) => diary.book_all(minutes_apart: 30),
+    steps: 80,
+    step: (diary, rng) => {
       match rng.below(8) {
         0..=4 => diary.draw_edit(rng.below(diary.meetings.size), edit rng)
         5..=6 => diary.edit_profile(rng.below(diary.workers.size), edit rng, withdraw: false)
         else => diary.pass(5 + 5 * rng.below(4))
       }
-
-      diary.compare(earlier)
-    }
-  })
+    },
+  )
 }
 
 test "the server agrees with the diary as interpreters keep dropping out" (seed: Int)
     with scenarios {
   set_time_limit(5m)
-  with_server(() => {
-    var rng = random.new(seed), diary = Diary()
-    diary.book_all(minutes_apart: 45)
-    for _ in 0..30 {
-      earlier = copy diary.meetings
+  run(
+    seed,
+    set_up: (diary, _) => diary.book_all(minutes_apart: 45),
+    steps: 30,
+    step: (diary, rng) => {
       who = rng.below(diary.workers.size)
       match rng.below(8) {
         0..=2 => diary.edit_profile(who, edit rng, withdraw: true)
@@ -588,10 +597,8 @@ test "the server agrees with the diary as interpreters keep dropping out" (seed:
         4..=6 => diary.book(rng.below(diary.meetings.size), diary.now + 5 * rng.below(24))
         else => diary.pass(5 + 5 * rng.below(4))
       }
-
-      diary.compare(earlier)
-    }
-  })
+    },
+  )
 }
 
 // They keep their availability, and withdraw with a shorter limit or one direction fewer.
@@ -609,32 +616,32 @@ fn Diary.offer_less(edit self, who: Size, edit rng: random.Rng) {
 test "the server agrees with the diary as interpreters offer less and less" (seed: Int)
     with scenarios {
   set_time_limit(5m)
-  with_server(() => {
-    var rng = random.new(seed), diary = Diary()
-    diary.book_all(minutes_apart: 45)
-    for _ in 0..20 {
-      earlier = copy diary.meetings
+  run(
+    seed,
+    set_up: (diary, _) => diary.book_all(minutes_apart: 45),
+    steps: 20,
+    step: (diary, rng) => {
       who = rng.below(diary.workers.size)
       match rng.below(8) {
         0..=4 => diary.offer_less(who, edit rng)
         5 => diary.edit_profile(who, edit rng, withdraw: true)
         else => diary.book(rng.below(diary.meetings.size), diary.now + 5 * rng.below(24))
       }
-
-      diary.compare(earlier)
-    }
-  })
+    },
+  )
 }
 
 // Stand-ins, new ends and new profiles leave plans that wouldn't be drawn that way again.
 test "the server agrees with the diary as guests come and go" (seed: Int) with scenarios {
   set_time_limit(5m)
-  with_server(() => {
-    var rng = random.new(seed), diary = Diary()
-    diary.edit_meeting(0, room(rooms[0]), 61 + rng.below(40))
-    diary.book_all(minutes_apart: 60)
-    for _ in 0..40 {
-      earlier = copy diary.meetings
+  run(
+    seed,
+    set_up: (diary, rng) => {
+      diary.edit_meeting(0, room(rooms[0]), 61 + rng.below(40))
+      diary.book_all(minutes_apart: 60)
+    },
+    steps: 40,
+    step: (diary, rng) => {
       (which, who) = (rng.below(diary.meetings.size), rng.below(diary.workers.size))
       match rng.below(10) {
         0..=5 => diary.draw_guest(which, edit rng)
@@ -642,10 +649,8 @@ test "the server agrees with the diary as guests come and go" (seed: Int) with s
         7..=8 => diary.edit_profile(who, edit rng, rng.below(2) == 0)
         else => diary.book(which, diary.now + 5 * rng.below(24))
       }
-
-      diary.compare(earlier)
-    }
-  })
+    },
+  )
 }
 
 fn Diary.under_way(self) -> Size? {
@@ -657,13 +662,15 @@ fn Diary.under_way(self) -> Size? {
 // The first meeting needs two crews, and whichever is under way gets more of the requests.
 test "the server agrees with the diary as meetings keep running over" (seed: Int) with scenarios {
   set_time_limit(5m)
-  with_server(() => {
-    var rng = random.new(seed), diary = Diary()
-    diary.edit_meeting(0, room(rooms[0]), 61 + rng.below(40))
-    diary.book_all(minutes_apart: 60)
-    diary.pass(55)
-    for _ in 0..60 {
-      earlier = copy diary.meetings
+  run(
+    seed,
+    set_up: (diary, rng) => {
+      diary.edit_meeting(0, room(rooms[0]), 61 + rng.below(40))
+      diary.book_all(minutes_apart: 60)
+      diary.pass(55)
+    },
+    steps: 60,
+    step: (diary, rng) => {
       which = rng.below(diary.meetings.size)
       match rng.below(12) {
         0..=2 => diary.run_over(which, draw_more_minutes(edit rng))
@@ -673,10 +680,8 @@ test "the server agrees with the diary as meetings keep running over" (seed: Int
         8..=9 => diary.edit_profile(rng.below(diary.workers.size), edit rng, rng.below(2) == 0)
         else => diary.pass(5 + 5 * rng.below(4))
       }
-
-      diary.compare(earlier)
-    }
-  })
+    },
+  )
 }
 
 // Their availability starts at about the current minute, and may end in the middle of a meeting.
@@ -691,13 +696,15 @@ test "the server agrees with the diary as interpreters change their plans during
   seed: Int,
 ) with scenarios {
   set_time_limit(5m)
-  with_server(() => {
-    var rng = random.new(seed), diary = Diary()
-    diary.edit_meeting(0, room(rooms[0]), 70 + 10 * rng.below(4))
-    diary.book_all(minutes_apart: 90)
-    diary.pass(60)
-    for _ in 0..40 {
-      earlier = copy diary.meetings
+  run(
+    seed,
+    set_up: (diary, rng) => {
+      diary.edit_meeting(0, room(rooms[0]), 70 + 10 * rng.below(4))
+      diary.book_all(minutes_apart: 90)
+      diary.pass(60)
+    },
+    steps: 40,
+    step: (diary, rng) => {
       (which, who) = (diary.under_way() else 0, rng.below(diary.workers.size))
       match rng.below(12) {
         0..=4 => diary.move_window(who, edit rng)
@@ -710,8 +717,6 @@ test "the server agrees with the diary as interpreters change their plans during
           diary.pass(max((waits.min() else 5) - rng.below(2), 1))
         }
       }
-
-      diary.compare(earlier)
-    }
-  })
+    },
+  )
 }
