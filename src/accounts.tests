@@ -1,8 +1,8 @@
 import tasks
 import server/scenarios { Reply, TestClient, anonymous, as_user, day, kill, start, wait }
 import ./clients {
-  at, book_at, booked_at, give_roles, logged_in, meeting_json, new_interpreter, new_meeting,
-  new_organizer, sign_up, team_of, with_server,
+  at, book_at, booked_at, both_ways, give_roles, logged_in, meeting_json, new_interpreter,
+  new_meeting, new_organizer, sign_up, team_of, with_server,
 }
 
 test "a member can only organize while an administrator lets them" with scenarios {
@@ -51,7 +51,7 @@ fn is_signed_out(member: TestClient) -> Bool { member.get("/meetings").status() 
 
 test "a new password ends the old one and every old token, and keeps the rest" with scenarios {
   with_server(() => {
-    ida = new_interpreter("ida", "de>fr fr>de")
+    ida = new_interpreter("ida", both_ways)
     (ann, other) = (new_organizer("ann"), logged_in("ann"))
     meeting = new_meeting(ann, 60)
     expect book_at(ann, meeting, at("09:00")).status() == 200
@@ -114,7 +114,7 @@ test "a restart doesn't bring back the administrator's first password" with scen
 
 test "starting with another ADMIN_NAME replaces an administrator who has left" with scenarios {
   with_server(() => {
-    (_, ann) = (new_interpreter("ida", "de>fr fr>de"), new_organizer("ann"))
+    (_, ann) = (new_interpreter("ida", both_ways), new_organizer("ann"))
     (meeting, jon) = (booked_at(ann, "09:00"), sign_up("jon"))
     expect logged_in("boss").delete("/me").status() == 204
     start([])

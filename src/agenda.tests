@@ -1,11 +1,13 @@
 import server/scenarios { move_clock }
-import ./clients { at, book_at, new_interpreter, new_meeting, new_organizer, with_server }
+import ./clients {
+  at, book_at, both_ways, new_interpreter, new_meeting, new_organizer, with_server,
+}
 
 with scenarios
 
 test "an interpreter sees their own turns, and no participant" {
   with_server(() => {
-    team = [new_interpreter("ida", "de>fr fr>de", 30), new_interpreter("eva", "de>fr fr>de", 30)]
+    team = [new_interpreter("ida", both_ways, 30), new_interpreter("eva", both_ways, 30)]
     (other, ann) = (new_interpreter("leo", "it>rm"), new_organizer("ann"))
     expect book_at(ann, new_meeting(ann, 90), at("10:00")).status() == 200
 
@@ -28,7 +30,7 @@ test "an interpreter sees their own turns, and no participant" {
 
 test "bookings are listed soonest first, in pages, until they end" {
   with_server(() => {
-    (ida, ann) = (new_interpreter("ida", "de>fr fr>de"), new_organizer("ann"))
+    (ida, ann) = (new_interpreter("ida", both_ways), new_organizer("ann"))
     for start in ["14:00", "08:00", "11:00"] { _ = book_at(ann, new_meeting(ann, 60), at(start)) }
 
     first = ida.get("/interpreter/bookings?limit=2")

@@ -1,7 +1,7 @@
 import server/scenarios { TestClient, becomes_true, day, move_clock }
 import ./clients {
-  at, book_at, booked_at, give_roles, meeting_json, new_interpreter, new_meeting, new_organizer,
-  profile_json, team_of, with_server,
+  at, book_at, booked_at, both_ways, give_roles, meeting_json, new_interpreter, new_meeting,
+  new_organizer, profile_json, team_of, urs, urs_and_bilingual_zoe, with_server, zoe,
 }
 
 with scenarios
@@ -38,8 +38,8 @@ test "a plan names the speakers' languages, the relay, its listeners and the tur
 test "links are missing for each of a speaker's languages, and a booking closes those of one" {
   with_server(() => {
     (_, ann) = (new_interpreter("ida", "it>de de>rm"), new_organizer("ann"))
-    people = `[{"name":"Gian","speaks":["rm","it"]},{"name":"Urs","speaks":["de"]}]`
-    shown = ann.get(booked_at(ann, "09:00", 60, people))
+    gian = `{"name":"Gian","speaks":["rm","it"]}`
+    shown = ann.get(booked_at(ann, "09:00", 60, "[{gian},{urs}]"))
     expect shown.json_at("missing_links")
       == `[{"from":"de","into":["it","rm"],"listeners":["Gian"]},`
         + `{"from":"it","into":["de"],"listeners":["Urs"]},`
@@ -55,7 +55,7 @@ test "links are missing for each of a speaker's languages, and a booking closes 
 
 test "there's no plan for the past, or when the interpreter isn't available" {
   with_server(() => {
-    _ = new_interpreter("ida", "de>fr fr>de")
+    _ = new_interpreter("ida", both_ways)
     ann = new_organizer("ann")
     meeting = new_meeting(ann, 60)
     expect ann.get("{meeting}/plan?start={at("17:00")}").status() == 200
@@ -67,7 +67,7 @@ test "there's no plan for the past, or when the interpreter isn't available" {
 
 test "a booking holds its interpreter until it's moved, canceled or deleted" {
   with_server(() => {
-    _ = new_interpreter("ida", "de>fr fr>de")
+    _ = new_interpreter("ida", both_ways)
     (ann, bo) = (new_organizer("ann"), new_organizer("bo"))
     (hers, his) = (new_meeting(ann, 60), new_meeting(bo, 60))
     booked = book_at(ann, hers, at("10:00"))
@@ -92,10 +92,9 @@ test "a booking holds its interpreter until it's moved, canceled or deleted" {
 
 test "people who understand each other get a booking with nobody in it" {
   with_server(() => {
-    _ = new_interpreter("ida", "de>fr fr>de")
+    _ = new_interpreter("ida", both_ways)
     ann = new_organizer("ann")
-    people = `[{"name":"Urs","speaks":["de"]},{"name":"Zoé","speaks":["fr","de"]}]`
-    booked = book_at(ann, new_meeting(ann, 120, people), at("10:00"))
+    booked = book_at(ann, new_meeting(ann, 120, urs_and_bilingual_zoe), at("10:00"))
     for list in ["team", "crews", "turns"] { expect booked.json_at(list) == "[]" }
     expect booked.text_at("speakers.1.language") == "de"
   })
@@ -103,7 +102,7 @@ test "people who understand each other get a booking with nobody in it" {
 
 test "the team stays the same until an edit needs another, and an edit that has none is refused" {
   with_server(() => {
-    _ = new_interpreter("ida", "de>fr fr>de")
+    _ = new_interpreter("ida", both_ways)
     ann = new_organizer("ann")
     meeting = new_meeting(ann, 60)
     booked = book_at(ann, meeting, at("10:00"))
@@ -119,27 +118,27 @@ test "the team stays the same until an edit needs another, and an edit that has 
 
 test "a profile can't be changed so that a booking no longer fits" {
   with_server(() => {
-    (ida, ann) = (new_interpreter("ida", "de>fr fr>de"), new_organizer("ann"))
+    (ida, ann) = (new_interpreter("ida", both_ways), new_organizer("ann"))
     expect book_at(ann, new_meeting(ann, 60), at("10:00")).status() == 200
     for body in [
       profile_json("ida", "de>fr"),
-      profile_json("ida", "de>fr fr>de", 59),
-      profile_json("ida", "de>fr fr>de", 60, [(at("10:01"), at("12:00"))]),
+      profile_json("ida", both_ways, 59),
+      profile_json("ida", both_ways, 60, [(at("10:01"), at("12:00"))]),
     ] {
       expect ida.put("/interpreter", body).text_at("error") == "booked"
     }
 
-    just_enough = profile_json("ida", "de>fr fr>de", 60, [(at("10:00"), at("11:00"))])
+    just_enough = profile_json("ida", both_ways, 60, [(at("10:00"), at("11:00"))])
     expect ida.put("/interpreter", just_enough).status() == 200
   })
 }
 
 test "an interpreter who withdraws calls off just the meetings that no longer fit" {
   with_server(() => {
-    (ida, ann) = (new_interpreter("ida", "de>fr fr>de"), new_organizer("ann"))
+    (ida, ann) = (new_interpreter("ida", both_ways), new_organizer("ann"))
     (early, late) = (new_meeting(ann, 60), new_meeting(ann, 60))
     _ = (book_at(ann, early, at("09:00")), book_at(ann, late, at("14:00")))
-    mornings = profile_json("ida", "de>fr fr>de", 60, [(at("08:00"), at("12:00"))])
+    mornings = profile_json("ida", both_ways, 60, [(at("08:00"), at("12:00"))])
     expect ida.put("/interpreter?withdraw=true", mornings).status() == 200
 
     listed = ann.get("/meetings")
@@ -149,7 +148,7 @@ test "an interpreter who withdraws calls off just the meetings that no longer fi
     expect not ann.get(late).contains("ida")
 
     expect book_at(ann, late, at("14:00")).text_at("error") == "no_team"
-    _ = new_interpreter("eva", "de>fr fr>de")
+    _ = new_interpreter("eva", both_ways)
     expect book_at(ann, late, at("14:00")).text_at("team.0.name") == "eva"
     expect ann.get(late).text_at("status") == "booked"
   })
@@ -157,7 +156,7 @@ test "an interpreter who withdraws calls off just the meetings that no longer fi
 
 test "when an interpreter goes, their meeting is called off and their partner is freed" {
   with_server(() => {
-    (ida, _) = (new_interpreter("ida", "de>fr fr>de"), new_interpreter("eva", "de>fr fr>de"))
+    (ida, _) = (new_interpreter("ida", both_ways), new_interpreter("eva", both_ways))
     ann = new_organizer("ann")
     long = new_meeting(ann, 120)
     expect book_at(ann, long, at("10:00")).int_at("team.size") == 2
@@ -170,7 +169,7 @@ test "when an interpreter goes, their meeting is called off and their partner is
 
 test "when an organizer goes, their interpreters are freed" {
   with_server(() => {
-    _ = new_interpreter("ida", "de>fr fr>de")
+    _ = new_interpreter("ida", both_ways)
     (ann, bo) = (new_organizer("ann"), new_organizer("bo"))
     expect book_at(ann, new_meeting(ann, 60), at("10:00")).status() == 200
     if each(true, false) { give_roles("ann") } else { expect ann.delete("/me").status() == 204 }
@@ -182,7 +181,7 @@ test "when an organizer goes, their interpreters are freed" {
 
 test "a meeting that's over stays booked, whatever its interpreter does" {
   with_server(() => {
-    (ida, ann) = (new_interpreter("ida", "de>fr fr>de"), new_organizer("ann"))
+    (ida, ann) = (new_interpreter("ida", both_ways), new_organizer("ann"))
     meeting = new_meeting(ann, 60)
     expect book_at(ann, meeting, at("10:00")).status() == 200
     move_clock(day * 2)
@@ -224,7 +223,7 @@ test "the possible times are those when a whole team is free" {
 test "no time is offered in the past, and a search has to have a sensible window" {
   with_server(() => {
     ann = new_organizer("ann")
-    alone = new_meeting(ann, 60, `[{"name":"Urs","speaks":["de"]}]`)
+    alone = new_meeting(ann, 60, "[{urs}]")
     expect times_between(ann, alone, "2027-02-01T00:00:00Z", "2027-03-01T12:00:00Z")
       == ["09:00-11:00"]
     for until in [at("09:00"), at("08:00"), "2027-04-02T09:01:00Z"] {
@@ -235,7 +234,7 @@ test "no time is offered in the past, and a search has to have a sensible window
 
 test "an interpreter gets their break even if the meeting that they worked in is given up" {
   with_server(() => {
-    (ida, ann) = (new_interpreter("ida", "de>fr fr>de"), new_organizer("ann"))
+    (ida, ann) = (new_interpreter("ida", both_ways), new_organizer("ann"))
     (first, second) = (new_meeting(ann, 60), new_meeting(ann, 60))
     expect book_at(ann, first, at("10:00")).status() == 200
 
@@ -247,7 +246,7 @@ test "an interpreter gets their break even if the meeting that they worked in is
     if way == "cancel" { expect ann.delete("{first}/booking").status() == 204 }
     if way == "delete" { expect ann.delete(first).status() == 204 }
     if way == "withdraw" {
-      later = profile_json("ida", "de>fr fr>de", 60, [(at(next_minute), at("18:00"))])
+      later = profile_json("ida", both_ways, 60, [(at(next_minute), at("18:00"))])
       expect ida.put("/interpreter?withdraw=true", later).status() == 200
     }
 
@@ -260,7 +259,7 @@ test "an interpreter gets their break even if the meeting that they worked in is
 
 test "a booking that's given up in its first minute needs no break" {
   with_server(() => {
-    (_, ann) = (new_interpreter("ida", "de>fr fr>de"), new_organizer("ann"))
+    (_, ann) = (new_interpreter("ida", both_ways), new_organizer("ann"))
     meeting = new_meeting(ann, 60)
     expect book_at(ann, meeting, at("10:00")).status() == 200
     move_clock(25h)
@@ -273,7 +272,7 @@ test "a booking that's given up in its first minute needs no break" {
 test "an hour goes to the two with the longest limits, and the next to those who are left" {
   with_server(() => {
     _ = new_interpreter("ida", "de>fr fr>de de>it it>de", 5)
-    for name in ["kim", "lea"] { _ = new_interpreter(name, "de>fr fr>de", 30) }
+    for name in ["kim", "lea"] { _ = new_interpreter(name, both_ways, 30) }
 
     ann = new_organizer("ann")
     (first, second) = (new_meeting(ann, 60), new_meeting(ann, 60))
@@ -282,7 +281,7 @@ test "an hour goes to the two with the longest limits, and the next to those who
     expect team_of(ann.get(first)) == ["kim", "lea"] and booked.int_at("turns.size") == 2
     expect preview.body == booked.body
 
-    _ = new_interpreter("jon", "de>fr fr>de", 20)
+    _ = new_interpreter("jon", both_ways, 20)
     expect book_at(ann, second, at("09:00")).int_at("turns.size") == 12
     expect team_of(ann.get(second)) == ["ida", "jon"]
   })
@@ -301,9 +300,9 @@ test "of two equal interpreters who are free, the same one gets a large meeting 
     }
 
     ann = new_organizer("ann")
-    urs = `{"name":"Urs","speaks":[],"understands":["de"]}`
-    (zoe, gian) = (`{"name":"Zoe","speaks":["fr"]}`, `{"name":"Gian","speaks":["rm"]}`)
-    large = booked_at(ann, "09:00", 60, "[{urs},{zoe},{gian}]")
+    listener = `{"name":"Urs","speaks":[],"understands":["de"]}`
+    gian = `{"name":"Gian","speaks":["rm"]}`
+    large = booked_at(ann, "09:00", 60, "[{listener},{zoe},{gian}]")
     bilingual = `{"name":"Gian","speaks":["rm"],"understands":["fr"]}`
     small = booked_at(ann, "14:00", 60, "[{zoe},{bilingual}]")
     expect team_of(ann.get(small)) == ["ida"]

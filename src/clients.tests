@@ -30,7 +30,10 @@ pub fn new_organizer(name: Str) -> TestClient {
 // A time on the day after the one on which a scene starts.
 pub fn at(time_of_day: Str) -> Text { "2027-03-02T{time_of_day}:00Z" }
 
-// `directions` is written as in "de>fr fr>de". With no windows, they're there from 08:00 to 18:00.
+// What Urs and Zoé need.
+pub const both_ways = "de>fr fr>de"
+
+// `directions` is written as in `both_ways`. With no windows, they're there from 08:00 to 18:00.
 pub fn profile_json(
   name: Str,
   directions: Str,
@@ -65,8 +68,12 @@ pub fn new_interpreter(
   client
 }
 
-// Urs only knows German, and Zoé only French.
-pub const urs_and_zoe = `[{"name":"Urs","speaks":["de"]},{"name":"Zoé","speaks":["fr"]}]`
+pub const urs = `{"name":"Urs","speaks":["de"]}`
+pub const zoe = `{"name":"Zoé","speaks":["fr"]}`
+pub const urs_and_zoe = "[{urs},{zoe}]"
+
+// These two need no interpreter.
+pub const urs_and_bilingual_zoe = "[{urs},{zoe.replace(`"fr"`, `"fr","de"`)}]"
 
 pub fn meeting_json(minutes: Int, participants: Str = urs_and_zoe, title: Str = "Claim") -> Text {
   "\{\"title\":\"{title}\",\"minutes\":{minutes},\"participants\":{participants}}"
@@ -103,17 +110,33 @@ pub fn team_of(meeting: Reply) -> List<Text> {
   List.filled_by(size, i => meeting.text_at("booking.team.{i}.name")).sorted()
 }
 
+// The turns of a plan, which is given as JSON, as in "09:00 A 09:30 B 10:00". A is the first crew.
+pub fn turns_in(plan: Str) -> Text {
+  sent = json.parse(plan)
+  var reached: Text = sent.at("start").text(), shown = copy reached[11..16]
+  for turn in sent.at("turns").items() {
+    expect turn.at("start").text() == reached
+    reached = turn.at("end").text()
+    shown.add(" {["A", "B"][turn.at("crew").int()]} {reached[11..16]}")
+  }
+
+  shown
+}
+
 // The kinds of a member's newest notices, newest first.
 pub fn kinds_for(member: TestClient) -> List<Text> {
   page = member.get("/notices")
   List.filled_by(page.int_at("notices.size"), i => page.text_at("notices.{i}.kind"))
 }
 
-// Saves an empty availability, and drops out of every booking that still needs them.
-pub fn withdraw(interpreter: TestClient) {
-  expect interpreter.put("/interpreter?withdraw=true", never_available).status() == 200
+// The interpreter's profile, with no availability.
+pub fn never_available(interpreter: TestClient) -> Text {
+  "\{\"name\":\"{interpreter.name}\","
+    + `"directions":[{"from":"de","to":"fr"},{"from":"fr","to":"de"}],`
+    + `"max_turn_minutes":60,"availability":[]}`
 }
 
-pub const never_available =
-  `{"name":"ill","directions":[{"from":"de","to":"fr"},{"from":"fr","to":"de"}],`
-    + `"max_turn_minutes":60,"availability":[]}`
+// Saves an empty availability, and drops out of every booking that still needs them.
+pub fn withdraw(interpreter: TestClient) {
+  expect interpreter.put("/interpreter?withdraw=true", never_available(interpreter)).status() == 200
+}

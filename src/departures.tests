@@ -2,7 +2,7 @@
 import server/private_rows { Private }
 import server/scenarios
 import ./clients {
-  at, book_at, booked_at, give_roles, kinds_for, new_interpreter, new_organizer, team_of,
+  at, book_at, booked_at, both_ways, give_roles, kinds_for, new_interpreter, new_organizer, team_of,
   with_server,
 }
 import ./example_rows { add_meeting, booking_at, example }
@@ -11,7 +11,7 @@ import ./notices
 test "an organizer who gets the role back finds their meeting called off, and can book it again"
     with scenarios {
   with_server(() => {
-    (ida, ann) = (new_interpreter("ida", "de>fr fr>de"), new_organizer("ann"))
+    (ida, ann) = (new_interpreter("ida", both_ways), new_organizer("ann"))
     meeting = booked_at(ann, "09:00")
     participants = ann.get(meeting).json_at("participants")
     give_roles("ann")

@@ -1,14 +1,12 @@
 // What an edit of a meeting does to its booking.
 import server/scenarios { TestClient, move_clock }
 import ./clients {
-  at, book_at, booked_at, end_at, kinds_for, meeting_json, new_interpreter, new_meeting,
-  new_organizer, profile_json, team_of, urs_and_zoe, with_server, withdraw,
+  at, book_at, booked_at, both_ways, end_at, kinds_for, meeting_json, new_interpreter, new_meeting,
+  new_organizer, profile_json, team_of, urs, urs_and_zoe, with_server, withdraw, zoe,
 }
 
 with scenarios
 
-const urs = `{"name":"Urs","speaks":["de"]}`
-const zoe = `{"name":"Zoé","speaks":["fr"]}`
 const eva = `{"name":"Eva","speaks":["de"]}`
 
 fn is_idle(interpreter: TestClient) -> Bool {
@@ -17,12 +15,12 @@ fn is_idle(interpreter: TestClient) -> Bool {
 
 test "correcting a name keeps the booking, before the meeting, during it and after it" {
   with_server(() => {
-    for name in ["ida", "jon"] { _ = new_interpreter(name, "de>fr fr>de", 30) }
+    for name in ["ida", "jon"] { _ = new_interpreter(name, both_ways, 30) }
 
     ann = new_organizer("ann")
     meeting = new_meeting(ann, 60, urs_and_zoe.replace("Zoé", "Zoe"))
     booked = book_at(ann, meeting, at("09:00"))
-    kim = new_interpreter("kim", "de>fr fr>de", 90)
+    kim = new_interpreter("kim", both_ways, 90)
     move_clock(each(0h, 24h + 30m, 48h))
     edited = ann.put(meeting, meeting_json(60))
     expect edited.status() == 200 and team_of(edited) == ["ida", "jon"] and is_idle(kim)
@@ -32,11 +30,11 @@ test "correcting a name keeps the booking, before the meeting, during it and aft
 
 test "an edit keeps the team while it can serve, and lets go of whoever is spare" {
   with_server(() => {
-    pair = ["ida", "jon"].map(name => new_interpreter(name, "de>fr fr>de", 30))
+    pair = ["ida", "jon"].map(name => new_interpreter(name, both_ways, 30))
     ann = new_organizer("ann")
     meeting = new_meeting(ann, 60)
     expect book_at(ann, meeting, at("09:00")).status() == 200
-    kim = new_interpreter("kim", "de>fr fr>de", 90)
+    kim = new_interpreter("kim", both_ways, 90)
 
     three = "[{urs},{zoe},{eva}]"
     longer = ann.put(meeting, meeting_json(90, three))
@@ -82,7 +80,7 @@ test "an edit keeps a relay, and a move or a new booking plans from everyone" {
 
 test "once a meeting has begun, its length and its languages can't be edited" {
   with_server(() => {
-    (_, ann) = (new_interpreter("ida", "de>fr fr>de", 90), new_organizer("ann"))
+    (_, ann) = (new_interpreter("ida", both_ways, 90), new_organizer("ann"))
     meeting = new_meeting(ann, 60)
     expect book_at(ann, meeting, at("09:00")).status() == 200
     move_clock(24h + 1m)
@@ -102,10 +100,10 @@ fn agenda_of(interpreter: TestClient) -> Text { interpreter.get("/interpreter/bo
 
 test "an edit that needs the same channels leaves a stand-in's turn and their partner's alone" {
   with_server(() => {
-    ida = new_interpreter("ida", "de>fr fr>de", 30)
-    jon = new_interpreter("jon", "de>fr fr>de", 30)
+    ida = new_interpreter("ida", both_ways, 30)
+    jon = new_interpreter("jon", both_ways, 30)
     ann = new_organizer("ann")
-    (meeting, kim) = (booked_at(ann, "09:00"), new_interpreter("kim", "de>fr fr>de", 30))
+    (meeting, kim) = (booked_at(ann, "09:00"), new_interpreter("kim", both_ways, 30))
     withdraw(ida)
     for (member, start) in [(kim, "09:00"), (jon, "09:30")] {
       expect member.get("/interpreter/bookings").text_at("bookings.0.turns.0.start") == at(start)
@@ -137,12 +135,12 @@ test "an edit that needs the same channels leaves a stand-in's turn and their pa
 
 test "an edit keeps turns that ran over, and a team that one of them could now replace" {
   with_server(() => {
-    pair = ["ida", "jon"].map(name => new_interpreter(name, "de>fr fr>de", 30))
+    pair = ["ida", "jon"].map(name => new_interpreter(name, both_ways, 30))
     ann = new_organizer("ann")
     meeting = booked_at(ann, "09:00", 40)
     longer = end_at(ann, meeting, at("10:00"))
     if each(false, true) {
-      expect pair[0].put("/interpreter", profile_json("ida", "de>fr fr>de", 90)).status() == 200
+      expect pair[0].put("/interpreter", profile_json("ida", both_ways, 90)).status() == 200
     }
 
     edited = ann.put(meeting, meeting_json(60, "[{urs},{zoe},{eva}]"))

@@ -1,7 +1,7 @@
 import server/scenarios { anonymous, becomes_true, kill, move_clock, start }
 import ./clients {
-  at, book_at, give_roles, kinds_for, withdraw, meeting_json, new_interpreter, new_meeting,
-  new_organizer, sign_up, with_server,
+  at, book_at, both_ways, give_roles, kinds_for, meeting_json, new_interpreter, new_meeting,
+  new_organizer, sign_up, urs_and_bilingual_zoe, with_server, withdraw,
 }
 
 with scenarios
@@ -15,7 +15,7 @@ test "any member can ask for their notices, and nobody else can" {
 
 test "an interpreter is told of a booking, a move and a release, and of nothing in between" {
   with_server(() => {
-    (ida, ann) = (new_interpreter("ida", "de>fr fr>de"), new_organizer("ann"))
+    (ida, ann) = (new_interpreter("ida", both_ways), new_organizer("ann"))
     meeting = "/meetings/{ann.post("/meetings", meeting_json(60, title: "Storm")).text_at("id")}"
     expect book_at(ann, meeting, at("09:00")).status() == 200
     expect ann.put(meeting, meeting_json(60, title: "Hail")).status() == 200
@@ -26,8 +26,7 @@ test "an interpreter is told of a booking, a move and a release, and of nothing 
 
     move_clock(90s)
     expect book_at(ann, meeting, at("10:00")).status() == 200
-    fluent = `[{"name":"Urs","speaks":["de"]},{"name":"Zoé","speaks":["fr","de"]}]`
-    expect ann.put(meeting, meeting_json(60, fluent, "Dismissal")).status() == 200
+    expect ann.put(meeting, meeting_json(60, urs_and_bilingual_zoe, "Dismissal")).status() == 200
     expect kinds_for(ann).is_empty()
 
     kill()
@@ -52,7 +51,7 @@ test "an interpreter is told of a booking, a move and a release, and of nothing 
 
 test "a booking that's canceled or deleted releases its interpreter, unless it has ended" {
   with_server(() => {
-    (ida, ann) = (new_interpreter("ida", "de>fr fr>de"), new_organizer("ann"))
+    (ida, ann) = (new_interpreter("ida", both_ways), new_organizer("ann"))
     meeting = new_meeting(ann, 60)
     expect book_at(ann, meeting, at("09:00")).status() == 200
     has_ended = each(false, true)
@@ -65,7 +64,7 @@ test "a booking that's canceled or deleted releases its interpreter, unless it h
 
 test "a meeting that's moved after it has ended is new to the agenda" {
   with_server(() => {
-    (ida, ann) = (new_interpreter("ida", "de>fr fr>de"), new_organizer("ann"))
+    (ida, ann) = (new_interpreter("ida", both_ways), new_organizer("ann"))
     meeting = new_meeting(ann, 60)
     expect book_at(ann, meeting, at("09:00")).status() == 200
     move_clock(25h)
@@ -76,13 +75,13 @@ test "a meeting that's moved after it has ended is new to the agenda" {
 
 test "when an organizer goes, their interpreter is released and nobody stands in" {
   with_server(() => {
-    ida = new_interpreter("ida", "de>fr fr>de")
+    ida = new_interpreter("ida", both_ways)
     (ann, bea) = (new_organizer("ann"), new_organizer("bea"))
     first = new_meeting(ann, 60)
     second = "/meetings/{bea.post("/meetings", meeting_json(60, title: "Flood")).text_at("id")}"
     expect book_at(ann, first, at("09:00")).status() == 200
     expect book_at(bea, second, at("11:00")).status() == 200
-    kim = new_interpreter("kim", "de>fr fr>de")
+    kim = new_interpreter("kim", both_ways)
 
     // The second time, there's nothing left to call off.
     for _ in 0..2 { give_roles("ann") }
@@ -97,10 +96,10 @@ test "when an organizer goes, their interpreter is released and nobody stands in
 
 test "a meeting that has begun is called off, though a colleague is free" {
   with_server(() => {
-    (ida, ann) = (new_interpreter("ida", "de>fr fr>de"), new_organizer("ann"))
+    (ida, ann) = (new_interpreter("ida", both_ways), new_organizer("ann"))
     meeting = new_meeting(ann, 60)
     expect book_at(ann, meeting, at("09:00")).status() == 200
-    kim = new_interpreter("kim", "de>fr fr>de")
+    kim = new_interpreter("kim", both_ways)
     move_clock(24h + each(1m, 5m))
     withdraw(ida)
     expect ann.get(meeting).text_at("status") == "called_off" and kinds_for(kim).is_empty()

@@ -5,14 +5,14 @@ import server/request_search
 import server/scenarios { anonymous }
 import server/two_worlds
 import ./clients {
-  at, book_at, end_at, give_roles, sign_up, logged_in, meeting_json, new_interpreter, new_organizer,
-  profile_json, with_server, withdraw,
+  at, book_at, both_ways, end_at, give_roles, logged_in, meeting_json, new_interpreter,
+  new_organizer, profile_json, sign_up, with_server, withdraw,
 }
 
 // Eva interprets for every organizer, so she belongs to none of them.
 fn with_eva(scene: fn()) {
   with_server(() => {
-    _ = new_interpreter("eva", "de>fr fr>de")
+    _ = new_interpreter("eva", both_ways)
     scene()
   })
 }

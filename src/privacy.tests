@@ -1,8 +1,8 @@
 import server/scenarios
 import server/two_worlds
 import ./clients {
-  at, book_at, end_at, kinds_for, meeting_json, never_available, new_interpreter, new_meeting,
-  new_organizer, profile_json, urs_and_zoe, with_server,
+  at, book_at, both_ways, end_at, kinds_for, meeting_json, never_available, new_interpreter,
+  new_meeting, new_organizer, profile_json, urs_and_zoe, with_server,
 }
 
 // These need the same interpreting as Urs and Zoé, but differ in their names, number and order.
@@ -15,8 +15,7 @@ test "neither its interpreter nor another organizer can tell who is in a booked 
     with scenarios {
   set_time_limit(5m)
   two_worlds.run(with_server, worlds => {
-    (ann, bo, ida) =
-      (new_organizer("ann"), new_organizer("bo"), new_interpreter("ida", "de>fr fr>de"))
+    (ann, bo, ida) = (new_organizer("ann"), new_organizer("bo"), new_interpreter("ida", both_ways))
     made = worlds.secretly_either(
       owner: ann,
       outsiders: [bo, ida],
@@ -44,11 +43,11 @@ test "neither its interpreter nor another organizer can tell who is in a booked 
 // Neither colleague can stand in, so her request opens the meeting to plan it again.
 test "an interpreter who withdraws is told the same, whoever is in the meeting" with scenarios {
   with_server(() => {
-    (ann, ida) = (new_organizer("ann"), new_interpreter("ida", "de>fr fr>de"))
+    (ann, ida) = (new_organizer("ann"), new_interpreter("ida", both_ways))
     meeting = new_meeting(ann, 60, if each(true, false) { urs_and_zoe } else { three_others })
     expect book_at(ann, meeting, at("10:00")).status() == 200
     _ = (new_interpreter("jon", "de>fr"), new_interpreter("kim", "fr>de"))
-    expect ida.put("/interpreter?withdraw=true", never_available).body == never_available
+    expect ida.put("/interpreter?withdraw=true", never_available(ida)).body == never_available(ida)
     expect kinds_for(ann) == ["replanned"] and kinds_for(ida) == ["released", "booked"]
     expect ida.get("/notices").json_at("notices.0")
       == `{"number":2,"at":"2027-03-01T09:00:00Z","kind":"released","title":"Claim",`

@@ -1,13 +1,12 @@
 import tasks
-import server/scenarios { Reply, TestClient, becomes_true, move_clock }
+import server/scenarios { TestClient, becomes_true, move_clock }
 import ./clients {
-  at, book_at, booked_at, give_roles, kinds_for, logged_in, never_available, new_interpreter,
-  new_meeting, new_organizer, profile_json, team_of, urs_and_zoe, with_server, withdraw,
+  at, book_at, booked_at, both_ways, give_roles, kinds_for, logged_in, never_available,
+  new_interpreter, new_meeting, new_organizer, profile_json, team_of, turns_in, with_server,
+  withdraw,
 }
 
 with scenarios
-
-const both_ways = "de>fr fr>de"
 
 // The booking as its organizer sees it, without this interpreter's name and id.
 fn booking_around(name: Str, organizer: TestClient, meeting: Str) -> Text {
@@ -28,7 +27,7 @@ test "stand-ins take over one part, the longest limit first, until nobody is lef
     meeting = booked_at(ann, "09:00")
     rest = booking_around("ida", ann, meeting)
     (kim, lea) = (new_interpreter("kim", both_ways, 30), new_interpreter("lea", both_ways, 90))
-    expect ida.put("/interpreter", never_available).text_at("error") == "booked"
+    expect ida.put("/interpreter", never_available(ida)).text_at("error") == "booked"
     expect kinds_for(ida) == ["booked"] and kinds_for(ann).is_empty() and kinds_for(lea).is_empty()
 
     // Jon stays, though Lea could do it alone.
@@ -122,8 +121,7 @@ test "with no stand-in, the turns are planned again for a shorter limit" {
     withdraw(kim)
     shown = ann.get(meeting)
     expect team_of(shown) == ["jon", "lea"]
-    expect List.filled_by(3, i => shown.text_at("booking.turns.{i}.end"))
-      == [at("09:14"), at("09:28"), at("09:40")]
+    expect turns_in(shown.json_at("booking")) == "09:00 A 09:14 B 09:28 A 09:40"
     expect kinds_for(ann) == ["replanned", "stand_in"] and kinds_for(jon) == ["changed", "booked"]
     expect jon.get("/notices").text_at("notices.0.old_start") == at("09:00")
   })
@@ -162,12 +160,6 @@ fn lower_limit(ida: TestClient, limit: Int) {
   expect ida.put("/interpreter?withdraw=true", profile).status() == 200
 }
 
-// When each turn ends, as in "09:30 10:00".
-fn turn_ends(meeting: Reply) -> Text {
-  count = meeting.int_at("booking.turns.size")
-  List.filled_by(count, i => copy meeting.text_at("booking.turns.{i}.end")[11..16]).join(" ")
-}
-
 test "whoever withdraws is given a smaller part if the meeting can't go on without them" {
   with_server(() => {
     (ida, ann) = (new_interpreter("ida", both_ways), new_organizer("ann"))
@@ -181,7 +173,7 @@ test "whoever withdraws is given a smaller part if the meeting can't go on witho
     lower_limit(ida, 30)
     expect kinds_for(ann) == ["replanned"]
     expect team_of(ann.get(meeting)) == ["ida", "jon"]
-    expect turn_ends(ann.get(meeting)) == "09:30 10:00"
+    expect turns_in(ann.get(meeting).json_at("booking")) == "09:00 A 09:30 B 10:00"
     expect kinds_for(ida) == ["changed", "booked"] and kinds_for(jon) == ["booked"]
 
     // With no time, no role or no account, she isn't brought back.
@@ -202,7 +194,7 @@ test "a lower limit shortens the team's turns, until someone can stand in" {
     meeting = booked_at(ann, "09:00")
     lower_limit(ida, 20)
     expect kinds_for(ann) == ["replanned"] and team_of(ann.get(meeting)) == ["ida", "jon"]
-    expect turn_ends(ann.get(meeting)) == "09:20 09:40 10:00"
+    expect turns_in(ann.get(meeting).json_at("booking")) == "09:00 A 09:20 B 09:40 A 10:00"
     for member in [ida, jon] { expect kinds_for(member) == ["changed", "booked"] }
 
     (rest, kim) = (booking_around("ida", ann, meeting), new_interpreter("kim", both_ways, 30))
@@ -220,7 +212,7 @@ test "whoever withdraws is let go if the others can serve, even in shorter turns
     (meeting, _) = (booked_at(ann, "09:00"), new_interpreter("kim", both_ways, 15))
     lower_limit(ida, 20)
     expect team_of(ann.get(meeting)) == ["jon", "kim"] and kinds_for(ida) == ["released", "booked"]
-    expect turn_ends(ann.get(meeting)) == "09:15 09:30 09:45 10:00"
+    expect turns_in(ann.get(meeting).json_at("booking")) == "09:00 A 09:15 B 09:30 A 09:45 B 10:00"
   })
 }
 
@@ -306,7 +298,7 @@ test "whatever fails, a repair is saved with all of its notices or not at all" {
   with_server(() => {
     (ida, ann) = (new_interpreter("ida", both_ways), new_organizer("ann"))
     (meeting, kim) = (booked_at(ann, "09:00"), new_interpreter("kim", both_ways))
-    reply = simulate(() => ida.put("/interpreter?withdraw=true", never_available))
+    reply = simulate(() => ida.put("/interpreter?withdraw=true", never_available(ida)))
     if team_of(ann.get(meeting)) == ["ida"] {
       expect reply.end is not :status(200) and kinds_for(ida) == ["booked"]
       expect kinds_for(ann).is_empty() and kinds_for(kim).is_empty()

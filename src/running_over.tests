@@ -1,24 +1,12 @@
 // What moving a meeting's end does to its booking.
-import json
 import tasks
-import server/scenarios { Reply, TestClient, anonymous, kill, move_clock, start }
+import server/scenarios { TestClient, anonymous, kill, move_clock, start }
 import ./clients {
-  at, book_at, booked_at, end_at, kinds_for, meeting_json, new_interpreter, new_meeting,
-  new_organizer, profile_json, team_of, with_server, withdraw,
+  at, book_at, booked_at, both_ways, end_at, kinds_for, meeting_json, new_interpreter, new_meeting,
+  new_organizer, profile_json, team_of, turns_in, urs_and_bilingual_zoe, with_server, withdraw,
 }
-import ./readback { SentPlan, minute }
 
 with scenarios
-
-const both_ways = "de>fr fr>de"
-
-fn plan_in(reply: Reply) -> SentPlan { json.decode<SentPlan>(reply.body) }
-
-// Each turn's crew and length, as in "A30 B20".
-fn turns_in(reply: Reply) -> Text {
-  turns = plan_in(reply).turns
-  turns.map(turn => "{["A", "B"][turn.crew]}{minute(turn.end) - minute(turn.start)}").join(" ")
-}
 
 // Also checks that the meeting and its booking are as they were.
 fn refusal(organizer: TestClient, meeting: Str, end: Str) -> Text {
@@ -66,7 +54,8 @@ test "two crews go on at the length of their first turn, though a colleague coul
     booked = book_at(ann, meeting, at("09:00"))
     kim = new_interpreter("kim", both_ways, 120)
     longer = end_at(ann, meeting, at("10:45"))
-    expect turns_in(booked) == "A24 B24 A22" and turns_in(longer) == "A24 B24 A24 B24 A9"
+    expect turns_in(booked.body) == "09:00 A 09:24 B 09:48 A 10:10"
+      and turns_in(longer.body) == "09:00 A 09:24 B 09:48 A 10:12 B 10:36 A 10:45"
     for field in ["start", "team", "speakers", "crews"] {
       expect longer.json_at(field) == booked.json_at(field)
     }
@@ -97,7 +86,7 @@ test "an interpreter stays only while they're available, and a stand-in takes th
     meeting = booked_at(ann, "09:00")
     expect refusal(ann, meeting, at("10:11")) == "409 no_team"
     longer = end_at(ann, meeting, at("10:10"))
-    expect turns_in(longer) == "A70"
+    expect turns_in(longer.body) == "09:00 A 10:10"
 
     _ = new_interpreter("kim", both_ways, 90)
     withdraw(ida)
@@ -110,8 +99,7 @@ test "an interpreter stays only while they're available, and a stand-in takes th
 test "a meeting with no team can grow to 24 hours, and can't shrink" {
   with_server(() => {
     (ida, ann) = (new_interpreter("ida", both_ways), new_organizer("ann"))
-    people = `[{"name":"Urs","speaks":["de"]},{"name":"Zoé","speaks":["fr","de"]}]`
-    meeting = booked_at(ann, "09:00", 60, people)
+    meeting = booked_at(ann, "09:00", 60, urs_and_bilingual_zoe)
     for end in [at("09:59"), at("09:00"), at("08:00"), "2027-03-03T09:01:00Z"] {
       expect refusal(ann, meeting, end) == "400 end"
     }
@@ -153,10 +141,11 @@ test "a meeting that's under way can run over again and again, until it has ende
     booked = book_at(ann, meeting, at("09:00"))
     move_clock(24h + 50m)
     longer = end_at(ann, meeting, at("10:20"))
-    expect turns_in(longer) == "A30 B30 A20" and longer.json_at("crews") == booked.json_at("crews")
+    expect turns_in(longer.body) == "09:00 A 09:30 B 10:00 A 10:20"
+      and longer.json_at("crews") == booked.json_at("crews")
 
     move_clock(29m)
-    expect turns_in(end_at(ann, meeting, at("10:25"))) == "A30 B30 A25"
+    expect turns_in(end_at(ann, meeting, at("10:25")).body) == "09:00 A 09:30 B 10:00 A 10:25"
 
     move_clock(6m)
     for end in ["10:30", "10:25", "10:24", "23:00"] {
@@ -186,7 +175,7 @@ test "a shorter last turn isn't filled up past its interpreter's limit" {
     pair = ["ida", "jon"].map(name => new_interpreter(name, both_ways, 30))
     ann = new_organizer("ann")
     meeting = new_meeting(ann, 41)
-    expect turns_in(book_at(ann, meeting, at("09:00"))) == "A21 B20"
+    expect turns_in(book_at(ann, meeting, at("09:00")).body) == "09:00 A 09:21 B 09:41"
 
     lower = profile_json("tired", both_ways, 20)
     expect pair.map(member => member.put("/interpreter", lower).status()).sorted() == [200, 409]
@@ -217,7 +206,7 @@ test "an interpreter gets their break if a meeting is canceled in its extra time
     expect ann.put(meeting, meeting_json(90, title: "Appeal")).json_at("booking") == longer.body
     expect ann.delete("{meeting}/booking").status() == 204
     expect book_at(ann, meeting, at("10:24")).text_at("error") == "no_team"
-    expect turns_in(book_at(ann, meeting, at("10:25"))) == "A90"
+    expect turns_in(book_at(ann, meeting, at("10:25")).body) == "10:25 A 11:55"
   })
 }
 
@@ -254,7 +243,7 @@ test "whatever fails, a new end is saved with its minutes and its notice, or not
       expect kinds_for(ida) == ["changed", "booked"]
     }
 
-    expect turns_in(end_at(ann, meeting, at("10:15"))) == "A75"
+    expect turns_in(end_at(ann, meeting, at("10:15")).body) == "09:00 A 10:15"
     expect kinds_for(ida) == ["changed", "booked"]
   })
 }

@@ -2,14 +2,14 @@
 import tasks
 import server/scenarios { kill, start }
 import ./clients {
-  at, book_at, new_interpreter, new_meeting, new_organizer, profile_json, with_server,
+  at, book_at, both_ways, new_interpreter, new_meeting, new_organizer, profile_json, with_server,
 }
 
 with scenarios
 
 test "three organizers who book at once share out two interpreters" {
   with_server(() => {
-    for name in ["ida", "eva"] { _ = new_interpreter(name, "de>fr fr>de") }
+    for name in ["ida", "eva"] { _ = new_interpreter(name, both_ways) }
 
     organizers = ["ann", "bo", "cy"].map(name => new_organizer(name))
     meetings = organizers.map(organizer => new_meeting(organizer, 60))
@@ -25,9 +25,9 @@ test "three organizers who book at once share out two interpreters" {
 
 test "of a booking and a change of availability that clash, just one succeeds" {
   with_server(() => {
-    (ida, ann) = (new_interpreter("ida", "de>fr fr>de"), new_organizer("ann"))
+    (ida, ann) = (new_interpreter("ida", both_ways), new_organizer("ann"))
     meeting = new_meeting(ann, 60)
-    afternoons = profile_json("ida", "de>fr fr>de", 60, [(at("13:00"), at("18:00"))])
+    afternoons = profile_json("ida", both_ways, 60, [(at("13:00"), at("18:00"))])
     statuses = simulate(only: [], () => tasks.map_index(2, i => {
       reply = if i == 0 {
         book_at(ann, meeting, at("10:00"))
@@ -46,7 +46,7 @@ test "of a booking and a change of availability that clash, just one succeeds" {
 test "whatever fails, a confirmed booking is kept, and a retry doesn't book twice" {
   set_time_limit(5m)
   with_server(() => {
-    (ida, ann) = (new_interpreter("ida", "de>fr fr>de"), new_organizer("ann"))
+    (ida, ann) = (new_interpreter("ida", both_ways), new_organizer("ann"))
     meetings = List.filled_by(3, _ => new_meeting(ann, 60))
     starts = [at("10:00"), at("10:30"), at("14:00")]
     replies = simulate(() => tasks.map_index(3, i => book_at(ann, meetings[i], starts[i])))
@@ -73,7 +73,7 @@ fn time_of(slot: Int) -> Text {
 test "the server agrees with a plain diary" (actions: Actions) {
   set_time_limit(5m)
   with_server(() => {
-    (ida, ann) = (new_interpreter("ida", "de>fr fr>de"), new_organizer("ann"))
+    (ida, ann) = (new_interpreter("ida", both_ways), new_organizer("ann"))
     lengths = [1, 2, 4]
     meetings = lengths.map(length => new_meeting(ann, length * 15))
     var booked: List<Int?> = [none, none, none], leaves = 40
@@ -99,7 +99,7 @@ test "the server agrees with a plain diary" (actions: Actions) {
         }
         :leave_at(slot, withdraw) => {
           cut = [0, 1, 2].filter(i => booked[i] is some(held) and held + lengths[i] > slot + 1)
-          profile = profile_json("ida", "de>fr fr>de", 60, [(time_of(0), time_of(slot + 1))])
+          profile = profile_json("ida", both_ways, 60, [(time_of(0), time_of(slot + 1))])
           status = ida.put("/interpreter?withdraw={withdraw}", profile).status()
           expect status == if withdraw or cut.is_empty() { 200 } else { 409 }
           if status == 200 {

@@ -2,13 +2,11 @@
 import tasks
 import server/scenarios { TestClient, becomes_true, kill, move_clock, start }
 import ./clients {
-  at, booked_at, end_at, give_roles, kinds_for, logged_in, meeting_json, never_available,
+  at, booked_at, both_ways, end_at, give_roles, kinds_for, logged_in, meeting_json, never_available,
   new_interpreter, new_organizer, profile_json, with_server, withdraw,
 }
 
 with scenarios
-
-const both_ways = "de>fr fr>de"
 
 fn max_from(time_of_day: Str, limit: Int) -> Text {
   profile_json("max", both_ways, limit, [(at(time_of_day), at("17:00"))])
@@ -54,7 +52,7 @@ test "whoever's last turn has ended may save any profile, and the meeting goes o
   with_server(() => {
     Shared { ann, ida, jon, meeting } = shared_meeting()
     before = ann.get(meeting).body
-    profile = never_available.replace("ill", "ida")
+    profile = never_available(ida)
     move_clock(24h + 29m)
     expect ida.put("/interpreter", profile).text_at("error") == "booked"
 
@@ -137,7 +135,7 @@ test "of running over and a finished interpreter's going home, just one succeeds
     move_clock(24h + 45m)
     statuses = simulate(only: [], () => tasks.map_index(2, i => {
       if i == 0 { return end_at(ann, meeting, at("10:10")).status() }
-      ida.put("/interpreter", never_available).status()
+      ida.put("/interpreter", never_available(ida)).status()
     }))
 
     expect statuses.sorted() == [200, 409] and ann.get(meeting).text_at("status") == "booked"
