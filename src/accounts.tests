@@ -1,8 +1,8 @@
 import tasks
 import server/scenarios { Reply, TestClient, anonymous, as_user, day, kill, start, wait }
 import ./clients {
-  at, book_at, booked_at, both_ways, give_roles, logged_in, meeting_json, new_interpreter,
-  new_meeting, new_organizer, sign_up, team_of, with_server,
+  booked_at, both_ways, give_roles, logged_in, meeting_json, new_interpreter, new_organizer,
+  sign_up, team_of, with_server,
 }
 
 test "a member can only organize while an administrator lets them" with scenarios {
@@ -53,8 +53,7 @@ test "a new password ends the old one and every old token, and keeps the rest" w
   with_server(() => {
     ida = new_interpreter("ida", both_ways)
     (ann, other) = (new_organizer("ann"), logged_in("ann"))
-    meeting = new_meeting(ann, 60)
-    expect book_at(ann, meeting, at("09:00")).status() == 200
+    meeting = booked_at(ann, "09:00")
     shown = ann.get(meeting).body
 
     wrong = put_password(ann, "a wrong guess", "a better secret")

@@ -1,7 +1,5 @@
 import server/scenarios { move_clock }
-import ./clients {
-  at, book_at, both_ways, new_interpreter, new_meeting, new_organizer, with_server,
-}
+import ./clients { at, booked_at, both_ways, new_interpreter, new_organizer, with_server }
 
 with scenarios
 
@@ -9,7 +7,7 @@ test "an interpreter sees their own turns, and no participant" {
   with_server(() => {
     team = [new_interpreter("ida", both_ways, 30), new_interpreter("eva", both_ways, 30)]
     (other, ann) = (new_interpreter("leo", "it>rm"), new_organizer("ann"))
-    expect book_at(ann, new_meeting(ann, 90), at("10:00")).status() == 200
+    _ = booked_at(ann, "10:00", 90)
 
     var starts = List<List<Text>>()
     for member in team {
@@ -31,7 +29,7 @@ test "an interpreter sees their own turns, and no participant" {
 test "bookings are listed soonest first, in pages, until they end" {
   with_server(() => {
     (ida, ann) = (new_interpreter("ida", both_ways), new_organizer("ann"))
-    for start in ["14:00", "08:00", "11:00"] { _ = book_at(ann, new_meeting(ann, 60), at(start)) }
+    for start in ["14:00", "08:00", "11:00"] { _ = booked_at(ann, start) }
 
     first = ida.get("/interpreter/bookings?limit=2")
     expect first.text_at("bookings.0.start") == at("08:00")

@@ -119,7 +119,7 @@ test "the team stays the same until an edit needs another, and an edit that has 
 test "a profile can't be changed so that a booking no longer fits" {
   with_server(() => {
     (ida, ann) = (new_interpreter("ida", both_ways), new_organizer("ann"))
-    expect book_at(ann, new_meeting(ann, 60), at("10:00")).status() == 200
+    _ = booked_at(ann, "10:00")
     for body in [
       profile_json("ida", "de>fr"),
       profile_json("ida", both_ways, 59),
@@ -136,8 +136,7 @@ test "a profile can't be changed so that a booking no longer fits" {
 test "an interpreter who withdraws calls off just the meetings that no longer fit" {
   with_server(() => {
     (ida, ann) = (new_interpreter("ida", both_ways), new_organizer("ann"))
-    (early, late) = (new_meeting(ann, 60), new_meeting(ann, 60))
-    _ = (book_at(ann, early, at("09:00")), book_at(ann, late, at("14:00")))
+    (_, late) = (booked_at(ann, "09:00"), booked_at(ann, "14:00"))
     mornings = profile_json("ida", both_ways, 60, [(at("08:00"), at("12:00"))])
     expect ida.put("/interpreter?withdraw=true", mornings).status() == 200
 
@@ -171,7 +170,7 @@ test "when an organizer goes, their interpreters are freed" {
   with_server(() => {
     _ = new_interpreter("ida", both_ways)
     (ann, bo) = (new_organizer("ann"), new_organizer("bo"))
-    expect book_at(ann, new_meeting(ann, 60), at("10:00")).status() == 200
+    _ = booked_at(ann, "10:00")
     if each(true, false) { give_roles("ann") } else { expect ann.delete("/me").status() == 204 }
 
     his = new_meeting(bo, 60)
@@ -182,8 +181,7 @@ test "when an organizer goes, their interpreters are freed" {
 test "a meeting that's over stays booked, whatever its interpreter does" {
   with_server(() => {
     (ida, ann) = (new_interpreter("ida", both_ways), new_organizer("ann"))
-    meeting = new_meeting(ann, 60)
-    expect book_at(ann, meeting, at("10:00")).status() == 200
+    meeting = booked_at(ann, "10:00")
     move_clock(day * 2)
     expect ida.put("/interpreter", profile_json("ida", "it>rm")).status() == 200
     give_roles("ida")
@@ -235,8 +233,7 @@ test "no time is offered in the past, and a search has to have a sensible window
 test "an interpreter gets their break even if the meeting that they worked in is given up" {
   with_server(() => {
     (ida, ann) = (new_interpreter("ida", both_ways), new_organizer("ann"))
-    (first, second) = (new_meeting(ann, 60), new_meeting(ann, 60))
-    expect book_at(ann, first, at("10:00")).status() == 200
+    (first, second) = (booked_at(ann, "10:00"), new_meeting(ann, 60))
 
     // It's the meeting's last minutes, or it has just ended.
     (minutes, next_minute, too_soon, rested) =
@@ -260,8 +257,7 @@ test "an interpreter gets their break even if the meeting that they worked in is
 test "a booking that's given up in its first minute needs no break" {
   with_server(() => {
     (_, ann) = (new_interpreter("ida", both_ways), new_organizer("ann"))
-    meeting = new_meeting(ann, 60)
-    expect book_at(ann, meeting, at("10:00")).status() == 200
+    meeting = booked_at(ann, "10:00")
     move_clock(25h)
     expect book_at(ann, meeting, at("10:01")).status() == 200
     expect ann.delete(meeting).status() == 204

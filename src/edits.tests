@@ -32,8 +32,7 @@ test "an edit keeps the team while it can serve, and lets go of whoever is spare
   with_server(() => {
     pair = ["ida", "jon"].map(name => new_interpreter(name, both_ways, 30))
     ann = new_organizer("ann")
-    meeting = new_meeting(ann, 60)
-    expect book_at(ann, meeting, at("09:00")).status() == 200
+    meeting = booked_at(ann, "09:00")
     kim = new_interpreter("kim", both_ways, 90)
 
     three = "[{urs},{zoe},{eva}]"
@@ -81,8 +80,7 @@ test "an edit keeps a relay, and a move or a new booking plans from everyone" {
 test "once a meeting has begun, its length and its languages can't be edited" {
   with_server(() => {
     (_, ann) = (new_interpreter("ida", both_ways, 90), new_organizer("ann"))
-    meeting = new_meeting(ann, 60)
-    expect book_at(ann, meeting, at("09:00")).status() == 200
+    meeting = booked_at(ann, "09:00")
     move_clock(24h + 1m)
     for body in [
       meeting_json(61),

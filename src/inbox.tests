@@ -1,7 +1,7 @@
 import server/scenarios { anonymous, becomes_true, kill, move_clock, start }
 import ./clients {
-  at, book_at, both_ways, give_roles, kinds_for, meeting_json, new_interpreter, new_meeting,
-  new_organizer, sign_up, urs_and_bilingual_zoe, with_server, withdraw,
+  at, book_at, booked_at, both_ways, give_roles, kinds_for, meeting_json, new_interpreter,
+  new_meeting, new_organizer, sign_up, urs_and_bilingual_zoe, with_server, withdraw,
 }
 
 with scenarios
@@ -52,8 +52,7 @@ test "an interpreter is told of a booking, a move and a release, and of nothing 
 test "a booking that's canceled or deleted releases its interpreter, unless it has ended" {
   with_server(() => {
     (ida, ann) = (new_interpreter("ida", both_ways), new_organizer("ann"))
-    meeting = new_meeting(ann, 60)
-    expect book_at(ann, meeting, at("09:00")).status() == 200
+    meeting = booked_at(ann, "09:00")
     has_ended = each(false, true)
     move_clock(if has_ended { 25h } else { 24h + 59m })
     expect ann.delete(meeting + each("", "/booking")).status() == 204
@@ -65,8 +64,7 @@ test "a booking that's canceled or deleted releases its interpreter, unless it h
 test "a meeting that's moved after it has ended is new to the agenda" {
   with_server(() => {
     (ida, ann) = (new_interpreter("ida", both_ways), new_organizer("ann"))
-    meeting = new_meeting(ann, 60)
-    expect book_at(ann, meeting, at("09:00")).status() == 200
+    meeting = booked_at(ann, "09:00")
     move_clock(25h)
     expect book_at(ann, meeting, at("14:00")).status() == 200
     expect kinds_for(ida) == ["booked", "booked"]
@@ -77,9 +75,8 @@ test "when an organizer goes, their interpreter is released and nobody stands in
   with_server(() => {
     ida = new_interpreter("ida", both_ways)
     (ann, bea) = (new_organizer("ann"), new_organizer("bea"))
-    first = new_meeting(ann, 60)
+    first = booked_at(ann, "09:00")
     second = "/meetings/{bea.post("/meetings", meeting_json(60, title: "Flood")).text_at("id")}"
-    expect book_at(ann, first, at("09:00")).status() == 200
     expect book_at(bea, second, at("11:00")).status() == 200
     kim = new_interpreter("kim", both_ways)
 
@@ -97,8 +94,7 @@ test "when an organizer goes, their interpreter is released and nobody stands in
 test "a meeting that has begun is called off, though a colleague is free" {
   with_server(() => {
     (ida, ann) = (new_interpreter("ida", both_ways), new_organizer("ann"))
-    meeting = new_meeting(ann, 60)
-    expect book_at(ann, meeting, at("09:00")).status() == 200
+    meeting = booked_at(ann, "09:00")
     kim = new_interpreter("kim", both_ways)
     move_clock(24h + each(1m, 5m))
     withdraw(ida)

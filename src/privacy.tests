@@ -1,8 +1,8 @@
 import server/scenarios
 import server/two_worlds
 import ./clients {
-  at, book_at, both_ways, end_at, kinds_for, meeting_json, never_available, new_interpreter,
-  new_meeting, new_organizer, profile_json, urs_and_zoe, with_server,
+  at, book_at, booked_at, both_ways, end_at, kinds_for, meeting_json, never_available,
+  new_interpreter, new_meeting, new_organizer, profile_json, urs_and_zoe, with_server,
 }
 
 // These need the same interpreting as Urs and Zoé, but differ in their names, number and order.
@@ -44,8 +44,8 @@ test "neither its interpreter nor another organizer can tell who is in a booked 
 test "an interpreter who withdraws is told the same, whoever is in the meeting" with scenarios {
   with_server(() => {
     (ann, ida) = (new_organizer("ann"), new_interpreter("ida", both_ways))
-    meeting = new_meeting(ann, 60, if each(true, false) { urs_and_zoe } else { three_others })
-    expect book_at(ann, meeting, at("10:00")).status() == 200
+    meeting =
+      booked_at(ann, "10:00", 60, if each(true, false) { urs_and_zoe } else { three_others })
     _ = (new_interpreter("jon", "de>fr"), new_interpreter("kim", "fr>de"))
     expect ida.put("/interpreter?withdraw=true", never_available(ida)).body == never_available(ida)
     expect kinds_for(ann) == ["replanned"] and kinds_for(ida) == ["released", "booked"]
