@@ -1,7 +1,7 @@
-import server/scenarios { TestClient, becomes_true, day, move_clock }
+import server/scenarios { TestClient, move_clock }
 import ./clients {
-  at, book_at, booked_at, both_ways, give_roles, meeting_json, new_interpreter, new_meeting,
-  new_organizer, profile_json, team_of, urs, urs_and_bilingual_zoe, with_server, zoe,
+  at, book_at, booked_at, both_ways, new_interpreter, new_meeting, new_organizer, profile_json,
+  team_of, urs, urs_and_bilingual_zoe, with_server, withdraw, zoe,
 }
 
 with scenarios
@@ -97,96 +97,6 @@ test "people who understand each other get a booking with nobody in it" {
     booked = book_at(ann, new_meeting(ann, 120, urs_and_bilingual_zoe), at("10:00"))
     for list in ["team", "crews", "turns"] { expect booked.json_at(list) == "[]" }
     expect booked.text_at("speakers.1.language") == "de"
-  })
-}
-
-test "the team stays the same until an edit needs another, and an edit that has none is refused" {
-  with_server(() => {
-    _ = new_interpreter("ida", both_ways)
-    ann = new_organizer("ann")
-    meeting = new_meeting(ann, 60)
-    booked = book_at(ann, meeting, at("10:00"))
-    expect ann.put(meeting, meeting_json(90)).text_at("error") == "no_team"
-    expect ann.get(meeting).int_at("minutes") == 60
-
-    _ = new_interpreter("eva", "de>fr fr>de de>it", 90)
-    expect book_at(ann, meeting, at("10:00")).body == booked.body
-    expect ann.put(meeting, meeting_json(60, title: "Appeal")).json_at("booking") == booked.body
-    expect ann.put(meeting, meeting_json(90)).text_at("booking.team.0.name") == "eva"
-  })
-}
-
-test "a profile can't be changed so that a booking no longer fits" {
-  with_server(() => {
-    (ida, ann) = (new_interpreter("ida", both_ways), new_organizer("ann"))
-    _ = booked_at(ann, "10:00")
-    for body in [
-      profile_json("ida", "de>fr"),
-      profile_json("ida", both_ways, 59),
-      profile_json("ida", both_ways, 60, [(at("10:01"), at("12:00"))]),
-    ] {
-      expect ida.put("/interpreter", body).text_at("error") == "booked"
-    }
-
-    just_enough = profile_json("ida", both_ways, 60, [(at("10:00"), at("11:00"))])
-    expect ida.put("/interpreter", just_enough).status() == 200
-  })
-}
-
-test "an interpreter who withdraws calls off just the meetings that no longer fit" {
-  with_server(() => {
-    (ida, ann) = (new_interpreter("ida", both_ways), new_organizer("ann"))
-    (_, late) = (booked_at(ann, "09:00"), booked_at(ann, "14:00"))
-    mornings = profile_json("ida", both_ways, 60, [(at("08:00"), at("12:00"))])
-    expect ida.put("/interpreter?withdraw=true", mornings).status() == 200
-
-    listed = ann.get("/meetings")
-    expect listed.text_at("meetings.0.status") == "booked"
-    expect listed.text_at("meetings.1.status") == "called_off"
-    expect listed.text_at("meetings.1.start") == at("14:00")
-    expect not ann.get(late).contains("ida")
-
-    expect book_at(ann, late, at("14:00")).text_at("error") == "no_team"
-    _ = new_interpreter("eva", both_ways)
-    expect book_at(ann, late, at("14:00")).text_at("team.0.name") == "eva"
-    expect ann.get(late).text_at("status") == "booked"
-  })
-}
-
-test "when an interpreter goes, their meeting is called off and their partner is freed" {
-  with_server(() => {
-    (ida, _) = (new_interpreter("ida", both_ways), new_interpreter("eva", both_ways))
-    ann = new_organizer("ann")
-    long = new_meeting(ann, 120)
-    expect book_at(ann, long, at("10:00")).int_at("team.size") == 2
-    if each(true, false) { give_roles("ida") } else { expect ida.delete("/me").status() == 204 }
-
-    expect becomes_true(10s, () => ann.get(long).text_at("status") == "called_off")
-    expect book_at(ann, new_meeting(ann, 60), at("10:00")).text_at("team.0.name") == "eva"
-  })
-}
-
-test "when an organizer goes, their interpreters are freed" {
-  with_server(() => {
-    _ = new_interpreter("ida", both_ways)
-    (ann, bo) = (new_organizer("ann"), new_organizer("bo"))
-    _ = booked_at(ann, "10:00")
-    if each(true, false) { give_roles("ann") } else { expect ann.delete("/me").status() == 204 }
-
-    his = new_meeting(bo, 60)
-    expect becomes_true(10s, () => book_at(bo, his, at("10:00")).status() == 200)
-  })
-}
-
-test "a meeting that's over stays booked, whatever its interpreter does" {
-  with_server(() => {
-    (ida, ann) = (new_interpreter("ida", both_ways), new_organizer("ann"))
-    meeting = booked_at(ann, "10:00")
-    move_clock(day * 2)
-    expect ida.put("/interpreter", profile_json("ida", "it>rm")).status() == 200
-    give_roles("ida")
-    shown = ann.get(meeting)
-    expect shown.text_at("status") == "booked" and not shown.contains("ida")
   })
 }
 

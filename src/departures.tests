@@ -1,12 +1,44 @@
 // An interpreter's dropping out is tested in repairs.tests and under_way.tests.
 import server/private_rows { Private }
-import server/scenarios
+import server/scenarios { becomes_true }
 import ./clients {
-  at, book_at, booked_at, both_ways, give_roles, kinds_for, new_interpreter, new_organizer, team_of,
-  with_server,
+  at, book_at, booked_at, both_ways, give_roles, kinds_for, meeting_json, new_interpreter,
+  new_meeting, new_organizer, team_of, with_server,
 }
 import ./example_rows { add_meeting, booking_at, example }
 import ./notices
+
+test "when an organizer goes, their interpreters are freed" with scenarios {
+  with_server(() => {
+    _ = new_interpreter("ida", both_ways)
+    (ann, bo) = (new_organizer("ann"), new_organizer("bo"))
+    _ = booked_at(ann, "10:00")
+    if each(true, false) { give_roles("ann") } else { expect ann.delete("/me").status() == 204 }
+
+    his = new_meeting(bo, 60)
+    expect becomes_true(10s, () => book_at(bo, his, at("10:00")).status() == 200)
+  })
+}
+
+test "when an organizer goes, their interpreter is released and nobody stands in" with scenarios {
+  with_server(() => {
+    ida = new_interpreter("ida", both_ways)
+    (ann, bea) = (new_organizer("ann"), new_organizer("bea"))
+    first = booked_at(ann, "09:00")
+    second = "/meetings/{bea.post("/meetings", meeting_json(60, title: "Flood")).text_at("id")}"
+    expect book_at(bea, second, at("11:00")).status() == 200
+    kim = new_interpreter("kim", both_ways)
+
+    // The second time, there's nothing left to call off.
+    for _ in 0..2 { give_roles("ann") }
+    expect kinds_for(ann) == ["called_off"] and kinds_for(ida) == ["released", "booked", "booked"]
+    expect "/meetings/{ann.get("/notices").text_at("notices.0.meeting")}" == first
+
+    expect bea.delete("/me").status() == 204
+    expect becomes_true(10s, () => kinds_for(ida) == ["released", "released", "booked", "booked"])
+    expect ida.get("/notices").text_at("notices.0.title") == "Flood" and kinds_for(kim).is_empty()
+  })
+}
 
 test "an organizer who gets the role back finds their meeting called off, and can book it again"
     with scenarios {

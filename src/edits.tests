@@ -28,6 +28,22 @@ test "correcting a name keeps the booking, before the meeting, during it and aft
   })
 }
 
+test "the team stays the same until an edit needs another, and an edit that has none is refused" {
+  with_server(() => {
+    _ = new_interpreter("ida", both_ways)
+    ann = new_organizer("ann")
+    meeting = new_meeting(ann, 60)
+    booked = book_at(ann, meeting, at("10:00"))
+    expect ann.put(meeting, meeting_json(90)).text_at("error") == "no_team"
+    expect ann.get(meeting).int_at("minutes") == 60
+
+    _ = new_interpreter("eva", "de>fr fr>de de>it", 90)
+    expect book_at(ann, meeting, at("10:00")).body == booked.body
+    expect ann.put(meeting, meeting_json(60, title: "Appeal")).json_at("booking") == booked.body
+    expect ann.put(meeting, meeting_json(90)).text_at("booking.team.0.name") == "eva"
+  })
+}
+
 test "an edit keeps the team while it can serve, and lets go of whoever is spare" {
   with_server(() => {
     pair = ["ida", "jon"].map(name => new_interpreter(name, both_ways, 30))

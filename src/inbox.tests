@@ -1,7 +1,7 @@
-import server/scenarios { anonymous, becomes_true, kill, move_clock, start }
+import server/scenarios { anonymous, kill, move_clock, start }
 import ./clients {
-  at, book_at, booked_at, both_ways, give_roles, kinds_for, meeting_json, new_interpreter,
-  new_meeting, new_organizer, sign_up, urs_and_bilingual_zoe, with_server, withdraw,
+  at, book_at, booked_at, both_ways, kinds_for, meeting_json, new_interpreter, new_organizer,
+  sign_up, urs_and_bilingual_zoe, with_server,
 }
 
 with scenarios
@@ -68,41 +68,5 @@ test "a meeting that's moved after it has ended is new to the agenda" {
     move_clock(25h)
     expect book_at(ann, meeting, at("14:00")).status() == 200
     expect kinds_for(ida) == ["booked", "booked"]
-  })
-}
-
-test "when an organizer goes, their interpreter is released and nobody stands in" {
-  with_server(() => {
-    ida = new_interpreter("ida", both_ways)
-    (ann, bea) = (new_organizer("ann"), new_organizer("bea"))
-    first = booked_at(ann, "09:00")
-    second = "/meetings/{bea.post("/meetings", meeting_json(60, title: "Flood")).text_at("id")}"
-    expect book_at(bea, second, at("11:00")).status() == 200
-    kim = new_interpreter("kim", both_ways)
-
-    // The second time, there's nothing left to call off.
-    for _ in 0..2 { give_roles("ann") }
-    expect kinds_for(ann) == ["called_off"] and kinds_for(ida) == ["released", "booked", "booked"]
-    expect "/meetings/{ann.get("/notices").text_at("notices.0.meeting")}" == first
-
-    expect bea.delete("/me").status() == 204
-    expect becomes_true(10s, () => kinds_for(ida) == ["released", "released", "booked", "booked"])
-    expect ida.get("/notices").text_at("notices.0.title") == "Flood" and kinds_for(kim).is_empty()
-  })
-}
-
-test "a meeting that has begun is called off, though a colleague is free" {
-  with_server(() => {
-    (ida, ann) = (new_interpreter("ida", both_ways), new_organizer("ann"))
-    meeting = booked_at(ann, "09:00")
-    kim = new_interpreter("kim", both_ways)
-    move_clock(24h + each(1m, 5m))
-    withdraw(ida)
-    expect ann.get(meeting).text_at("status") == "called_off" and kinds_for(kim).is_empty()
-
-    // Editing and deleting it tell nobody anything more.
-    expect ann.put(meeting, meeting_json(30)).status() == 200
-    expect ann.delete(meeting).status() == 204
-    expect kinds_for(ann) == ["called_off"] and kinds_for(ida) == ["released", "booked"]
   })
 }

@@ -1,3 +1,4 @@
+// What an interpreter's dropping out does to a meeting that hasn't begun.
 import tasks
 import server/scenarios { TestClient, becomes_true, move_clock }
 import ./clients {
@@ -18,6 +19,23 @@ fn booking_around(name: Str, organizer: TestClient, meeting: Str) -> Text {
   }
 
   panic("they aren't in the team")
+}
+
+test "a profile can't be changed so that a booking no longer fits" {
+  with_server(() => {
+    (ida, ann) = (new_interpreter("ida", both_ways), new_organizer("ann"))
+    _ = booked_at(ann, "10:00")
+    for body in [
+      profile_json("ida", "de>fr"),
+      profile_json("ida", both_ways, 59),
+      profile_json("ida", both_ways, 60, [(at("10:01"), at("12:00"))]),
+    ] {
+      expect ida.put("/interpreter", body).text_at("error") == "booked"
+    }
+
+    just_enough = profile_json("ida", both_ways, 60, [(at("10:00"), at("11:00"))])
+    expect ida.put("/interpreter", just_enough).status() == 200
+  })
 }
 
 test "stand-ins take over one part, the longest limit first, until nobody is left" {
@@ -47,6 +65,40 @@ test "stand-ins take over one part, the longest limit first, until nobody is lef
     for member in [jon, kim] { expect kinds_for(member) == ["released", "booked"] }
     expect ida.put("/interpreter", profile_json("ida", both_ways, 30)).status() == 200
     expect ann.get(meeting).text_at("status") == "called_off"
+  })
+}
+
+test "with no colleague, a withdrawal calls off just the meetings that no longer fit" {
+  with_server(() => {
+    (ida, ann) = (new_interpreter("ida", both_ways), new_organizer("ann"))
+    _ = booked_at(ann, "09:00")
+    late = booked_at(ann, "14:00")
+    mornings = profile_json("ida", both_ways, 60, [(at("08:00"), at("12:00"))])
+    expect ida.put("/interpreter?withdraw=true", mornings).status() == 200
+
+    listed = ann.get("/meetings")
+    expect listed.text_at("meetings.0.status") == "booked"
+    expect listed.text_at("meetings.1.status") == "called_off"
+    expect listed.text_at("meetings.1.start") == at("14:00")
+    expect not ann.get(late).contains("ida")
+
+    expect book_at(ann, late, at("14:00")).text_at("error") == "no_team"
+    _ = new_interpreter("eva", both_ways)
+    expect book_at(ann, late, at("14:00")).text_at("team.0.name") == "eva"
+    expect ann.get(late).text_at("status") == "booked"
+  })
+}
+
+test "when an interpreter goes and no repair is possible, their partner is freed" {
+  with_server(() => {
+    (ida, _) = (new_interpreter("ida", both_ways), new_interpreter("eva", both_ways))
+    ann = new_organizer("ann")
+    long = new_meeting(ann, 120)
+    expect book_at(ann, long, at("10:00")).int_at("team.size") == 2
+    if each(true, false) { give_roles("ida") } else { expect ida.delete("/me").status() == 204 }
+
+    expect becomes_true(10s, () => ann.get(long).text_at("status") == "called_off")
+    expect book_at(ann, new_meeting(ann, 60), at("10:00")).text_at("team.0.name") == "eva"
   })
 }
 

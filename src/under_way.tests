@@ -1,6 +1,6 @@
 // What an interpreter's change of plans does to a meeting that has begun.
 import tasks
-import server/scenarios { TestClient, becomes_true, kill, move_clock, start }
+import server/scenarios { TestClient, becomes_true, day, kill, move_clock, start }
 import ./clients {
   at, booked_at, both_ways, end_at, give_roles, kinds_for, logged_in, meeting_json, never_available,
   new_interpreter, new_organizer, profile_json, with_server, withdraw,
@@ -34,6 +34,34 @@ test "whoever is interpreting need only be available from now, and their past mi
 
     expect max.put("/interpreter?withdraw=true", max_from("09:41", 90)).status() == 200
     expect ann.get(meeting).text_at("status") == "called_off"
+  })
+}
+
+test "a meeting that has begun is called off, though a colleague is free" {
+  with_server(() => {
+    (ida, ann) = (new_interpreter("ida", both_ways), new_organizer("ann"))
+    meeting = booked_at(ann, "09:00")
+    kim = new_interpreter("kim", both_ways)
+    move_clock(24h + each(1m, 5m))
+    withdraw(ida)
+    expect ann.get(meeting).text_at("status") == "called_off" and kinds_for(kim).is_empty()
+
+    // Editing and deleting it tell nobody anything more.
+    expect ann.put(meeting, meeting_json(30)).status() == 200
+    expect ann.delete(meeting).status() == 204
+    expect kinds_for(ann) == ["called_off"] and kinds_for(ida) == ["released", "booked"]
+  })
+}
+
+test "a meeting that's over stays booked, whatever its interpreter does" {
+  with_server(() => {
+    (ida, ann) = (new_interpreter("ida", both_ways), new_organizer("ann"))
+    meeting = booked_at(ann, "10:00")
+    move_clock(day * 2)
+    expect ida.put("/interpreter", profile_json("ida", "it>rm")).status() == 200
+    give_roles("ida")
+    shown = ann.get(meeting)
+    expect shown.text_at("status") == "booked" and not shown.contains("ida")
   })
 }
 
