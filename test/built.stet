@@ -46,5 +46,23 @@ pub fn time_after(origin: Moment, minutes: Int) -> Text {
   "{time.Timestamp.of(origin + 1m * minutes)}"
 }
 
-pub data Direction is Json { from: Text, to: Text }
+data Direction is Json { from: Text, to: Text }
 pub data Window is Json { start: Text, end: Text }
+
+// Interpreter number `n` works out of one language.
+pub fn profile(n: Int, limit: Int, windows: [Window]) -> Text {
+  from = codes[n % 4]
+  json.object()
+    .put("name", "Interpreter {n}")
+    .put("directions", codes.filter(to => to != from).map(to => Direction { from, to }))
+    .put("max_turn_minutes", limit)
+    .put("availability", windows)
+    .finish()
+}
+
+// They join as "member" and their number.
+pub fn add_interpreter(url: Url, boss: web.Client, n: Int, limit: Int, windows: [Window]) {
+  interpreter = signed_in(url, "/join", "member{n}")
+  put(boss, "/members/member{n}/roles", `{"organizer":false,"interpreter":true}`)
+  put(interpreter, "/interpreter", profile(n, limit, windows))
+}

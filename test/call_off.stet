@@ -4,18 +4,12 @@ import ./built { signed_in }
 import ./crowded { Way, is_booked, is_told }
 
 fn call_off(url: Url, way: Way) {
-  worked = crowded.after_change(
-    url,
-    way,
-    () => {},
-    () => {
-      partner = signed_in(url, "/login", "member1")
-      crowded.soon(() => not is_booked(partner))
-        and (way is :organizer_leaves or is_told(signed_in(url, "/login", "ann"), "called_off"))
-    },
-  )
-
-  if not worked { panic("the bookings weren't called off: {way.name}") }
+  crowded.check_change(url, "calling off, by {way.name}", () => {
+    crowded.send(url, way)
+    partner = signed_in(url, "/login", "member1")
+    crowded.soon(() => not is_booked(partner))
+      and (way is :organizer_leaves or is_told(signed_in(url, "/login", "ann"), "called_off"))
+  })
 }
 
 fn main() {

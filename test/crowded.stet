@@ -7,7 +7,9 @@ import io
 import json { Json }
 import tasks
 import web
-import ./built { Direction, Participant, Saved, Window, codes, put, signed_in, start, time_after }
+import ./built {
+  Participant, Saved, Window, add_interpreter, codes, profile, put, signed_in, start, time_after,
+}
 
 data Agenda is Json { bookings: List<json.RawJson> }
 data Notice { number: Int, kind: Text }
@@ -18,30 +20,13 @@ const minutes_apart = 75
 
 pub const always = Window { start: "2000-01-01T00:00:00Z", end: "3000-01-01T00:00:00Z" }
 
-// Interpreter number `n` works out of one language.
-pub fn profile(n: Int, limit: Int, windows: [Window]) -> Text {
-  from = codes[n % 4]
-  json.object()
-    .put("name", "Interpreter {n}")
-    .put("directions", codes.filter(to => to != from).map(to => Direction { from, to }))
-    .put("max_turn_minutes", limit)
-    .put("availability", windows)
-    .finish()
-}
-
-pub fn add_interpreter(url: Url, boss: web.Client, n: Int, limit: Int) {
-  interpreter = signed_in(url, "/join", "member{n}")
-  put(boss, "/members/member{n}/roles", `{"organizer":false,"interpreter":true}`)
-  put(interpreter, "/interpreter", profile(n, limit, [always]))
-}
-
 // Ann books each of her meetings from these interpreters, each given by their number and limit. The
-// data is kept in the folder "booked", for `after_change`.
+// data is kept in the folder "booked", for `check_change`.
 pub fn book_everything(url: Url, interpreters: [(Int, Int)]) {
   server = start()
   (boss, ann) = (signed_in(url, "/login", "boss"), signed_in(url, "/join", "ann"))
   put(boss, "/members/ann/roles", `{"organizer":true,"interpreter":false}`)
-  for (n, limit) in interpreters { add_interpreter(url, boss, n, limit) }
+  for (n, limit) in interpreters { add_interpreter(url, boss, n, limit, [always]) }
 
   origin = Clock.now().round_up(24h) + 24h
   people = codes.map(code => Participant { name: code, speaks: [code] })
@@ -83,7 +68,7 @@ pub const drop_outs: List<Way> = [
   :interpreter_withdraws,
 ]
 
-fn send(url: Url, way: Way) {
+pub fn send(url: Url, way: Way) {
   (no_roles, leave) = (`{"organizer":false,"interpreter":false}`, web.Request { method: "DELETE" })
   match way {
     :organizer_loses_role => put(signed_in(url, "/login", "boss"), "/members/ann/roles", no_roles)
@@ -119,26 +104,17 @@ fn copy_folder(from: Path, to: Path) {
   for name in io.list_names(from) { io.copy_file("{from}/{name}", "{to}/{name}") }
 }
 
-// Starts from the booked data, sends the request, and returns whether `has_worked`.
-pub fn after_change(
-  url: Url,
-  way: Way,
-  prepare: fn() fails error.Error,
-  has_worked: fn() -> Bool fails error.Error,
-) -> Bool {
+// Runs `change` on a server that starts from the booked data, and panics unless it returns true.
+pub fn check_change(url: Url, name: Str, change: fn() -> Bool fails error.Error) {
   copy_folder("booked", "data")
   server = start()
   if not is_booked(signed_in(url, "/login", "member1")) { panic("the bookings were lost") }
-  prepare()
-  worked = {
-    send(url, way)
-    has_worked()
-  } catch e {
-    Log.line("{way.name}: {e}")
+  worked = change() catch e {
+    Log.line("{name}: {e}")
     false
   }
 
   _ = exec.stop(server, :kill, 0s)
   io.remove_tree("data")
-  worked
+  if not worked { panic("this didn't work: {name}") }
 }

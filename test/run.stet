@@ -5,28 +5,21 @@ import json { Json }
 import settings
 import unix
 import web
-import ./built { Direction, Participant, Saved, Window, codes, put, signed_in, start, time_after }
+import ./built {
+  Participant, Saved, Window, add_interpreter, codes, put, signed_in, start, time_after,
+}
 
 data Booking is Json { team: List<json.RawJson>, turns: List<json.RawJson> }
 data Booked is Json { booking: Booking }
 data Times is Json { times: List<json.RawJson> }
 
-// Interpreter number `n` works out of one language and in one-minute turns. They're there for the
-// whole first day, and then come and go in the rest of their 2,000 windows.
-fn profile(n: Int, origin: Moment) -> Text {
-  from = codes[n % 4]
-  directions = codes.filter(to => to != from).map(to => Direction { from, to })
-  windows = List.filled_by(2_000, i => {
+// Interpreter number `n` is there for the whole first day, and then comes and goes in the rest of
+// their 2,000 windows.
+fn windows(n: Int, origin: Moment) -> List<Window> {
+  List.filled_by(2_000, i => {
     (start, length) = if i == 0 { (0, 1_440) } else { (1_500 + i * 21 + n % 5, 15) }
     Window { start: time_after(origin, start), end: time_after(origin, start + length) }
   })
-
-  json.object()
-    .put("name", "Interpreter {n}")
-    .put("directions", directions)
-    .put("max_turn_minutes", 1)
-    .put("availability", windows)
-    .finish()
 }
 
 fn meeting(minutes: Int, letter: Str = "é", shift: Int = 0) -> Text {
@@ -53,9 +46,7 @@ fn main() {
   put(boss, "/members/boss/roles", `{"organizer":true,"interpreter":false}`)
   origin = Clock.now().round_up(24h) + 24h
   for n in 0..24 {
-    interpreter = signed_in(url, "/join", "member{n}")
-    put(boss, "/members/member{n}/roles", `{"organizer":false,"interpreter":true}`)
-    put(interpreter, "/interpreter", profile(n, origin))
+    add_interpreter(url, boss, n, limit: 1, windows: windows(n, origin))
   }
 
   // All 24 are needed, and they're together on the first day and once in each later window.
