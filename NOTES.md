@@ -68,8 +68,8 @@ SPEC.md and README.md give the rest.
   few as the team's shortest limit allows.
 
 ### Bookings
-- A meeting can be booked, edited or repaired up to and in its first minute. After that it has
-  begun.
+- A meeting can't be booked to start before the current minute. It has only begun once its first
+  minute is over, so it can still be edited or repaired in that minute.
 - An interpreter gets 15 minutes between two meetings.
 - A meeting that has begun counts as worked, even if it's only running late. If its booking is
   moved, canceled, deleted or called off, none of its team can start again until 15 minutes after
