@@ -26,7 +26,7 @@ Rules 1 to 5 hold after every change, whether it's a booking, an edit, a repair 
 12. I never gain or lose a booking, or have its time or my turns changed, without a notice that only
     I can read, and I'm never told of a change that didn't happen.
 13. Running over never changes who interprets what in any minute that was already booked. If it's
-    refused, it changes nothing at all.
+    refused, my meeting and its booking are as they were, and nobody gets a notice.
 
 ## Other rules
 SPEC.md and README.md give the rest.
